@@ -1,0 +1,16 @@
+# Notes
+
+## Open questions about the spec
+- **How does a caller learn that a sequence's end is reached?** The spec lists four instructions,
+  and none of them says so. There's a fifth, `finish`, which is free and leaves the state alone.
+- **Does a restart cost anything?** The spec gives costs only for running, saving and restoring.
+  A restart has a cost too, which is 0 unless the caller sets it.
+- **Does the plan have to be the cheapest there is?** The spec asks only that it's no dearer than
+  separate runs, so planning stays quick on large trees and doesn't search every possible plan.
+
+## Rules that must always hold
+1. Every one of my sequences is finished once, with exactly its own steps applied, in order.
+2. The plan never holds more snapshots than I allowed, and never restores one that it didn't save.
+3. The plan never costs more than running each sequence separately.
+4. With enough slots and free snapshots, each step in the tree runs once, even a step that's free.
+5. The cost and the saving that I'm told are what the instructions really add up to.
