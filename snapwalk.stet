@@ -5,6 +5,8 @@
 
 pub module
 
+import ./check
+
 // A cost, in whatever unit you like, such as milliseconds.
 pub type Cost = Int where it >= 0
 
@@ -53,7 +55,12 @@ pub fn plan<Step: Key + Copy + Owned>(
     instructions.push(:finish(index))
   }
 
-  Plan { instructions, cost: separate_cost, separate_cost }
+  // A wrong plan would silently spoil the caller's results, so none leaves here unchecked.
+  if not check.is_valid(instructions, sequences, 0) { panic("the planner made an invalid plan") }
+  cost = check.cost_within(separate_cost, instructions, costs, run_cost)
+    else panic("the planner made a plan that costs more than separate runs")
+
+  Plan { instructions, cost, separate_cost }
 }
 
 // How much less the plan costs than running each sequence separately.
