@@ -6,6 +6,9 @@
 pub module
 
 import ./check
+import ./strategy { Strategy }
+import ./tree
+import ./walk
 
 // A cost, in whatever unit you like, such as milliseconds.
 pub type Cost = Int where it >= 0
@@ -40,23 +43,24 @@ CostOverflow is Shown {
   }
 }
 
-// Returns a plan that reaches the end of each sequence.
+// Returns a plan that reaches the end of each sequence, and holds at most `slots` snapshots. Two
+// sequences share their opening steps for as long as those are equal.
 pub fn plan<Step: Key + Copy + Owned>(
   sequences: [List<Step>],
+  slots: Size,
   costs: Costs,
   run_cost: pure fn(Step) -> Cost uses nothing,
 ) -> Plan<Step> fails CostOverflow {
   separate_cost = cost_of_separate_runs(sequences, costs, run_cost) else fail CostOverflow {}
 
-  var instructions = List<Instruction<Step>>()
-  for index, sequence in sequences {
-    instructions.push(:restart)
-    for step in sequence { instructions.push(:run(step)) }
-    instructions.push(:finish(index))
-  }
+  strategy = Strategy.new(tree.merge(sequences, run_cost), slots, costs)
+  instructions = walk.instructions(strategy, sequences)
 
   // A wrong plan would silently spoil the caller's results, so none leaves here unchecked.
-  if not check.is_valid(instructions, sequences, 0) { panic("the planner made an invalid plan") }
+  if not check.is_valid(instructions, sequences, slots) {
+    panic("the planner made an invalid plan")
+  }
+
   cost = check.cost_within(separate_cost, instructions, costs, run_cost)
     else panic("the planner made a plan that costs more than separate runs")
 

@@ -18,19 +18,61 @@ fn brief(found: Plan<Char>) -> Text {
 }
 
 test "sequences with nothing in common are run separately" {
-  found = plan(spelled("ab c"), Costs { ..free, restart: 5 }, _ => 10)
+  found = plan(spelled("ab c"), 1, Costs { save: 5, restore: 5, restart: 5 }, _ => 10)
   expect brief(found) == "! a b #0 ! c #1"
   expect found.cost == 40 and found.separate_cost == 40 and found.saving() == 0
 }
 
 test "no sequences need no instructions" {
-  found = plan(List<List<Char>>(), Costs { ..free, restart: 5 }, _ => 1)
+  found = plan(List<List<Char>>(), 1, Costs { ..free, restart: 5 }, _ => 1)
   expect found.instructions.is_empty() and found.cost == 0 and found.separate_cost == 0
 }
 
 test "costs may add up to the largest Int, and no more" {
   most = Int.max_value()
-  expect plan(spelled("a"), free, _ => most).cost == most
-  expect plan(spelled("ab"), free, _ => most) fails CostOverflow {}
-  expect plan(spelled("a"), Costs { ..free, restart: 1 }, _ => most) fails CostOverflow {}
+  expect plan(spelled("a"), 1, free, _ => most).cost == most
+  expect plan(spelled("ab"), 1, free, _ => most) fails CostOverflow {}
+  expect plan(spelled("a"), 1, Costs { ..free, restart: 1 }, _ => most) fails CostOverflow {}
+}
+
+test "a shared opening is run once, and restored" {
+  found = plan(spelled("abc abd abe"), 1, Costs { save: 3, restore: 2 }, _ => 10)
+  expect brief(found) == "! a b +0 c #0 <0 d #1 <0 e #2"
+  expect found.cost == 57 and found.separate_cost == 90 and found.saving() == 33
+}
+
+test "with no slots, the opening is replayed" {
+  expect brief(plan(spelled("ab ac"), 0, free, _ => 1)) == "! a b #0 ! a c #1"
+}
+
+test "a snapshot is taken only if it pays for itself" {
+  pays = plan(spelled("ab ac"), 1, Costs { save: 5, restore: 4 }, _ => 10)
+  expect brief(pays) == "! a +0 b #0 <0 c #1"
+  too_dear = plan(spelled("ab ac"), 1, Costs { save: 5, restore: 6 }, _ => 10)
+  expect brief(too_dear) == "! a b #0 ! a c #1"
+}
+
+test "the fresh state is saved if a restart is slow" {
+  found = plan(spelled("a b"), 1, Costs { save: 1, restore: 1, restart: 100 }, _ => 1)
+  expect brief(found) == "! +0 a #0 <0 b #1"
+}
+
+test "empty, repeated and shorter sequences are finished in passing" {
+  expect brief(plan(spelled("abc a  abc"), 1, free, _ => 1)) == "! #2 a #1 b c #0 #3"
+}
+
+test "the deepest branch goes last, so that it can have the slot" {
+  found = plan(spelled("abx aby ac"), 1, free, _ => 1)
+  expect brief(found) == "! a +0 c #2 <0 b +0 x #0 <0 y #1"
+}
+
+test "a step that's free isn't run twice if snapshots are free too" {
+  expect brief(plan(spelled("ab ac"), 1, free, _ => 0)) == "! a +0 b #0 <0 c #1"
+}
+
+test "huge costs and slot counts don't overflow" {
+  most = Int.max_value()
+  costs = Costs { save: each(0, most), restore: each(0, most) }
+  found = plan(spelled("abx aby acx acy"), 1 << 56, costs, _ => most / 12)
+  expect found.cost == most / 12 * if costs == free { 7 } else { 12 }
 }

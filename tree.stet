@@ -18,6 +18,9 @@ pub data Node {
 
   parent: NodeId?,
 
+  // How many nodes are above this one.
+  depth: Size,
+
   // These are in the order of their first sequences.
   children: List<NodeId> = [],
 }
@@ -48,6 +51,7 @@ pub fn merge<Step: Key + Copy + Owned>(
       run_cost: cost_before + sequences[example][start..length].sum(run_cost),
       ends: members.filter(member => sequences[member].size == length),
       parent,
+      depth: parent.map(id => tree.nodes[id].depth + 1) else 0,
     })
 
     id = NodeId.at(tree.nodes, tree.nodes.size - 1)
@@ -73,4 +77,16 @@ fn shared_length<Step: Equal>(sequences: [List<Step>], members: [Size], start: S
   }
 
   example.size
+}
+
+// The nodes above this one, from the root down.
+pub fn Tree.ancestors(self, node: NodeId) -> List<NodeId> {
+  var found = List<NodeId>(), at = node
+  while @nodes[at].parent is some(parent) {
+    found.push(parent)
+    at = parent
+  }
+
+  found.reverse()
+  found
 }
