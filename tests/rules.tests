@@ -1,0 +1,80 @@
+// The rules in NOTES.md, tried on generated trees through the public interface.
+import snapwalk { Costs }
+import ./worlds { Price, Sketch, Step, World }
+
+type Slots = Int where 0 <= it <= 4
+data Prices { save: Price, restore: Price, restart: Price }
+
+fn world_of(sketches: [Sketch], slots: Size, prices: Prices) -> World {
+  costs = Costs { save: prices.save, restore: prices.restore, restart: prices.restart }
+  World { sequences: worlds.sequences_from(sketches), slots, costs }
+}
+
+test "each sequence is finished once, with its own steps" (
+  sketches: List<Sketch>,
+  slots: Slots,
+  prices: Prices,
+) {
+  world = world_of(sketches, slots, prices)
+  ends = world.play(world.plan()).ends
+  expect ends.size == world.sequences.size
+  for index, sequence in world.sequences { expect ends.get(index) == [sequence] }
+}
+
+test "the costs are true, and never above separate runs" (
+  sketches: List<Sketch>,
+  slots: Slots,
+  prices: Prices,
+) {
+  world = world_of(sketches, slots, prices)
+  found = world.plan()
+  cost = world.play(found).cost
+  separate = world.sequences.sum(sequence => prices.restart + sequence.sum(step => step.cost))
+  expect found.cost == cost and found.separate_cost == separate
+  expect found.saving() == separate - cost and cost <= separate
+}
+
+test "with log2(sequences) free snapshots, each step runs once" (
+  sketches: List<Sketch>,
+  restart: Price,
+) {
+  var slots = 0
+  while 2 << slots <= sketches.size { slots += 1 }
+
+  world = world_of(sketches, slots, Prices { save: 0, restore: 0, restart })
+  expect world.play(world.plan()).runs == world.openings().size
+}
+
+test "a full binary tree needs a slot for each fork on the way down" {
+  height = each(1..7)
+  opening: List<Step> = [Step { name: 0, cost: 1 }]
+  sequences = worlds.full_binary(height).map(sequence => opening + sequence)
+  enough = World { sequences, slots: height, costs: Costs { save: 0, restore: 0 } }
+  expect enough.play(enough.plan()).runs == enough.openings().size
+
+  too_few = World { ..enough, slots: height - 1 }
+  expect too_few.play(too_few.plan()).runs == enough.openings().size + 1
+}
+
+test "another slot never makes the plan dearer" (
+  sketches: List<Sketch>,
+  slots: Slots,
+  prices: Prices,
+) {
+  world = world_of(sketches, slots, prices)
+  expect World { ..world, slots: slots + 1 }.plan().cost <= world.plan().cost
+}
+
+test "every snapshot is restored before it's replaced" (
+  sketches: List<Sketch>,
+  slots: Slots,
+  prices: Prices,
+) {
+  var unused = Set<Size>()
+  for instruction in world_of(sketches, slots, prices).plan().instructions {
+    if instruction is :save(slot) { expect unused.add(slot) }
+    if instruction is :restore(slot) { _ = unused.swap_remove(slot) }
+  }
+
+  expect unused.is_empty()
+}
