@@ -76,3 +76,14 @@ test "huge costs and slot counts don't overflow" {
   found = plan(spelled("abx aby acx acy"), 1 << 56, costs, _ => most / 12)
   expect found.cost == most / 12 * if costs == free { 7 } else { 12 }
 }
+
+test "one slot moves down a long run, and is saved only as often as pays" {
+  words = "a1 ab2 abc3 abcD4 abcDe5 abcDef6 abcDef7"
+  found = plan(spelled(words), 1, Costs { save: 5, restore: 0 }, step => match step {
+    'a' | 'D' => 10
+    else => 1
+  })
+
+  expect brief(found)
+    == "! a +0 1 #0 <0 b 2 #1 <0 b c 3 #2 <0 b c D +0 4 #3 <0 e 5 #4 <0 e f 6 #5 <0 e f 7 #6"
+}

@@ -19,7 +19,9 @@ const cost_weight: Gain = 1 << 62
 pub type Anchor = NodeId?
 
 // What the walk has to work with below a node: the nearest anchor, and the slots that it may fill.
-pub data Situation { anchor: Anchor, free_slots: Size }
+// If it `owns_anchor`, the anchor is in the first of those slots, and can be used until it's
+// replaced.
+pub data Situation { anchor: Anchor, free_slots: Size, owns_anchor: Bool = false }
 
 // What a fork's branches can go back to. `near` is in one of the free slots, so a branch that goes
 // back to it has one fewer. `far` is outside them.
@@ -83,7 +85,7 @@ pub fn Strategy.decide(self, node: NodeId, situation: Situation) -> Decision {
   Decision {
     should_save: anchors.near == node,
     branches: others.filter(branch => branch.holds_near)
-      + [far_branch(heir, anchors)]
+      + [@heir_branch(heir, anchors)]
       + others.filter(branch => not branch.holds_near),
   }
 }
@@ -98,16 +100,19 @@ fn Strategy.count_useful_slots(self, node: NodeId) -> Size {
   }
 }
 
-// Lists the situations in a node's table. There's a row for each number of free slots, and a column
-// for a restart and then for each node above, from the root down. With no fork, there's no table.
+// Lists the situations in a node's table. There's a column for a restart and then for each node
+// above, from the root down. There's a row for no free slots, and two for each number after that,
+// of which the first owns its anchor. With no fork, there's no table.
 fn Strategy.situations(self, node: NodeId) -> List<Situation> {
   useful_slots = @outlook(node).useful_slots
   if useful_slots == 0 { return [] }
 
   anchors = [none] + @tree.ancestors(node).map(ancestor => some(ancestor))
   var situations = List<Situation>()
-  for free_slots in 0..=min(useful_slots, @slots) {
-    for anchor in anchors { situations.push(Situation { anchor, free_slots }) }
+  for row in 0..=2 * min(useful_slots, @slots) {
+    for anchor in anchors {
+      situations.push(Situation { anchor, free_slots: (row + 1) / 2, owns_anchor: row % 2 == 1 })
+    }
   }
 
   situations
@@ -118,7 +123,7 @@ fn Strategy.gain_below(self, node: NodeId, situation: Situation) -> Gain {
   outlook = @outlook(node)
   if outlook.useful_slots == 0 { return 0 }
 
-  row = min(situation.free_slots, outlook.useful_slots)
+  row = 2 * min(situation.free_slots, outlook.useful_slots) - Int(situation.owns_anchor)
   column = situation.anchor.map(anchor => @tree.nodes[anchor].depth + 1) else 0
   outlook.gains[row * (@tree.nodes[node].depth + 1) + column]
 }
@@ -126,6 +131,12 @@ fn Strategy.gain_below(self, node: NodeId, situation: Situation) -> Gain {
 // Chooses whether to save at a node that has children.
 fn Strategy.best_arrangement(self, node: NodeId, situation: Situation) -> Arrangement {
   free_slots = min(situation.free_slots, @outlook(node).useful_slots)
+  if situation.owns_anchor {
+    // This forgets any snapshot above the one that's owned, and so may restart where a restore
+    // would do. Tables for pairs of anchors would find that, but would grow faster than the input.
+    return @arrange(node, Anchors { near: situation.anchor, far: none, free_slots })
+  }
+
   unsaved = @arrange(node, Anchors { near: none, far: situation.anchor, free_slots })
   if free_slots == 0 { return unsaved }
 
@@ -144,7 +155,7 @@ fn Strategy.arrange(self, node: NodeId, anchors: Anchors) -> Arrangement {
     total += side_gain
 
     // Ties are settled so as to keep the branches in the caller's order.
-    bonus = @gain_below(child, far_branch(child, anchors).situation) - side_gain
+    bonus = @gain_below(child, @heir_branch(child, anchors).situation) - side_gain
     if best_bonus is some(best) and (bonus < best or (bonus == best and not as_side.holds_near)) {
       continue
     }
@@ -166,6 +177,19 @@ fn Strategy.side_branch(self, node: NodeId, anchors: Anchors) -> Branch {
     from_near
   } else {
     from_far
+  }
+}
+
+// Chooses whether the heir goes on using the near anchor, or has its slot for a new snapshot.
+// Keeping it lets one snapshot serve a row of forks that aren't each worth a save.
+fn Strategy.heir_branch(self, node: NodeId, anchors: Anchors) -> Branch {
+  released = far_branch(node, anchors)
+  near = anchors.near else return released
+  kept = Situation { anchor: near, free_slots: anchors.free_slots, owns_anchor: true }
+  if @gain_below(node, kept) > @gain_below(node, released.situation) {
+    Branch { ..released, situation: kept }
+  } else {
+    released
   }
 }
 
