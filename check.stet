@@ -1,6 +1,7 @@
 // Checks a finished plan by playing it against the caller's own sequences. It knows nothing of how
 // the plan was made, so the planner can change freely.
 
+import ./meaning
 import ./snapwalk { Cost, Costs, Instruction }
 
 // Whether every instruction can be carried out with this many slots, and each sequence is finished
@@ -10,10 +11,24 @@ pub fn is_valid<Step: Equal + Copy + Owned>(
   sequences: [List<Step>],
   slots: Size,
 ) -> Bool {
+  claim if result { meaning.walks(instructions, sequences, slots) }
+
   // A state is the list of the steps that have been applied. There's none before the first restart.
   var live: List<Step>? = none, snapshots = Map<Size, List<Step>>()
   var is_finished = List.filled(sequences.size, false)
-  for instruction in instructions {
+  for at, instruction in instructions {
+    spec done = instructions[..at]
+
+    invariant live == meaning.steps_in(:live, done)
+    invariant every slot: Size { snapshots.get(slot) == meaning.steps_in(:slot(slot), done) }
+    invariant every i in 0..at {
+      meaning.may_follow(instructions[i], instructions[..i], sequences, slots)
+    }
+
+    invariant every i in 0..sequences.size {
+      meaning.times_finished(i, done) == Int(is_finished[i])
+    }
+
     match instruction {
       :restart => live = List<Step>()
       :run(step) => {
@@ -43,6 +58,9 @@ pub fn cost_within<Step: Owned>(
   costs: Costs,
   run_cost: pure fn(Step) -> Cost uses nothing,
 ) -> Cost? {
+  spec exact = meaning.total_cost(instructions, costs, run_cost)
+  claim if result is some(cost) { cost == exact and cost <= budget } else { exact > budget }
+
   var total: Cost = 0
   for instruction in instructions {
     cost = match instruction {

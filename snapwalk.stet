@@ -6,6 +6,7 @@
 pub module
 
 import ./check
+import ./meaning
 import ./strategy { Strategy }
 import ./tree
 import ./walk
@@ -32,6 +33,9 @@ pub data Plan<Step: Owned> {
 
   // What it would cost to restart for each sequence and run all of its steps.
   separate_cost: Cost,
+
+  // Every slot in the instructions is below this. It may be fewer than you allowed.
+  slots_used: Size,
 }
 
 // Running the sequences separately would cost more than an Int can hold.
@@ -51,24 +55,46 @@ pub fn plan<Step: Key + Copy + Owned>(
   costs: Costs,
   run_cost: pure fn(Step) -> Cost uses nothing,
 ) -> Plan<Step> fails CostOverflow {
+  spec separately = meaning.separate_cost(sequences, costs, run_cost)
+  claim fails == (separately > Int.max_value())
+  claim if succeeds {
+    meaning.walks(result.instructions, sequences, result.slots_used) and result.slots_used <= slots
+  }
+
+  claim if succeeds {
+    result.cost == meaning.total_cost(result.instructions, costs, run_cost)
+      and result.separate_cost == separately
+      and result.cost <= separately
+  }
+
   separate_cost = cost_of_separate_runs(sequences, costs, run_cost) else fail CostOverflow {}
 
   strategy = Strategy.new(tree.merge(sequences, run_cost), slots, costs)
   instructions = walk.instructions(strategy, sequences)
+  slots_used = count_slots(instructions)
 
   // A wrong plan would silently spoil the caller's results, so none leaves here unchecked.
-  if not check.is_valid(instructions, sequences, slots) {
+  if slots_used > slots or not check.is_valid(instructions, sequences, slots_used) {
     panic("the planner made an invalid plan")
   }
 
   cost = check.cost_within(separate_cost, instructions, costs, run_cost)
     else panic("the planner made a plan that costs more than separate runs")
 
-  Plan { instructions, cost, separate_cost }
+  Plan { instructions, cost, separate_cost, slots_used }
 }
 
 // How much less the plan costs than running each sequence separately.
 pub fn Plan.saving(self) -> Int { @separate_cost - @cost }
+
+fn count_slots<Step: Owned>(instructions: [Instruction<Step>]) -> Size {
+  var count: Size = 0
+  for instruction in instructions {
+    if instruction is :save(slot) { count = max(count, slot + 1) }
+  }
+
+  count
+}
 
 // Returns none if the cost doesn't fit in an Int.
 fn cost_of_separate_runs<Step>(
@@ -76,6 +102,9 @@ fn cost_of_separate_runs<Step>(
   costs: Costs,
   run_cost: pure fn(Step) -> Cost uses nothing,
 ) -> Cost? {
+  spec exact = meaning.separate_cost(sequences, costs, run_cost)
+  claim if result is some(total) { total == exact } else { exact > Int.max_value() }
+
   var total: Cost = 0
   for sequence in sequences {
     total = try total.checked_add(costs.restart)

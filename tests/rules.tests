@@ -45,6 +45,21 @@ test "with log2(sequences) free snapshots, each step runs once" (
   expect world.play(world.plan()).runs == world.openings().size
 }
 
+test "however many slots are allowed, at most log2(sequences) are used, from 0 up" (
+  sketches: List<Sketch>,
+  slots: Size,
+  prices: Prices,
+) {
+  found = world_of(sketches, slots, prices).plan()
+  var used = Set<Int>()
+  for instruction in found.instructions {
+    if instruction is :save(slot) { used.add(slot) }
+  }
+
+  expect used == Set.of(List.filled_by(found.slots_used, slot => slot))
+  expect found.slots_used <= slots and 1 << found.slots_used <= max(sketches.size, 1)
+}
+
 test "a full binary tree needs a slot for each fork on the way down" {
   height = each(1..7)
   opening: List<Step> = [Step { name: 0, cost: 1 }]
