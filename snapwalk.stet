@@ -25,6 +25,19 @@ pub type Instruction<Step: Owned> =
   | restore(Size)  // Replace the live state with a copy of this slot, which may be used again.
   | finish(Size)   // The live state is the end of this sequence. Look at it, but don't change it.
 
+// Without this, another package couldn't print an instruction whose step is a Text.
+Instruction<Step: Owned + Shown> is Shown {
+  fn text(self) -> Text {
+    match self {
+      :restart => "restart"
+      :run(step) => "run({step})"
+      :save(slot) => "save({slot})"
+      :restore(slot) => "restore({slot})"
+      :finish(sequence) => "finish({sequence})"
+    }
+  }
+}
+
 pub data Plan<Step: Owned> {
   instructions: List<Instruction<Step>>,
 

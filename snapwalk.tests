@@ -87,3 +87,10 @@ test "one slot moves down a long run, and is saved only as often as pays" {
   expect brief(found)
     == "! a +0 1 #0 <0 b 2 #1 <0 b c 3 #2 <0 b c D +0 4 #3 <0 e 5 #4 <0 e f 6 #5 <0 e f 7 #6"
 }
+
+test "instructions can be printed" {
+  sequences: List<List<Text>> = [["boot", "buy"], ["boot", "browse"]]
+  lines = plan(sequences, 1, free, _ => 1).instructions.map(instruction => "{instruction}")
+  expect lines.join(" ")
+    == "restart run(boot) save(0) run(buy) finish(0) restore(0) run(browse) finish(1)"
+}
