@@ -14,3 +14,11 @@
 3. The plan never costs more than running each sequence separately.
 4. With enough slots and free snapshots, each step in the tree runs once, even a step that's free.
 5. The cost and the saving that I'm told are what the instructions really add up to.
+
+## Other rules
+- Empty and repeated sequences are allowed, and each gets its own `finish`. No sequences give no
+  instructions.
+- Among the plans that it weighs, the planner settles a tie in cost by running fewer steps, and then
+  by not saving. The same input always gives the same plan.
+- The fresh state may be saved too, if restoring it is cheaper than a restart.
+- Every snapshot takes one slot, and costs the same to save or restore, whatever its steps.
