@@ -72,10 +72,11 @@ return one that breaks these rules. It's proved that any plan that it returns ke
 
 **Proved.** `cost` is what the instructions add up to, and `separate_cost` is what restarting for each
 sequence and running all its steps would cost. `CostOverflow` comes exactly when that's too large.
+`saving()` is the difference between the two, and is never negative.
 All the proofs are checked with Int as the type of a step.
 
 **Only tested,** on examples, generated trees and large ones:
 - Planning ends, and its answer passes the check, so it doesn't panic.
 - With enough slots and free snapshots, each step in the tree runs once.
-- The limit of log2 slots, `saving()`, and how close a plan is to the cheapest.
+- The limit of log2 slots, and how close a plan is to the cheapest.
 - Another slot never makes a plan dearer, and every snapshot that's saved is restored.

@@ -80,6 +80,11 @@ pub fn plan<Step: Key + Copy + Owned>(
       and result.cost <= separately
   }
 
+  // The saving is what the caller is really spared, and is never a loss.
+  claim if succeeds {
+    0 <= result.saving() == separately - meaning.total_cost(result.instructions, costs, run_cost)
+  }
+
   separate_cost = cost_of_separate_runs(sequences, costs, run_cost) else fail CostOverflow {}
 
   strategy = Strategy.new(tree.merge(sequences, run_cost), slots, costs)
@@ -98,7 +103,12 @@ pub fn plan<Step: Key + Copy + Owned>(
 }
 
 // How much less the plan costs than running each sequence separately.
-pub fn Plan.saving(self) -> Int { @separate_cost - @cost }
+pub fn Plan.saving(self) -> Int {
+  claim never panics
+  claim @cost + result == @separate_cost
+
+  @separate_cost - @cost
+}
 
 fn count_slots<Step: Owned>(instructions: [Instruction<Step>]) -> Size {
   var count: Size = 0
