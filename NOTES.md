@@ -19,6 +19,6 @@
 - Empty and repeated sequences are allowed, and each gets its own `finish`. No sequences give no
   instructions.
 - Among the plans that it weighs, the planner settles a tie in cost by running fewer steps, and then
-  by not saving. The same input always gives the same plan.
+  by saving less often. The same input always gives the same plan.
 - The fresh state may be saved too, if restoring it is cheaper than a restart.
 - Every snapshot takes one slot, and costs the same to save or restore, whatever its steps.

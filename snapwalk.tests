@@ -70,6 +70,19 @@ test "a step that's free isn't run twice if snapshots are free too" {
   expect brief(plan(spelled("ab ac"), 1, free, _ => 0)) == "! a +0 b #0 <0 c #1"
 }
 
+test "a save that only breaks even is taken if it spares a step, and not otherwise" {
+  spares_a_step = plan(spelled("ab ac"), 1, Costs { save: 5, restore: 5 }, _ => 10)
+  expect brief(spares_a_step) == "! a +0 b #0 <0 c #1"
+  spares_none = plan(spelled("a b"), 1, Costs { save: 5, restore: 5, restart: 10 }, _ => 10)
+  expect brief(spares_none) == "! a #0 ! b #1"
+}
+
+// Restarting and then saving after `b` would replay `a` in place of `b`, for one save more.
+test "of two plans with the same cost and steps, the one with fewer saves is chosen" {
+  found = plan(spelled("abx aby acx acy ad"), 1, free, _ => 1)
+  expect brief(found) == "! a +0 b x #0 <0 b y #1 <0 d #4 <0 c +0 x #2 <0 y #3"
+}
+
 test "huge costs and slot counts don't overflow" {
   most = Int.max_value()
   costs = Costs { save: each(0, most), restore: each(0, most) }

@@ -8,12 +8,14 @@
 import ./snapwalk { Costs }
 import ./tree { NodeId, Tree }
 
-// A cost that's avoided, times `cost_weight`, plus a count of steps that aren't run again. So the
-// count only settles ties, which keeps a step that's free from being repeated for nothing.
+// A cost that's avoided, times `cost_weight`, plus the steps that aren't run again, times
+// `step_weight`, less the number of saves. So the steps only settle ties in cost, which keeps a
+// step that's free from being repeated for nothing, and the saves only settle ties in both.
 type Gain = i128
 
-// This is more than any count of steps, and small enough that any cost times it fits in a Gain.
-const cost_weight: Gain = 1 << 62
+// These leave 63 bits for a cost, 40 for a count of steps and 24 for a count of saves.
+const cost_weight: Gain = 1 << 64
+const step_weight: Gain = 1 << 24
 
 // The node whose snapshot to restore, or none to restart.
 pub type Anchor = NodeId?
@@ -61,10 +63,11 @@ pub fn Strategy.new(take tree: Tree, slots: Size, costs: Costs) -> Strategy {
     avoided: Gain = costs.restart + node.run_cost - costs.restore
 
     // A snapshot that's slower than a replay gains nothing, so it's never saved.
-    Outlook { head_start: max(avoided * cost_weight + node.length, 0) }
+    Outlook { head_start: max(avoided * cost_weight + node.length * step_weight, 0) }
   })
 
-  var strategy = Strategy { tree, slots, save_cost: i128(costs.save) * cost_weight, outlooks }
+  save_cost = i128(costs.save) * cost_weight + 1
+  var strategy = Strategy { tree, slots, save_cost, outlooks }
   for at in reverse 0..strategy.outlooks.size {
     node = NodeId.at(strategy.tree.nodes, at)
     strategy.outlooks[at].useful_slots = strategy.count_useful_slots(node)

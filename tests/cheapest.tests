@@ -6,12 +6,25 @@ import ./worlds { Step, World }
 // A state is its position in the list of openings. `finished` has a bit for each sequence.
 data Position { live: Int, held: List<Int>, finished: u64 }
 
+// What a plan is judged by. A later field only settles a tie in the earlier ones.
+data Score { cost: Int, runs: Int = 0, saves: Int = 0 }
+Score is Ordered
+
+fn Score.plus(self, other: Score) -> Score {
+  Score { cost: @cost + other.cost, runs: @runs + other.runs, saves: @saves + other.saves }
+}
+
+fn score_of_plan(world: World) -> Score {
+  outcome = world.play(world.plan())
+  Score { cost: outcome.cost, runs: outcome.runs, saves: outcome.saves }
+}
+
 // This is Dijkstra's search, where a move is any one instruction.
-fn least_cost(world: World) -> Int {
+fn best_score(world: World) -> Score {
   states = [List<Step>()] + world.openings().keys()
   next_states = states.map(state => states.filter_map(next => {
     if next.size != state.size + 1 or next[..state.size] != state { return none }
-    (try states.find(next), next[state.size].cost)
+    (try states.find(next), Score { cost: next[state.size].cost, runs: 1 })
   }))
 
   ends = states.map(state => {
@@ -23,32 +36,36 @@ fn least_cost(world: World) -> Int {
     bits
   })
 
-  var queue = Heap<(Int, Position)>(), seen = Set<Position>()
-  queue.push((world.costs.restart, Position { live: 0, held: [], finished: ends[0] }), is_cheaper)
-  while queue.pop(is_cheaper) is some((cost, at)) {
-    if at.finished == (u64(1) << world.sequences.size) - 1 { return cost }
+  restart = Score { cost: world.costs.restart }
+  restore = Score { cost: world.costs.restore }
+  save = Score { cost: world.costs.save, saves: 1 }
+
+  var queue = Heap<(Score, Position)>(), seen = Set<Position>()
+  queue.push((restart, Position { live: 0, held: [], finished: ends[0] }), is_better)
+  while queue.pop(is_better) is some((score, at)) {
+    if at.finished == (u64(1) << world.sequences.size) - 1 { return score }
     if not seen.add(at) { continue }
 
-    var moves = next_states[at.live] + [(0, world.costs.restart)]
-    for snapshot in at.held { moves.push((snapshot, world.costs.restore)) }
+    var moves = next_states[at.live] + [(0, restart)]
+    for snapshot in at.held { moves.push((snapshot, restore)) }
     for (live, price) in moves {
-      queue.push(
-        (cost + price, Position { ..at, live, finished: at.finished | ends[live] }),
-        is_cheaper,
-      )
+      next = Position { ..at, live, finished: at.finished | ends[live] }
+      queue.push((score.plus(price), next), is_better)
     }
 
     for slot in 0..min(at.held.size + 1, world.slots) {
       var held = at.held
       if slot < held.size { held[slot] = at.live } else { held.push(at.live) }
-      queue.push((cost + world.costs.save, Position { ..at, held: held.sorted() }), is_cheaper)
+      queue.push((score.plus(save), Position { ..at, held: held.sorted() }), is_better)
     }
   }
 
   panic("separate runs always finish")
 }
 
-fn is_cheaper(a: (Int, Position), b: (Int, Position)) -> Bool { a.0 < b.0 }
+fn is_better(a: (Score, Position), b: (Score, Position)) -> Bool { a.0 < b.0 }
+
+fn least_cost(world: World) -> Int { best_score(world).cost }
 
 // Grows a tree by splitting a leaf in two, or now and then by adding a branch to an older fork.
 fn random_world(seed: Int, size: Size, slots: Size) -> World {
@@ -102,4 +119,22 @@ test "with one slot and a price on saving, the plan is within 2% of the cheapest
     least = least_cost(world)
     expect least <= world.plan().cost <= least * 102 / 100
   }
+}
+
+// Ties are rare among varied prices, so these are all 0, 1 or 2.
+fn world_of_ties(seed: Int, size: Size, slots: Size) -> World {
+  var world = random_world(seed, size, slots)
+  for edit sequence in world.sequences {
+    for edit step in sequence { step.cost %= 1 + seed % 3 }
+  }
+
+  Costs { save, restore, restart } = world.costs
+  world.costs = Costs { save: save % 2, restore: restore % 2, restart: restart % 2 }
+  world
+}
+
+test "of the cheapest plans, it's one with the fewest steps, and then the fewest saves" {
+  set_time_limit(120s)
+  world = world_of_ties(each(0..60), 6, each(0, 1, 2))
+  expect score_of_plan(world) == best_score(world)
 }

@@ -29,11 +29,11 @@ pub fn World.plan(self) -> Plan<Step> {
   snapwalk.plan(@sequences, @slots, @costs, step => step.cost) catch e { panic("{e}") }
 }
 
-pub data Outcome { ends: Map<Size, List<List<Step>>>, cost: Int, runs: Int }
+pub data Outcome { ends: Map<Size, List<List<Step>>>, cost: Int, runs: Int, saves: Int }
 
 // This panics if the plan uses a slot that it wasn't given, or a state that doesn't exist.
 pub fn World.play(self, found: Plan<Step>) -> Outcome {
-  var outcome = Outcome { ends: Map(), cost: 0, runs: 0 }
+  var outcome = Outcome { ends: Map(), cost: 0, runs: 0, saves: 0 }
   var live = List<Step>(), slots = List<List<Step>?>.filled(@slots, none)
   for instruction in found.instructions {
     match instruction {
@@ -49,6 +49,7 @@ pub fn World.play(self, found: Plan<Step>) -> Outcome {
       :save(slot) => {
         slots[slot] = live
         outcome.cost += @costs.save
+        outcome.saves += 1
       }
       :restore(slot) => {
         live = slots[slot] else panic("slot {slot} is empty")
