@@ -7,9 +7,10 @@ pub module
 
 import ./check
 import ./meaning
-import ./strategy { Strategy }
-import ./tree
-import ./walk
+
+// These are parts, and not modules, so that their functions stay private. A `proved require` on a
+// `pub` one would have to be proved again by every program that imports this package.
+part tree, strategy, walk
 
 // A cost, in whatever unit you like, such as milliseconds.
 pub type Cost = Int where it >= 0
@@ -87,8 +88,8 @@ pub fn plan<Step: Key + Copy + Owned>(
 
   separate_cost = cost_of_separate_runs(sequences, costs, run_cost) else fail CostOverflow {}
 
-  strategy = Strategy.new(tree.merge(sequences, run_cost), slots, costs)
-  instructions = walk.instructions(strategy, sequences)
+  strategy = Strategy.new(merge(sequences, run_cost), slots, costs)
+  instructions = walk(strategy, sequences)
   slots_used = count_slots(instructions)
 
   // A wrong plan would silently spoil the caller's results, so none leaves here unchecked.

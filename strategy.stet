@@ -5,8 +5,7 @@
 // give, less the cost of saving them. That's its *gain*. From the leaves up, each node gets a table
 // of the best gain below it in each situation that the walk could arrive in.
 
-import ./snapwalk { Costs }
-import ./tree { NodeId, Tree }
+part of snapwalk
 
 // A cost that's avoided, times `cost_weight`, plus the steps that aren't run again, times
 // `step_weight`, less the number of saves. So the steps only settle ties in cost, which keeps a
@@ -18,12 +17,12 @@ const cost_weight: Gain = 1 << 64
 const step_weight: Gain = 1 << 24
 
 // The node whose snapshot to restore, or none to restart.
-pub type Anchor = NodeId?
+type Anchor = NodeId?
 
 // What the walk has to work with below a node: the nearest anchor, and the slots that it may fill.
 // If it `owns_anchor`, the anchor is in the first of those slots, and can be used until it's
 // replaced.
-pub data Situation { anchor: Anchor, free_slots: Size, owns_anchor: Bool = false }
+data Situation { anchor: Anchor, free_slots: Size, owns_anchor: Bool = false }
 
 // What a fork's branches can go back to. `near` is in one of the free slots, so a branch that goes
 // back to it has one fewer. `far` is outside them.
@@ -35,9 +34,9 @@ data Arrangement { anchors: Anchors, heir: NodeId, gain: Gain }
 
 // A branch to walk, and where to go back to for the next one. While `holds_near` is true, the
 // fork's near anchor is still needed.
-pub data Branch { node: NodeId, situation: Situation, way_back: Anchor, holds_near: Bool }
+data Branch { node: NodeId, situation: Situation, way_back: Anchor, holds_near: Bool }
 
-pub data Decision { should_save: Bool, branches: List<Branch> }
+data Decision { should_save: Bool, branches: List<Branch> }
 
 type Outlook {
   // The gain from each time that this node is restored, in place of a restart and a replay.
@@ -50,15 +49,10 @@ type Outlook {
   gains: List<Gain> = [],
 }
 
-pub type Strategy {
-  pub readonly tree: Tree,
-  pub readonly slots: Size,
-  save_cost: Gain,
-  outlooks: List<Outlook>,
-}
+type Strategy { tree: Tree, slots: Size, save_cost: Gain, outlooks: List<Outlook> }
 
 // The cost of running the sequences separately has to fit in an Int.
-pub fn Strategy.new(take tree: Tree, slots: Size, costs: Costs) -> Strategy {
+fn Strategy.new(take tree: Tree, slots: Size, costs: Costs) -> Strategy {
   outlooks = tree.nodes.map(node => {
     avoided: Gain = costs.restart + node.run_cost - costs.restore
 
@@ -79,7 +73,7 @@ pub fn Strategy.new(take tree: Tree, slots: Size, costs: Costs) -> Strategy {
 }
 
 // Says what to do on arriving at a node.
-pub fn Strategy.decide(self, node: NodeId, situation: Situation) -> Decision {
+fn Strategy.decide(self, node: NodeId, situation: Situation) -> Decision {
   children = @tree.nodes[node].children
   if children.is_empty() { return Decision { should_save: false, branches: [] } }
 

@@ -1,12 +1,12 @@
 // Merges sequences into a tree. There's a node only where sequences part or one of them ends, since
 // a snapshot anywhere else would do better at the next such place.
 
-import ./snapwalk { Cost }
+part of snapwalk
 
-pub type NodeId = index of Tree.nodes
+type NodeId = index of Tree.nodes
 
 // A node stands for the state after the first `length` steps of the sequence `example`.
-pub data Node {
+data Node {
   example: Size,
   length: Size,
 
@@ -26,21 +26,21 @@ pub data Node {
 }
 
 // The root comes first, and each node comes after its parent. With no sequences, there's no root.
-pub data Tree { nodes: List<Node> }
+data Tree { nodes: List<Node> }
 
 // Some sequences, at least one, that share the steps up to their parent and one more.
-data Branch { members: List<Size>, parent: NodeId? }
+data Group { members: List<Size>, parent: NodeId? }
 
 // Each sequence's cost has to fit in an Int.
-pub fn merge<Step: Key + Copy + Owned>(
+fn merge<Step: Key + Copy + Owned>(
   sequences: [List<Step>],
   run_cost: pure fn(Step) -> Cost uses nothing,
 ) -> Tree {
-  var tree = Tree { nodes: [] }, branches = Deque<Branch>()
+  var tree = Tree { nodes: [] }, branches = Deque<Group>()
   if sequences.is_empty() { return tree }
 
-  branches.push_back(Branch { members: List.filled_by(sequences.size, i => i), parent: none })
-  while branches.pop_front() is some(Branch { members, parent }) {
+  branches.push_back(Group { members: List.filled_by(sequences.size, i => i), parent: none })
+  while branches.pop_front() is some(Group { members, parent }) {
     example = members[0]
     start = parent.map(id => tree.nodes[id].length) else 0
     length = shared_length(sequences, members, start)
@@ -59,7 +59,7 @@ pub fn merge<Step: Key + Copy + Owned>(
 
     longer = members.filter(member => sequences[member].size > length)
     for _, group in longer.group_by(member => sequences[member][length]) {
-      branches.push_back(Branch { members: group, parent: id })
+      branches.push_back(Group { members: group, parent: id })
     }
   }
 
@@ -80,7 +80,7 @@ fn shared_length<Step: Equal>(sequences: [List<Step>], members: [Size], start: S
 }
 
 // The nodes above this one, from the root down.
-pub fn Tree.ancestors(self, node: NodeId) -> List<NodeId> {
+fn Tree.ancestors(self, node: NodeId) -> List<NodeId> {
   var found = List<NodeId>(), at = node
   while @nodes[at].parent is some(parent) {
     found.push(parent)

@@ -1,8 +1,6 @@
 // Follows a strategy down its tree, and writes out the instructions.
 
-import ./snapwalk { Instruction }
-import ./strategy { Anchor, Situation, Strategy }
-import ./tree { NodeId }
+part of snapwalk
 
 // How the walk gets to a node: by running on from its parent, or by first going back to an anchor.
 type Approach = from_parent(NodeId) | from_anchor(Anchor)
@@ -10,7 +8,7 @@ type Approach = from_parent(NodeId) | from_anchor(Anchor)
 // The slots below `first_free_slot` hold snapshots that are needed after this visit.
 data Visit { node: NodeId, approach: Approach, situation: Situation, first_free_slot: Size }
 
-pub fn instructions<Step: Copy + Owned>(
+fn walk<Step: Copy + Owned>(
   strategy: Strategy,
   sequences: [List<Step>],
 ) -> List<Instruction<Step>> {
