@@ -5,6 +5,9 @@ part of snapwalk
 
 type NodeId = index of Tree.nodes
 
+// A tree has fewer than two nodes for each sequence, and a NodeId has 32 bits.
+const max_sequences = 1 << 31
+
 // A node stands for the state after the first `length` steps of the sequence `example`.
 data Node {
   example: Size,
@@ -26,51 +29,206 @@ data Node {
 }
 
 // The root comes first, and each node comes after its parent. With no sequences, there's no root.
-data Tree { nodes: List<Node> }
+type Tree { nodes: List<Node> }
+  claim is_linked(@nodes)
 
-// Some sequences, at least one, that share the steps up to their parent and one more.
-data Group { members: List<Size>, parent: NodeId? }
-
-// Each sequence's cost has to fit in an Int.
 fn merge<Step: Key + Copy + Owned>(
   sequences: [List<Step>],
   run_cost: pure fn(Step) -> Cost uses nothing,
 ) -> Tree {
-  var tree = Tree { nodes: [] }, branches = Deque<Group>()
-  if sequences.is_empty() { return tree }
+  proved require sequences.size <= max_sequences, each_cost_fits(sequences, run_cost)
+  claim never panics
+  claim terminates
+  claim is_tree_of(result.nodes, sequences), is_priced(result.nodes, sequences, run_cost)
 
-  branches.push_back(Group { members: List.filled_by(sequences.size, i => i), parent: none })
-  while branches.pop_front() is some(Group { members, parent }) {
-    example = members[0]
-    start = parent.map(id => tree.nodes[id].length) else 0
-    length = shared_length(sequences, members, start)
-    cost_before = parent.map(id => tree.nodes[id].run_cost) else 0
-    tree.nodes.push(Node {
-      example,
-      length,
-      run_cost: cost_before + sequences[example][start..length].sum(run_cost),
-      ends: members.filter(member => sequences[member].size == length),
-      parent,
-      depth: parent.map(id => tree.nodes[id].depth + 1) else 0,
-    })
+  if sequences.is_empty() { return Tree { nodes: [] } }
 
-    id = NodeId.at(tree.nodes, tree.nodes.size - 1)
-    if parent is some(above) { tree.nodes[above].children.push(id) }
+  // A node's members are the sequences that pass through it. They're kept until it's been split.
+  everyone: List<Size> = List.filled_by(sequences.size, i => i)
+  proof has_everyone(everyone, sequences)
+  var nodes: List<Node> = [new_node(sequences, everyone, 0, 0, run_cost)]
+  var members_of: List<List<Size>> = [everyone], at = 0
+  proof starts_merging(nodes, members_of, sequences)
+  while at < nodes.size {
+    invariant 0 <= at <= nodes.size and members_of.size == nodes.size
+    invariant is_linked(nodes) and is_priced(nodes, sequences, run_cost)
+    invariant is_merged_up_to(at, nodes, members_of, sequences)
+    invariant nodes.size + members_of.sum(members => most_nodes_below(members)) < 2 * sequences.size
+    decreases 2 * sequences.size - at
 
-    longer = members.filter(member => sequences[member].size > length)
-    for _, group in longer.group_by(member => sequences[member][length]) {
-      branches.push_back(Group { members: group, parent: id })
+    spec nodes_before = nodes
+    spec members_before = members_of
+    proof is_ready_to_split(at, nodes, members_of, sequences)
+    prove members_of.sum(members => most_nodes_below(members)) >= 0
+    groups = split(sequences, nodes[at], replace(edit members_of[at], []))
+    children = new_children(sequences, nodes[at], NodeId(at), groups, run_cost)
+    spec new_groups = groups
+    spec new_nodes = children
+    members_of.append(groups)
+
+    first = nodes.size
+    prove members_of.sum(members => most_nodes_below(members)) >= 0
+    prove first + children.size < 2 * sequences.size
+    nodes[at].children = List.filled_by(children.size, i => NodeId(first + i))
+    nodes.append(children)
+    proof {
+      prove is_grafted(at, nodes_before, new_nodes, nodes)
+      graft_keeps_links(at, nodes_before, new_nodes, nodes)
+      graft_keeps_prices(at, nodes_before, new_nodes, nodes, sequences, run_cost)
+      graft_merges_one_more(
+        at, nodes_before, members_before, new_nodes, new_groups, nodes, members_of, sequences,
+      )
     }
+
+    at += 1
   }
 
-  tree
+  proof ends_merging(nodes, members_of, sequences)
+  Tree { nodes }
+}
+
+// Groups the members that go on past a node by their next step.
+fn split<Step: Key + Copy + Owned>(
+  sequences: [List<Step>],
+  node: Node,
+  members: [Size],
+) -> List<List<Size>> {
+  proved require is_node_for(node, members, sequences)
+  claim never panics
+  claim terminates
+  claim are_groups_after(opening(node, sequences), result, sequences)
+  claim result.size + result.sum(group => most_nodes_below(group)) <= most_nodes_below(members)
+
+  spec steps = opening(node, sequences)
+  proof members_start_with(members, steps, sequences)
+  longer = members.filter(member => sequences[member].size > node.length)
+  by_step = longer.group_by(member => sequences[member][node.length])
+  groups = by_step.values()
+  proof {
+    next = by_step.keys()
+    prove every i, group in groups {
+      group == longer.filter(member => sequences[member][node.length] == next[i])
+    }
+
+    prove every group in groups { group.size > 0 }
+    prove every i, group in groups { are_members(group, steps + [next[i]], sequences) } by {
+      narrows_members(members, steps, next[i], longer, group, sequences)
+    }
+
+    prove every j in 0..next.size {
+      every i in 0..j { next[i] != next[j] }
+    }
+
+    prove every member in longer { next.has(sequences[member][node.length]) }
+    makes_groups(members, steps, next, groups, sequences)
+
+    groups_are_apart(longer, node.length, next, groups, sequences)
+    prove groups.size + groups.sum(group => most_nodes_below(group))
+      == 2 * groups.sum(group => group.size) - groups.size
+    prove longer.size < members.size or groups.size >= 2
+  }
+
+  groups
+}
+
+fn new_children<Step: Key + Copy + Owned>(
+  sequences: [List<Step>],
+  parent: Node,
+  id: NodeId,
+  groups: [List<Size>],
+  run_cost: pure fn(Step) -> Cost uses nothing,
+) -> List<Node> {
+  spec steps = opening(parent, sequences)
+  proved require is_sound(parent, sequences), parent.depth <= Int(id)
+  proved require are_groups_after(steps, groups, sequences)
+  proved require each_cost_fits(sequences, run_cost),
+    parent.run_cost == steps.sum(step => run_cost(step))
+  claim never panics
+  claim terminates
+  claim result.size == groups.size
+  claim every child in result { is_new_child(child, parent, id) }
+  claim is_priced(result, sequences, run_cost)
+  claim every i, child in result { is_node_for(child, groups[i], sequences) }
+
+  var children = List<Node>()
+  for at, group in groups {
+    invariant children.size == at
+    invariant every child in children { is_new_child(child, parent, id) }
+    invariant is_priced(children, sequences, run_cost)
+    invariant every i, child in children { is_node_for(child, groups[i], sequences) }
+
+    prove is_group_after(steps, group, sequences)
+    proof adds_a_step(sequences[group[0]], parent.length, run_cost)
+    cost = parent.run_cost + run_cost(sequences[group[0]][parent.length])
+    node = new_node(sequences, group, parent.length + 1, cost, run_cost)
+    children.push(Node { ..node, parent: id, depth: parent.depth + 1 })
+  }
+
+  children
+}
+
+// The members are all the sequences with some opening, which has `start` steps and costs so much.
+fn new_node<Step: Key + Copy + Owned>(
+  sequences: [List<Step>],
+  members: [Size],
+  start: Size,
+  cost_so_far: Cost,
+  run_cost: pure fn(Step) -> Cost uses nothing,
+) -> Node {
+  proved require members.size > 0
+    and members[0] < sequences.size
+    and start <= sequences[members[0]].size
+  proved require are_members(members, sequences[members[0]][..start], sequences)
+  proved require each_cost_fits(sequences, run_cost)
+  proved require cost_so_far == sequences[members[0]][..start].sum(step => run_cost(step))
+  claim never panics
+  claim terminates
+  claim is_node_for(result, members, sequences)
+  claim result.run_cost == opening(result, sequences).sum(step => run_cost(step))
+  claim result.length >= start and result.run_cost >= cost_so_far
+  claim result.parent is none and result.depth == 0 and result.children.is_empty()
+
+  example = members[0]
+  proof members_start_with(members, sequences[example][..start], sequences)
+  length = shared_length(sequences, members, start)
+  proof keeps_members(members, sequences[example][..start], sequences[example][..length], sequences)
+
+  var cost = cost_so_far
+  for at in start..length {
+    invariant cost >= cost_so_far and cost == sequences[example][..at].sum(step => run_cost(step))
+
+    proof adds_a_step(sequences[example], at, run_cost)
+    cost += run_cost(sequences[example][at])
+  }
+
+  ends = members.filter(member => sequences[member].size == length)
+  proof finds_ends(members, sequences[example][..length], ends, sequences)
+  Node { example, length, run_cost: cost, ends, parent: none, depth: 0 }
 }
 
 // Counts the opening steps that all the members share, given that they share the first `start`.
-fn shared_length<Step: Equal>(sequences: [List<Step>], members: [Size], start: Size) -> Size {
+fn shared_length<Step: Key + Copy + Owned>(
+  sequences: [List<Step>],
+  members: [Size],
+  start: Size,
+) -> Size {
+  proved require members.size > 0 and every member in members { member < sequences.size }
+  proved require every member in members {
+    agree_up_to(start, sequences[members[0]], sequences[member])
+  }
+
+  claim never panics
+  claim terminates
+  claim result >= start and is_fork(members, result, sequences)
+  claim every member in members {
+    agree_up_to(result, sequences[members[0]], sequences[member])
+  }
+
   // This goes a step at a time, and not a member at a time, so that it never reads past the fork.
   example = sequences[members[0]]
   for at in start..example.size {
+    invariant every member in members { agree_up_to(at, example, sequences[member]) }
+
     if members.any(member => at == sequences[member].size or sequences[member][at] != example[at]) {
       return at
     }

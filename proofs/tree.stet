@@ -1,0 +1,614 @@
+// Says what makes a tree the tree of some sequences, and proves that `merge` builds one.
+
+part of snapwalk
+
+// The steps that lead to a node.
+spec fn opening<Step: Key + Copy + Owned>(node: Node, sequences: [List<Step>]) -> [Step] {
+  if node.example < sequences.size and node.length <= sequences[node.example].size {
+    sequences[node.example][..node.length]
+  } else {
+    []
+  }
+}
+
+// Whether parents and children agree. This is all that a strategy needs to know of a tree.
+spec fn is_linked(nodes: [Node]) -> Bool {
+  opaque
+  every at in 0..nodes.size { is_linked_at(nodes, at) }
+}
+
+spec fn is_linked_at(nodes: [Node], at: Int) -> Bool {
+  require 0 <= at < nodes.size
+
+  node = nodes[at]
+  node.depth <= at
+    and (if node.parent is some(parent) {
+      Int(parent) < at and is_below(node, nodes[Int(parent)])
+    } else {
+      at == 0
+    })
+    and every i, child in node.children {
+      at < Int(child) < nodes.size
+        and Int(child) == Int(node.children[0]) + i
+        and nodes[Int(child)].parent is some(parent)
+        and Int(parent) == at
+    }
+}
+
+spec fn is_below(child: Node, parent: Node) -> Bool {
+  child.depth == parent.depth + 1
+    and child.length > parent.length
+    and child.run_cost >= parent.run_cost
+}
+
+// Whether every sequence starts at the root, and goes down by just one way to where it ends.
+spec fn is_tree_of<Step: Key + Copy + Owned>(nodes: [Node], sequences: [List<Step>]) -> Bool {
+  opaque
+  has_root(nodes, sequences) and every node in nodes {
+    is_sound(node, sequences) and is_split(node, nodes, sequences)
+  }
+}
+
+spec fn has_root<Step: Key + Copy + Owned>(nodes: [Node], sequences: [List<Step>]) -> Bool {
+  if nodes.size == 0 { return sequences.size == 0 }
+  sequences.size > 0
+    and every sequence in sequences { opening(nodes[0], sequences).is_prefix_of(sequence) }
+}
+
+// Whether a node has an opening, and lists each sequence that ends there once.
+spec fn is_sound<Step: Key + Copy + Owned>(node: Node, sequences: [List<Step>]) -> Bool {
+  node.example < sequences.size
+    and node.length <= sequences[node.example].size
+    and are_ends(node.ends, opening(node, sequences), sequences)
+}
+
+spec fn are_ends<Step: Key + Copy + Owned>(
+  ends: [Size],
+  steps: [Step],
+  sequences: [List<Step>],
+) -> Bool {
+  opaque
+  every index: Size {
+    ends.count_of(index) == Int(index < sequences.size and sequences[index] == steps)
+  }
+}
+
+spec fn opening_at<Step: Key + Copy + Owned>(
+  id: NodeId,
+  nodes: [Node],
+  sequences: [List<Step>],
+) -> [Step] {
+  if Int(id) < nodes.size { opening(nodes[Int(id)], sequences) } else { [] }
+}
+
+// Whether each child goes on by a different step, and no sequence goes on by any other.
+spec fn is_split<Step: Key + Copy + Owned>(
+  node: Node,
+  nodes: [Node],
+  sequences: [List<Step>],
+) -> Bool {
+  opaque
+  steps = opening(node, sequences)
+  (every child in node.children { goes_past(steps, opening_at(child, nodes, sequences)) })
+    and (every j in 0..node.children.size {
+      every i in 0..j {
+        opening_at(node.children[i], nodes, sequences).get(steps.size)
+          != opening_at(node.children[j], nodes, sequences).get(steps.size)
+      }
+    })
+    and every sequence in sequences {
+      if goes_past(steps, sequence) {
+        any child in node.children { opening_at(child, nodes, sequences).is_prefix_of(sequence) }
+      }
+    }
+}
+
+spec fn goes_past<Step: Key + Copy + Owned>(steps: [Step], longer: [Step]) -> Bool {
+  steps.size < longer.size and steps.is_prefix_of(longer)
+}
+
+spec fn is_priced<Step: Key + Copy + Owned>(
+  nodes: [Node],
+  sequences: [List<Step>],
+  run_cost: pure fn(Step) -> Cost uses nothing,
+) -> Bool {
+  every node in nodes {
+    node.run_cost == opening(node, sequences).sum(step => run_cost(step))
+  }
+}
+
+spec fn each_cost_fits<Step: Key + Copy + Owned>(
+  sequences: [List<Step>],
+  run_cost: pure fn(Step) -> Cost uses nothing,
+) -> Bool {
+  every sequence in sequences { sequence.sum(step => run_cost(step)) <= Int.max_value() }
+}
+
+proof fn each_cost_is_part_of_the_total<Step: Key + Copy + Owned>(
+  sequences: [List<Step>],
+  costs: Costs,
+  run_cost: pure fn(Step) -> Cost uses nothing,
+) {
+  require meaning.separate_cost(sequences, costs, run_cost) <= Int.max_value()
+  claim each_cost_fits(sequences, run_cost)
+}
+
+proof fn adds_a_step<Step: Key + Copy + Owned>(
+  steps: [Step],
+  at: Int,
+  run_cost: pure fn(Step) -> Cost uses nothing,
+) {
+  require 0 <= at < steps.size
+  claim steps[..at + 1].sum(step => run_cost(step))
+    == steps[..at].sum(step => run_cost(step)) + run_cost(steps[at])
+  claim steps[..at + 1].sum(step => run_cost(step)) <= steps.sum(step => run_cost(step))
+}
+
+// The members of one node.
+
+// Whether `members` lists each sequence that starts with these steps once, and no others.
+spec fn are_members<Step: Key + Copy + Owned>(
+  members: [Size],
+  steps: [Step],
+  sequences: [List<Step>],
+) -> Bool {
+  opaque
+  every index: Size {
+    members.count_of(index) == Int(index < sequences.size and steps.is_prefix_of(sequences[index]))
+  }
+}
+
+spec fn agree_up_to<Step: Key + Copy + Owned>(length: Int, a: [Step], b: [Step]) -> Bool {
+  0 <= length <= a.size and a[..length].is_prefix_of(b)
+}
+
+// Whether one of the members ends after this many steps, or two of them part there.
+spec fn is_fork<Step: Key + Copy + Owned>(
+  members: [Size],
+  length: Int,
+  sequences: [List<Step>],
+) -> Bool {
+  any member in members {
+    member < sequences.size
+      and members[0] < sequences.size
+      and (sequences[member].size == length
+        or sequences[member].get(length) != sequences[members[0]].get(length))
+  }
+}
+
+spec fn is_node_for<Step: Key + Copy + Owned>(
+  node: Node,
+  members: [Size],
+  sequences: [List<Step>],
+) -> Bool {
+  members.size > 0
+    and node.example == members[0]
+    and is_sound(node, sequences)
+    and are_members(members, opening(node, sequences), sequences)
+    and is_fork(members, node.length, sequences)
+}
+
+spec fn most_nodes_below(members: [Size]) -> Int { max(2 * members.size - 2, 0) }
+
+proof fn has_everyone<Step: Key + Copy + Owned>(members: [Size], sequences: [List<Step>]) {
+  require members.size == sequences.size, every i, member in members { member == i }
+  claim are_members(members, [], sequences)
+
+  prove every index: Size { members.count_of(index) == Int(index < members.size) } by {
+    counts_up(members, index)
+  }
+}
+
+proof fn counts_up(numbers: [Size], number: Size) {
+  require every i, each in numbers { each == i }
+  claim numbers.count_of(number) == Int(number < numbers.size)
+}
+
+proof fn members_start_with<Step: Key + Copy + Owned>(
+  members: [Size],
+  steps: [Step],
+  sequences: [List<Step>],
+) {
+  require are_members(members, steps, sequences)
+  claim every member in members {
+    member < sequences.size and steps.is_prefix_of(sequences[member])
+  } by {
+    count_of_positive(members, member)
+  }
+
+  claim every index: Size {
+    if index < sequences.size and steps.is_prefix_of(sequences[index]) { members.has(index) }
+  } by {
+    count_of_positive(members, index)
+  }
+}
+
+proof fn keeps_members<Step: Key + Copy + Owned>(
+  members: [Size],
+  steps: [Step],
+  more: [Step],
+  sequences: [List<Step>],
+) {
+  require are_members(members, steps, sequences), steps.is_prefix_of(more)
+  require every member in members {
+    member < sequences.size and more.is_prefix_of(sequences[member])
+  }
+
+  claim are_members(members, more, sequences)
+
+  members_start_with(members, steps, sequences)
+  prove every index: Size {
+    members.count_of(index) == Int(index < sequences.size and more.is_prefix_of(sequences[index]))
+  }
+}
+
+proof fn counts_after_filter(numbers: [Size], keep: fn(Size) -> Bool) {
+  claim every number: Size {
+    numbers.filter(keep).count_of(number) == if keep(number) { numbers.count_of(number) } else { 0 }
+  }
+}
+
+proof fn finds_ends<Step: Key + Copy + Owned>(
+  members: [Size],
+  steps: [Step],
+  ends: [Size],
+  sequences: [List<Step>],
+) {
+  require are_members(members, steps, sequences)
+  require ends
+    == members.filter(member => member < sequences.size and sequences[member].size == steps.size)
+  claim are_ends(ends, steps, sequences)
+
+  counts_after_filter(
+    members,
+    member => member < sequences.size and sequences[member].size == steps.size,
+  )
+}
+
+// Splitting a node's members by their next step.
+
+spec fn is_group_after<Step: Key + Copy + Owned>(
+  steps: [Step],
+  group: [Size],
+  sequences: [List<Step>],
+) -> Bool {
+  group.size > 0
+    and group[0] < sequences.size
+    and goes_past(steps, sequences[group[0]])
+    and are_members(group, sequences[group[0]][..steps.size + 1], sequences)
+}
+
+spec fn are_groups_after<Step: Key + Copy + Owned>(
+  steps: [Step],
+  groups: [List<Size>],
+  sequences: [List<Step>],
+) -> Bool {
+  (every group in groups { is_group_after(steps, group, sequences) })
+    and (every j in 0..groups.size {
+      every i in 0..j {
+        sequences[groups[i][0]][steps.size] != sequences[groups[j][0]][steps.size]
+      }
+    })
+    and every index in 0..sequences.size {
+      if goes_past(steps, sequences[index]) {
+        any group in groups { group.has(index) }
+      }
+    }
+}
+
+spec fn has_step<Step: Key + Copy + Owned>(
+  member: Size,
+  at: Int,
+  step: Step,
+  sequences: [List<Step>],
+) -> Bool {
+  member < sequences.size and sequences[member].get(at) == step
+}
+
+proof fn narrows_members<Step: Key + Copy + Owned>(
+  members: [Size],
+  steps: [Step],
+  next: Step,
+  longer: [Size],
+  group: [Size],
+  sequences: [List<Step>],
+) {
+  require are_members(members, steps, sequences)
+  require longer
+    == members.filter(member => member < sequences.size and sequences[member].size > steps.size)
+  require group == longer.filter(member => has_step(member, steps.size, next, sequences))
+  claim are_members(group, steps + [next], sequences)
+
+  counts_after_filter(
+    members,
+    member => member < sequences.size and sequences[member].size > steps.size,
+  )
+  counts_after_filter(longer, member => has_step(member, steps.size, next, sequences))
+  prove every sequence in sequences {
+    (steps + [next]).is_prefix_of(sequence)
+      == (steps.is_prefix_of(sequence) and sequence.get(steps.size) == next)
+  }
+}
+
+proof fn makes_groups<Step: Key + Copy + Owned>(
+  members: [Size],
+  steps: [Step],
+  next: [Step],
+  groups: [List<Size>],
+  sequences: [List<Step>],
+) {
+  require are_members(members, steps, sequences), next.size == groups.size
+  require every i, group in groups {
+    group.size > 0 and are_members(group, steps + [next[i]], sequences)
+  }
+
+  require every j in 0..next.size {
+    every i in 0..j { next[i] != next[j] }
+  }
+
+  require every member in members {
+    if member < sequences.size and sequences[member].size > steps.size {
+      any group in groups { group.has(member) }
+    }
+  }
+
+  claim are_groups_after(steps, groups, sequences)
+
+  members_start_with(members, steps, sequences)
+  prove every i, group in groups {
+    is_group_after(steps, group, sequences) and sequences[group[0]][steps.size] == next[i]
+  } by {
+    members_start_with(group, steps + [next[i]], sequences)
+    prove sequences[group[0]][..steps.size + 1] == steps + [next[i]]
+  }
+}
+
+proof fn groups_are_apart<Step: Key + Copy + Owned>(
+  members: [Size],
+  length: Int,
+  next: [Step],
+  groups: [List<Size>],
+  sequences: [List<Step>],
+) {
+  require next.size == groups.size
+  require every i, group in groups {
+    group == members.filter(member => has_step(member, length, next[i], sequences))
+  }
+
+  require every j in 0..next.size {
+    every i in 0..j { next[i] != next[j] }
+  }
+
+  claim groups.sum(group => group.size) <= members.size
+  decreases groups.size
+
+  if groups.size > 0 {
+    last = groups.size - 1
+    final = next[last]
+    rest = members.filter(member => not has_step(member, length, final, sequences))
+    prove rest.size + groups[last].size == members.size
+    prove every i in 0..last {
+      groups[i] == rest.filter(member => has_step(member, length, next[i], sequences))
+    } by {
+      step = next[i]
+      filters_within(
+        members,
+        member => not has_step(member, length, final, sequences),
+        member => has_step(member, length, step, sequences),
+      )
+    }
+
+    groups_are_apart(rest, length, next[..last], groups[..last], sequences)
+  }
+}
+
+proof fn filters_within(numbers: [Size], wide: fn(Size) -> Bool, narrow: fn(Size) -> Bool) {
+  require every number in numbers { wide(number) or not narrow(number) }
+  claim numbers.filter(wide).filter(narrow) == numbers.filter(narrow)
+}
+
+// The loop in `merge`.
+
+// Whether the nodes before `done` have been split, and the rest are waiting with their members.
+spec fn is_merged_up_to<Step: Key + Copy + Owned>(
+  done: Int,
+  nodes: [Node],
+  members_of: [List<Size>],
+  sequences: [List<Step>],
+) -> Bool {
+  opaque
+  members_of.size == nodes.size and has_root(nodes, sequences) and every at, node in nodes {
+    if at < done {
+      is_sound(node, sequences) and is_split(node, nodes, sequences)
+    } else {
+      is_node_for(node, members_of[at], sequences)
+    }
+  }
+}
+
+spec fn is_new_child(child: Node, parent: Node, id: NodeId) -> Bool {
+  child.parent == id and is_below(child, parent) and child.children.is_empty()
+}
+
+// Whether `after` is `before` with some children added to one node.
+spec fn is_grafted(at: Int, before: [Node], children: [Node], after: [Node]) -> Bool {
+  0 <= at < before.size
+    and after.size == before.size + children.size
+    and (every i, node in before { i == at or after[i] == node })
+    and after[at] == Node { ..before[at], children: after[at].children }
+    and after[at].children.size == children.size
+    and (every i, id in after[at].children { Int(id) == before.size + i })
+    and every i in before.size..after.size { after[i] == children[i - before.size] }
+}
+
+proof fn starts_merging<Step: Key + Copy + Owned>(
+  nodes: [Node],
+  members_of: [List<Size>],
+  sequences: [List<Step>],
+) {
+  require nodes.size == 1, members_of.size == 1, is_node_for(nodes[0], members_of[0], sequences)
+  require nodes[0].parent is none, nodes[0].depth == 0, nodes[0].children.is_empty()
+  require are_members(members_of[0], [], sequences)
+  claim is_linked(nodes), is_merged_up_to(0, nodes, members_of, sequences)
+
+  members_start_with(members_of[0], [], sequences)
+  members_start_with(members_of[0], opening(nodes[0], sequences), sequences)
+  prove every index in 0..sequences.size { members_of[0].has(index) }
+  prove has_root(nodes, sequences)
+}
+
+proof fn is_ready_to_split<Step: Key + Copy + Owned>(
+  at: Int,
+  nodes: [Node],
+  members_of: [List<Size>],
+  sequences: [List<Step>],
+) {
+  require 0 <= at < nodes.size,
+    members_of.size == nodes.size,
+    is_linked(nodes),
+    is_merged_up_to(at, nodes, members_of, sequences)
+  claim is_node_for(nodes[at], members_of[at], sequences), nodes[at].depth <= at
+}
+
+proof fn graft_keeps_links(at: Int, before: [Node], children: [Node], after: [Node]) {
+  require is_grafted(at, before, children, after), is_linked(before), at < 1 << 32
+  require every child in children { is_new_child(child, before[at], NodeId(at)) }
+  claim is_linked(after)
+
+  prove every i, node in before {
+    after[i].parent == node.parent
+      and after[i].depth == node.depth
+      and after[i].length == node.length
+      and after[i].run_cost == node.run_cost
+  }
+
+  prove every i in 0..after.size { is_linked_at(after, i) } by {
+    prove is_linked_at(before, at)
+    if i < before.size { prove is_linked_at(before, i) }
+    cases i == at, i < before.size
+  }
+}
+
+proof fn graft_keeps_prices<Step: Key + Copy + Owned>(
+  at: Int,
+  before: [Node],
+  children: [Node],
+  after: [Node],
+  sequences: [List<Step>],
+  run_cost: pure fn(Step) -> Cost uses nothing,
+) {
+  require is_grafted(at, before, children, after)
+  require is_priced(before, sequences, run_cost), is_priced(children, sequences, run_cost)
+  claim is_priced(after, sequences, run_cost)
+}
+
+proof fn groups_split<Step: Key + Copy + Owned>(
+  node: Node,
+  groups: [List<Size>],
+  children: [Node],
+  nodes: [Node],
+  sequences: [List<Step>],
+) {
+  steps = opening(node, sequences)
+
+  require are_groups_after(steps, groups, sequences),
+    children.size == groups.size,
+    node.children.size == groups.size
+  require every i, child in children {
+    is_node_for(child, groups[i], sequences)
+      and child.length > steps.size
+      and opening_at(node.children[i], nodes, sequences) == opening(child, sequences)
+  }
+
+  claim is_split(node, nodes, sequences)
+
+  prove every i, child in node.children {
+    way = opening_at(child, nodes, sequences)
+    goes_past(steps, way) and way.get(steps.size) == sequences[groups[i][0]][steps.size]
+  }
+
+  prove every i, group in groups {
+    every member in group {
+      member < sequences.size
+        and opening_at(node.children[i], nodes, sequences).is_prefix_of(sequences[member])
+    }
+  } by {
+    members_start_with(group, opening(children[i], sequences), sequences)
+  }
+
+  prove every index in 0..sequences.size {
+    if goes_past(steps, sequences[index]) {
+      any child in node.children {
+        opening_at(child, nodes, sequences).is_prefix_of(sequences[index])
+      }
+    }
+  }
+
+  unfold is_split(node, nodes, sequences)
+}
+
+proof fn stays_split<Step: Key + Copy + Owned>(
+  node: Node,
+  before: [Node],
+  after: [Node],
+  sequences: [List<Step>],
+) {
+  require is_split(node, before, sequences)
+  require every child in node.children {
+    opening_at(child, before, sequences) == opening_at(child, after, sequences)
+  }
+
+  claim is_split(node, after, sequences)
+
+  unfold is_split(node, before, sequences)
+  unfold is_split(node, after, sequences)
+}
+
+proof fn graft_merges_one_more<Step: Key + Copy + Owned>(
+  at: Int,
+  before: [Node],
+  members_before: [List<Size>],
+  children: [Node],
+  groups: [List<Size>],
+  after: [Node],
+  members_after: [List<Size>],
+  sequences: [List<Step>],
+) {
+  require is_grafted(at, before, children, after), is_linked(before)
+  require members_before.size == before.size, is_merged_up_to(at, before, members_before, sequences)
+  require are_groups_after(opening(before[at], sequences), groups, sequences),
+    children.size == groups.size
+  require every i, child in children {
+    is_node_for(child, groups[i], sequences) and child.length > before[at].length
+  }
+
+  require members_after == members_before.with_item_at(at, []) + groups
+  claim is_merged_up_to(at + 1, after, members_after, sequences)
+
+  prove every i, node in before { opening(after[i], sequences) == opening(node, sequences) }
+  prove has_root(after, sequences)
+  prove every i in 0..at {
+    is_sound(after[i], sequences) and is_split(after[i], after, sequences)
+  } by {
+    prove is_linked_at(before, i)
+    prove is_split(before[i], before, sequences)
+    stays_split(before[i], before, after, sequences)
+  }
+
+  prove is_node_for(before[at], members_before[at], sequences)
+
+  groups_split(after[at], groups, children, after, sequences)
+  prove is_sound(after[at], sequences) and is_split(after[at], after, sequences)
+  prove every i in at + 1..after.size { is_node_for(after[i], members_after[i], sequences) } by {
+    cases i < before.size
+  }
+}
+
+proof fn ends_merging<Step: Key + Copy + Owned>(
+  nodes: [Node],
+  members_of: [List<Size>],
+  sequences: [List<Step>],
+) {
+  require is_merged_up_to(nodes.size, nodes, members_of, sequences)
+  claim is_tree_of(nodes, sequences)
+}
