@@ -11,7 +11,7 @@ import ./meaning
 // These are parts, and not modules, so that their functions stay private. A `proved require` on a
 // `pub` one would have to be proved again by every program that imports this package.
 part tree, strategy, walk
-part proofs/tree
+part proofs/tree, proofs/gains, proofs/strategy, proofs/shares
 
 // A cost, in whatever unit you like, such as milliseconds.
 pub type Cost = Int where it >= 0
@@ -70,7 +70,7 @@ pub fn plan<Step: Key + Copy + Owned>(
   costs: Costs,
   run_cost: pure fn(Step) -> Cost uses nothing,
 ) -> Plan<Step> fails CostOverflow {
-  require sequences.size <= max_sequences
+  require sequences.size <= max_sequences, sequences.sum(sequence => sequence.size) <= max_steps
   spec separately = meaning.separate_cost(sequences, costs, run_cost)
   claim fails == (separately > Int.max_value())
   claim if succeeds {
@@ -91,7 +91,9 @@ pub fn plan<Step: Key + Copy + Owned>(
   separate_cost = cost_of_separate_runs(sequences, costs, run_cost) else fail CostOverflow {}
 
   proof each_cost_is_part_of_the_total(sequences, costs, run_cost)
-  strategy = Strategy.new(merge(sequences, run_cost), slots, costs)
+  tree = merge(sequences, run_cost)
+  proof baselines_fit(tree, sequences, costs, run_cost)
+  strategy = Strategy.new(tree, slots, costs)
   instructions = walk(strategy, sequences)
   slots_used = count_slots(instructions)
 

@@ -15,6 +15,7 @@ type Gain = i128
 // These leave 63 bits for a cost, 40 for a count of steps and 24 for a count of saves.
 const cost_weight: Gain = 1 << 64
 const step_weight: Gain = 1 << 24
+const max_steps = (1 << 40) - 1
 
 // The node whose snapshot to restore, or none to restart.
 type Anchor = NodeId?
@@ -29,8 +30,9 @@ data Situation { anchor: Anchor, free_slots: Size, owns_anchor: Bool = false }
 data Anchors { near: NodeId?, far: Anchor, free_slots: Size }
 
 // How a fork's branches are walked. First come those that go back to the near anchor. Then comes
-// the *heir*, which inherits that anchor's slot, and then those that go back to the far one.
-data Arrangement { anchors: Anchors, heir: NodeId, gain: Gain }
+// the *heir*, which inherits that anchor's slot, and then those that go back to the far one. `heir`
+// is a position among the fork's children.
+data Arrangement { anchors: Anchors, heir: Size, gain: Gain }
 
 // A branch to walk, and where to go back to for the next one. While `holds_near` is true, the
 // fork's near anchor is still needed.
@@ -45,28 +47,44 @@ type Outlook {
   // This many slots are enough to keep every fork from here down for as long as it's needed.
   useful_slots: Size = 0,
 
-  // See `Strategy.situations` for the order.
+  // See `Strategy.table_for` for the order.
   gains: List<Gain> = [],
 }
 
-type Strategy { tree: Tree, slots: Size, save_cost: Gain, outlooks: List<Outlook> }
+type Strategy { tree: Tree, slots: Size, costs: Costs, outlooks: List<Outlook> }
 
-// The cost of running the sequences separately has to fit in an Int.
 fn Strategy.new(take tree: Tree, slots: Size, costs: Costs) -> Strategy {
-  outlooks = tree.nodes.map(node => {
-    avoided: Gain = costs.restart + node.run_cost - costs.restore
+  proved require tree.gains_fit(costs)
+  claim never panics
+  claim terminates
+  claim result.tree == tree and result.slots == slots and result.costs == costs
+  claim result.is_known_from(0)
+
+  spec given = tree
+  var outlooks = List<Outlook>()
+  for id: NodeId, node in tree.nodes {
+    invariant outlooks.size == Int(id)
+    invariant every i, outlook in outlooks {
+      outlook.head_start == tree.head_start(costs, NodeId(i))
+    }
+
+    proof tree.reach_fits(costs, id)
+    avoided = i128(costs.restart) + node.run_cost - costs.restore
 
     // A snapshot that's slower than a replay gains nothing, so it's never saved.
-    Outlook { head_start: max(avoided * cost_weight + node.length * step_weight, 0) }
-  })
+    outlooks.push(Outlook { head_start: max(avoided * cost_weight + node.length * step_weight, 0) })
+  }
 
-  save_cost = i128(costs.save) * cost_weight + 1
-  var strategy = Strategy { tree, slots, save_cost, outlooks }
+  var strategy = Strategy { tree, slots, costs, outlooks }
   for at in reverse 0..strategy.outlooks.size {
+    invariant strategy.tree == given and strategy.slots == slots and strategy.costs == costs
+    invariant strategy.is_known_from(at)
+
+    proof given.links_of(NodeId(at))
     node = NodeId.at(strategy.tree.nodes, at)
     strategy.outlooks[at].useful_slots = strategy.count_useful_slots(node)
-    strategy.outlooks[at].gains =
-      strategy.situations(node).map(situation => strategy.best_arrangement(node, situation).gain)
+    prove strategy.is_known_from(at + 1)
+    strategy.outlooks[at].gains = strategy.table_for(node)
   }
 
   strategy
@@ -74,60 +92,157 @@ fn Strategy.new(take tree: Tree, slots: Size, costs: Costs) -> Strategy {
 
 // Says what to do on arriving at a node.
 fn Strategy.decide(self, node: NodeId, situation: Situation) -> Decision {
+  proved require @is_known_from(0), @tree.can_arrive(node, situation, @slots)
+  claim never panics
+  claim terminates
+  claim @tree.is_decision(@costs, node, situation, result)
+
   children = @tree.nodes[node].children
+  proof @tree.links_of(node)
   if children.is_empty() { return Decision { should_save: false, branches: [] } }
 
   Arrangement { anchors, heir, .. } = @best_arrangement(node, situation)
-  others = children.filter(child => child != heir).map(child => @side_branch(child, anchors))
-  Decision {
-    should_save: anchors.near == node,
-    branches: others.filter(branch => branch.holds_near)
-      + [@heir_branch(heir, anchors)]
-      + others.filter(branch => not branch.holds_near),
+  Decision { should_save: anchors.near == node, branches: @branches_in_order(node, anchors, heir) }
+}
+
+fn Strategy.branches_in_order(self, node: NodeId, anchors: Anchors, heir: Size) -> List<Branch> {
+  proved require @can_arrange(node, anchors), heir < @tree.nodes[node].children.size
+  claim never panics
+  claim terminates
+  claim are_branches_of(@tree.nodes[node].children, result)
+  claim @tree.are_in_order(anchors, result)
+  claim result.sum(branch => @tree.branch_gain(@costs, branch))
+      - @tree.head_start(@costs, anchors.far)
+    == @tree.gain_with_heir(@costs, node, anchors, heir)
+
+  children = @tree.nodes[node].children
+  proof {
+    @tree.links_of(node)
+    @tree.above_children(anchors.near, node)
+    @tree.above_children(anchors.far, node)
   }
+
+  var branches = List<Branch>(), later = List<Branch>()
+  for at, child in children {
+    invariant every branch in branches { is_near_branch(branch, anchors) }
+    invariant every branch in later { is_far_branch(branch, anchors) }
+    invariant every id: NodeId {
+      branches.count(branch => branch.node == id)
+          + later.count(branch => branch.node == id)
+          + Int(heir < at and children[heir] == id)
+        == children[..at].count(each => each == id)
+    }
+
+    invariant branches.sum(branch => @tree.branch_gain(@costs, branch))
+        + later.sum(branch => @tree.branch_gain(@costs, branch))
+        + (if heir < at { @tree.side_gain(@costs, children[heir], anchors) } else { 0 })
+      == children[..at].sum(each => @tree.side_gain(@costs, each, anchors))
+
+    if at == heir { continue }
+    branch = @side_branch(child, anchors)
+    if branch.holds_near { branches.push(branch) } else { later.push(branch) }
+  }
+
+  branches.push(@heir_branch(children[heir], anchors))
+  branches.append(later)
+  branches
 }
 
 // The branch that needs the most slots can go last, and the others need one more for this fork.
 fn Strategy.count_useful_slots(self, node: NodeId) -> Size {
-  needs = @tree.nodes[node].children.map(child => @outlook(child).useful_slots).sorted()
-  match needs {
-    [] => 0
-    [only] => only
-    [.., second, most] => max(most, second + 1)
-  }
+  proved require Int(node) < @tree.nodes.size, @is_known_from(Int(node) + 1)
+  claim never panics
+  claim terminates
+  claim result == @tree.useful_slots(node)
+
+  children = @tree.nodes[node].children
+  proof @tree.links_of(node)
+  prove every child in children { @outlook(child).useful_slots == @tree.useful_slots(child) }
+  needs = children.map(child => @outlook(child).useful_slots)
+  prove needs == children.map(child => @tree.useful_slots(child))
+  proof @tree.unfold_useful_slots(node)
+  most = needs.max() else return 0
+  if needs.count(need => need == most) > 1 { most + 1 } else { most }
 }
 
-// Lists the situations in a node's table. There's a column for a restart and then for each node
+// Works out a node's table. There's a column for a restart and then for each node
 // above, from the root down. There's a row for no free slots, and two for each number after that,
 // of which the first owns its anchor. With no fork, there's no table.
-fn Strategy.situations(self, node: NodeId) -> List<Situation> {
+fn Strategy.table_for(self, node: NodeId) -> List<Gain> {
+  proved require @knows_below(node)
+  claim never panics
+  claim terminates
+  claim @tree.is_table(@costs, @slots, node, result)
+
   useful_slots = @outlook(node).useful_slots
   if useful_slots == 0 { return [] }
 
-  anchors = [none] + @tree.ancestors(node).map(ancestor => some(ancestor))
-  var situations = List<Situation>()
-  for row in 0..=2 * min(useful_slots, @slots) {
-    for anchor in anchors {
-      situations.push(Situation { anchor, free_slots: (row + 1) / 2, owns_anchor: row % 2 == 1 })
+  anchors = @tree.anchors_above(node)
+  spec width = anchors.size
+  proof {
+    @tree.anchors_are_above(node)
+    @tree.shares_useful_slots(node)
+  }
+
+  var gains = List<Gain>()
+  for row in 0..2 * min(useful_slots, @slots) + 1 {
+    invariant gains.size == row * width
+    invariant @tree.starts_table(@costs, node, gains)
+
+    for column, anchor in anchors {
+      invariant gains.size == row * width + column
+      invariant @tree.starts_table(@costs, node, gains)
+
+      situation = Situation { anchor, free_slots: (row + 1) / 2, owns_anchor: row % 2 == 1 }
+      gain = @best_arrangement(node, situation).gain
+      proof @tree.extends_table(@costs, node, gains, row, column, situation, gain)
+      gains.push(gain)
     }
   }
 
-  situations
+  gains
 }
 
 // Looks up the best gain below a node.
 fn Strategy.gain_below(self, node: NodeId, situation: Situation) -> Gain {
+  proved require @is_known_from(Int(node)), @tree.can_look_up(node, situation, @slots)
+  claim never panics
+  claim result == @tree.gain(@costs, node, situation)
+
   outlook = @outlook(node)
+  proof unfold @tree.gain(@costs, node, situation)
   if outlook.useful_slots == 0 { return 0 }
 
   row = 2 * min(situation.free_slots, outlook.useful_slots) - Int(situation.owns_anchor)
+  proof @tree.reads_table(@costs, @slots, node, outlook.gains, situation, row)
   column = situation.anchor.map(anchor => @tree.nodes[anchor].depth + 1) else 0
   outlook.gains[row * (@tree.nodes[node].depth + 1) + column]
 }
 
 // Chooses whether to save at a node that has children.
 fn Strategy.best_arrangement(self, node: NodeId, situation: Situation) -> Arrangement {
+  proved require @knows_below(node), @tree.can_look_up(node, situation, @slots)
+  proved require @tree.nodes[node].children.size > 0
+  proved require @tree.useful_slots(node) > 0 or not situation.owns_anchor
+  spec should_save = result.anchors.near == node
+  claim never panics
+  claim terminates
+  claim result.gain == @tree.gain(@costs, node, situation)
+  claim result.anchors == @tree.anchors_at(node, situation, should_save)
+  claim result.heir < @tree.nodes[node].children.size and @can_arrange(node, result.anchors)
+  claim if should_save { @tree.may_save(@costs, node, situation) }
+  claim result.gain
+    == @tree.gain_with_heir(@costs, node, result.anchors, result.heir)
+      - if should_save { weight_of_save(@costs) } else { 0 }
+
   free_slots = min(situation.free_slots, @outlook(node).useful_slots)
+  proof {
+    unfold @tree.gain(@costs, node, situation)
+    @tree.links_of(node)
+    @tree.above_is_earlier(situation.anchor, node)
+    @tree.no_fork_gains_nothing(@costs, node, situation.anchor)
+  }
+
   if situation.owns_anchor {
     // This forgets any snapshot above the one that's owned, and so may restart where a restore
     // would do. Tables for pairs of anchors would find that, but would grow faster than the input.
@@ -135,37 +250,64 @@ fn Strategy.best_arrangement(self, node: NodeId, situation: Situation) -> Arrang
   }
 
   unsaved = @arrange(node, Anchors { near: none, far: situation.anchor, free_slots })
-  if free_slots == 0 { return unsaved }
+  if free_slots == 0 or @outlook(node).head_start == 0 { return unsaved }
 
   saved = @arrange(node, Anchors { near: node, far: situation.anchor, free_slots })
-  gain = saved.gain - @save_cost
+  gain = saved.gain - (i128(@costs.save) * cost_weight + 1)
   if gain > unsaved.gain { Arrangement { ..saved, gain } } else { unsaved }
 }
 
 // Chooses the heir. Each of the other branches accounts for one trip back to an anchor.
 fn Strategy.arrange(self, node: NodeId, anchors: Anchors) -> Arrangement {
+  proved require @can_arrange(node, anchors), @tree.nodes[node].children.size > 0
+  claim never panics
+  claim terminates
+  claim result.anchors == anchors and result.heir < @tree.nodes[node].children.size
+  claim 0 <= result.gain == @tree.arranged_gain(@costs, node, anchors)
+  claim result.gain == @tree.gain_with_heir(@costs, node, anchors, result.heir)
+
   children = @tree.nodes[node].children
-  var total: Gain = 0, heir = children[0], best_bonus: Gain? = none
-  for child in children {
+  proof {
+    @tree.links_of(node)
+    @tree.branches_fit(@costs, node, anchors)
+    @tree.above_children(anchors.near, node)
+    @tree.above_children(anchors.far, node)
+  }
+
+  var total: Gain = 0, heir: Size = 0, best_bonus: Gain = 0
+  for at, child in children {
+    invariant total == children[..at].sum(each => @tree.side_gain(@costs, each, anchors))
+    invariant heir < max(at, 1)
+    invariant if at > 0 { best_bonus == @tree.bonus(@costs, children[heir], anchors) }
+    invariant every i in 0..at { @tree.bonus(@costs, children[i], anchors) <= best_bonus }
+
     as_side = @side_branch(child, anchors)
     side_gain = @gain_with_trip_back(as_side)
+    prove total + side_gain
+      == children[..at + 1].sum(each => @tree.side_gain(@costs, each, anchors))
     total += side_gain
 
     // Ties are settled so as to keep the branches in the caller's order.
     bonus = @gain_below(child, @heir_branch(child, anchors).situation) - side_gain
-    if best_bonus is some(best) and (bonus < best or (bonus == best and not as_side.holds_near)) {
-      continue
+    if at == 0 or bonus > best_bonus or (bonus == best_bonus and as_side.holds_near) {
+      heir = at
+      best_bonus = bonus
     }
-
-    heir = child
-    best_bonus = bonus
   }
 
-  Arrangement { anchors, heir, gain: total + (best_bonus else panic("a fork has children")) }
+  proof @tree.has_best_heir(@costs, node, anchors, heir)
+  Arrangement { anchors, heir, gain: total + best_bonus }
 }
 
 // Chooses between the near anchor, and the far one with a slot more.
 fn Strategy.side_branch(self, node: NodeId, anchors: Anchors) -> Branch {
+  proved require @can_branch(node, anchors)
+  claim never panics
+  claim result.node == node and @tree.can_follow(result, @slots)
+  claim is_near_branch(result, anchors) or is_far_branch(result, anchors)
+  claim @tree.branch_gain(@costs, result) == @tree.side_gain(@costs, node, anchors)
+
+  proof unfold @tree.side_gain(@costs, node, anchors)
   from_far = far_branch(node, anchors)
   near = anchors.near else return from_far
   situation = Situation { anchor: near, free_slots: anchors.free_slots - 1 }
@@ -180,6 +322,13 @@ fn Strategy.side_branch(self, node: NodeId, anchors: Anchors) -> Branch {
 // Chooses whether the heir goes on using the near anchor, or has its slot for a new snapshot.
 // Keeping it lets one snapshot serve a row of forks that aren't each worth a save.
 fn Strategy.heir_branch(self, node: NodeId, anchors: Anchors) -> Branch {
+  proved require @can_branch(node, anchors)
+  claim never panics
+  claim result.node == node and @tree.can_follow(result, @slots)
+  claim is_far_branch(result, anchors) or @tree.keeps_near(result, anchors)
+  claim @tree.gain(@costs, node, result.situation) == @tree.heir_gain(@costs, node, anchors)
+
+  proof unfold @tree.heir_gain(@costs, node, anchors)
   released = far_branch(node, anchors)
   near = anchors.near else return released
   kept = Situation { anchor: near, free_slots: anchors.free_slots, owns_anchor: true }
@@ -196,6 +345,15 @@ fn far_branch(node: NodeId, anchors: Anchors) -> Branch {
 }
 
 fn Strategy.gain_with_trip_back(self, branch: Branch) -> Gain {
+  proved require @is_known_from(Int(branch.node)), @tree.can_follow(branch, @slots)
+  claim never panics
+  claim result == @tree.branch_gain(@costs, branch)
+
+  proof {
+    @tree.branch_fits(@costs, branch)
+    @tree.above_is_earlier(branch.way_back, branch.node)
+  }
+
   head_start = branch.way_back.map(anchor => @outlook(anchor).head_start) else 0
   head_start + @gain_below(branch.node, branch.situation)
 }

@@ -30,7 +30,7 @@ data Node {
 
 // The root comes first, and each node comes after its parent. With no sequences, there's no root.
 type Tree { nodes: List<Node> }
-  claim is_linked(@nodes)
+  claim is_linked(@nodes) and @nodes.size <= 1 << 32
 
 fn merge<Step: Key + Copy + Owned>(
   sequences: [List<Step>],
@@ -237,14 +237,25 @@ fn shared_length<Step: Key + Copy + Owned>(
   example.size
 }
 
-// The nodes above this one, from the root down.
-fn Tree.ancestors(self, node: NodeId) -> List<NodeId> {
-  var found = List<NodeId>(), at = node
+// Returns none, for a restart, and then the nodes above this one, from the root down.
+fn Tree.anchors_above(self, node: NodeId) -> List<Anchor> {
+  proved require Int(node) < @nodes.size
+  claim never panics
+  claim terminates
+  claim result == @anchors(node)
+
+  var found = List<Anchor>(), at = node
   while @nodes[at].parent is some(parent) {
+    invariant Int(at) < @nodes.size and @anchors(at) + found.reversed() == @anchors(node)
+    decreases Int(at)
+
+    proof @links_of(at)
     found.push(parent)
     at = parent
   }
 
+  proof @links_of(at)
+  found.push(none)
   found.reverse()
   found
 }

@@ -12,6 +12,8 @@ fn walk<Step: Copy + Owned>(
   strategy: Strategy,
   sequences: [List<Step>],
 ) -> List<Instruction<Step>> {
+  proved require strategy.is_known_from(0)
+
   tree = strategy.tree
   var out = List<Instruction<Step>>(), slot_of = Map<NodeId, Size>()
   if tree.nodes.is_empty() { return out }
@@ -27,6 +29,8 @@ fn walk<Step: Copy + Owned>(
   ]
 
   while pending.pop() is some(visit) {
+    invariant every each in pending { tree.can_arrive(each.node, each.situation, strategy.slots) }
+
     steps_applied = match visit.approach {
       :from_parent(parent) => tree.nodes[parent].length
       :from_anchor(none) => {
@@ -44,12 +48,17 @@ fn walk<Step: Copy + Owned>(
     for sequence in node.ends { out.push(:finish(sequence)) }
 
     decision = strategy.decide(visit.node, visit.situation)
+    proof tree.branches_can_arrive(
+      strategy.costs, strategy.slots, visit.node, visit.situation, decision,
+    )
     if decision.should_save {
       out.push(:save(visit.first_free_slot))
       slot_of[visit.node] = visit.first_free_slot
     }
 
     for at, branch in reverse decision.branches {
+      invariant every each in pending { tree.can_arrive(each.node, each.situation, strategy.slots) }
+
       pending.push(Visit {
         node: branch.node,
         approach: if at == 0 {

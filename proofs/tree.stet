@@ -41,6 +41,111 @@ spec fn is_below(child: Node, parent: Node) -> Bool {
     and child.run_cost >= parent.run_cost
 }
 
+// The anchors that a walk could have on arriving at a node, in the order of a table's columns.
+spec fn Tree.anchors(self, node: NodeId) -> List<Anchor> {
+  opaque
+
+  decreases Int(node)
+
+  if Int(node) < @nodes.size and @nodes[node].parent is some(parent) and parent < node {
+    @anchors(parent) + [some(parent)]
+  } else {
+    [none]
+  }
+}
+
+spec fn Tree.column(self, anchor: Anchor) -> Int {
+  if anchor is some(id) and Int(id) < @nodes.size { @nodes[id].depth + 1 } else { 0 }
+}
+
+// Whether an anchor is a restart, or a node on the way to this one.
+spec fn Tree.is_above(self, anchor: Anchor, node: NodeId) -> Bool {
+  opaque
+
+  decreases Int(node)
+  claim if anchor is none { result }
+
+  anchor is none
+    or (Int(node) < @nodes.size
+      and @nodes[node].parent is some(parent)
+      and parent < node
+      and (anchor == parent or @is_above(anchor, parent)))
+}
+
+proof fn Tree.links_of(self, node: NodeId) {
+  require Int(node) < @nodes.size
+  claim every child in @nodes[node].children {
+    node < child
+      and Int(child) < @nodes.size
+      and @nodes[child].parent == node
+      and is_below(@nodes[child], @nodes[node])
+  }
+
+  claim if @nodes[node].parent is some(parent) {
+    parent < node and is_below(@nodes[node], @nodes[parent])
+  } else {
+    Int(node) == 0 and @nodes[node].depth == 0
+  }
+
+  prove is_linked_at(@nodes, Int(node))
+  prove every child in @nodes[node].children {
+    Int(child) < @nodes.size and is_linked_at(@nodes, Int(child))
+  }
+}
+
+proof fn Tree.above_children(self, anchor: Anchor, node: NodeId) {
+  require Int(node) < @nodes.size, anchor == node or @is_above(anchor, node)
+  claim every child in @nodes[node].children { @is_above(anchor, child) } by {
+    @links_of(node)
+    unfold @is_above(anchor, child)
+  }
+}
+
+proof fn Tree.above_is_earlier(self, anchor: Anchor, node: NodeId) {
+  require Int(node) < @nodes.size, @is_above(anchor, node)
+  decreases Int(node)
+  claim if anchor is some(id) {
+    id < node
+      and @nodes[id].depth < @nodes[node].depth
+      and @nodes[id].length < @nodes[node].length
+      and @nodes[id].run_cost <= @nodes[node].run_cost
+  }
+
+  @links_of(node)
+  unfold @is_above(anchor, node)
+  if @nodes[node].parent is some(parent) and anchor != parent { @above_is_earlier(anchor, parent) }
+}
+
+proof fn Tree.anchors_are_above(self, node: NodeId) {
+  require Int(node) < @nodes.size
+  decreases Int(node)
+  claim @anchors(node).size == @nodes[node].depth + 1
+  claim every anchor in @anchors(node) { @is_above(anchor, node) }
+
+  @links_of(node)
+  unfold @anchors(node)
+  if @nodes[node].parent is some(parent) {
+    @anchors_are_above(parent)
+    prove every anchor in @anchors(node) { @is_above(anchor, node) } by {
+      unfold @is_above(anchor, node)
+    }
+  }
+}
+
+proof fn Tree.above_has_column(self, anchor: Anchor, node: NodeId) {
+  require Int(node) < @nodes.size, @is_above(anchor, node)
+  decreases Int(node)
+  claim @anchors(node).get(@column(anchor)) == some(anchor)
+
+  @links_of(node)
+  unfold @anchors(node)
+  unfold @is_above(anchor, node)
+  if @nodes[node].parent is some(parent) {
+    @anchors_are_above(parent)
+    if anchor != parent { @above_has_column(anchor, parent) }
+  }
+}
+
 // Whether every sequence starts at the root, and goes down by just one way to where it ends.
 spec fn is_tree_of<Step: Key + Copy + Owned>(nodes: [Node], sequences: [List<Step>]) -> Bool {
   opaque
