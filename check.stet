@@ -11,7 +11,8 @@ pub fn is_valid<Step: Equal + Copy + Owned>(
   sequences: [List<Step>],
   slots: Size,
 ) -> Bool {
-  claim if result { meaning.walks(instructions, sequences, slots) }
+  claim never panics
+  claim result == meaning.walks(instructions, sequences, slots)
 
   // A state is the list of the steps that have been applied. There's none before the first restart.
   var live: List<Step>? = none, snapshots = Map<Size, List<Step>>()
@@ -41,6 +42,10 @@ pub fn is_valid<Step: Equal + Copy + Owned>(
       }
       :restore(slot) => live = copy snapshots.get(slot) else return false
       :finish(sequence) => {
+        prove meaning.times_finished(sequence, instructions)
+          == meaning.times_finished(sequence, done)
+            + 1
+            + meaning.times_finished(sequence, instructions[at + 1..])
         if sequence >= sequences.size or is_finished[sequence] { return false }
         if live != sequences[sequence] { return false }
         is_finished[sequence] = true

@@ -11,7 +11,7 @@ import ./meaning
 // These are parts, and not modules, so that their functions stay private. A `proved require` on a
 // `pub` one would have to be proved again by every program that imports this package.
 part tree, strategy, walk
-part proofs/tree, proofs/gains, proofs/strategy, proofs/shares
+part proofs/tree, proofs/gains, proofs/strategy, proofs/shares, proofs/instructions, proofs/walk
 
 // A cost, in whatever unit you like, such as milliseconds.
 pub type Cost = Int where it >= 0
@@ -71,6 +71,7 @@ pub fn plan<Step: Key + Copy + Owned>(
   run_cost: pure fn(Step) -> Cost uses nothing,
 ) -> Plan<Step> fails CostOverflow {
   require sequences.size <= max_sequences, sequences.sum(sequence => sequence.size) <= max_steps
+  claim terminates
   spec separately = meaning.separate_cost(sequences, costs, run_cost)
   claim fails == (separately > Int.max_value())
   claim if succeeds {
@@ -96,6 +97,8 @@ pub fn plan<Step: Key + Copy + Owned>(
   strategy = Strategy.new(tree, slots, costs)
   instructions = walk(strategy, sequences)
   slots_used = count_slots(instructions)
+  proof walks_in_its_slots(instructions, sequences)
+  prove slots_used <= slots and meaning.walks(instructions, sequences, slots_used)
 
   // A wrong plan would silently spoil the caller's results, so none leaves here unchecked.
   if slots_used > slots or not check.is_valid(instructions, sequences, slots_used) {
@@ -117,8 +120,15 @@ pub fn Plan.saving(self) -> Int {
 }
 
 fn count_slots<Step: Owned>(instructions: [Instruction<Step>]) -> Size {
+  proved require slots_in(instructions) <= 1 << 56
+  claim never panics
+  claim result == slots_in(instructions)
+
   var count: Size = 0
-  for instruction in instructions {
+  proof saves_are_in_slots(instructions)
+  for at, instruction in instructions {
+    invariant count == slots_in(instructions[..at])
+
     if instruction is :save(slot) { count = max(count, slot + 1) }
   }
 

@@ -3,74 +3,161 @@
 part of snapwalk
 
 // How the walk gets to a node: by running on from its parent, or by first going back to an anchor.
-type Approach = from_parent(NodeId) | from_anchor(Anchor)
+type Approach = from_parent(NodeId) | from_restart | from_snapshot(Snapshot)
+data Snapshot { node: NodeId, slot: Size }
 
-// The slots below `first_free_slot` hold snapshots that are needed after this visit.
+// The slots below `first_free_slot` hold snapshots that are needed after this visit. They fill like
+// a stack, so the situation's anchor is in the last of them, unless the visit owns it.
 data Visit { node: NodeId, approach: Approach, situation: Situation, first_free_slot: Size }
 
-fn walk<Step: Copy + Owned>(
+fn walk<Step: Key + Copy + Owned>(
   strategy: Strategy,
   sequences: [List<Step>],
 ) -> List<Instruction<Step>> {
-  proved require strategy.is_known_from(0)
+  proved require strategy.is_known_from(0), is_tree_of(strategy.tree.nodes, sequences)
+  claim never panics
+  claim terminates
+  claim plays(result, sequences) and slots_in(result) <= strategy.slot_limit()
+  claim every index in 0..sequences.size { meaning.times_finished(index, result) == 1 }
 
   tree = strategy.tree
-  var out = List<Instruction<Step>>(), slot_of = Map<NodeId, Size>()
+  var out = List<Instruction<Step>>()
+  proof root_of(tree, sequences)
   if tree.nodes.is_empty() { return out }
 
   // This is a stack and not a recursion, since the caller decides how deep the tree is.
   var pending: List<Visit> = [
     Visit {
       node: NodeId.at(tree.nodes, 0),
-      approach: :from_anchor(none),
+      approach: :from_restart,
       situation: Situation { anchor: none, free_slots: strategy.slots },
       first_free_slot: 0,
     },
   ]
 
-  while pending.pop() is some(visit) {
-    invariant every each in pending { tree.can_arrive(each.node, each.situation, strategy.slots) }
+  // The node whose snapshot is in each slot.
+  spec var held = List<NodeId>()
+  proof starts_walking(strategy, pending, out, sequences)
+  while not pending.is_empty() {
+    invariant strategy.are_ready(pending, held) and has_states(tree, out, pending, held, sequences)
+    invariant plays(out, sequences) and slots_in(out) <= strategy.slot_limit()
+    invariant will_finish_each(tree, out, pending, sequences)
+    decreases tree.visits_left(pending)
 
-    steps_applied = match visit.approach {
-      :from_parent(parent) => tree.nodes[parent].length
-      :from_anchor(none) => {
-        out.push(:restart)
-        0
-      }
-      :from_anchor(some(anchor)) => {
-        out.push(:restore(slot_of.get(anchor) else panic("an anchor was saved on the way down")))
-        tree.nodes[anchor].length
-      }
-    }
+    spec waiting = pending
+    spec before = out
+    proof is_ready_to_visit(strategy, pending, held, out, sequences)
+    visit = pending.remove(pending.size - 1)
+    decision = strategy.decide(visit.node, visit.situation)
+    proof strategy.decision_fits(visit, held, decision)
 
     node = tree.nodes[visit.node]
-    for step in sequences[node.example][steps_applied..node.length] { out.push(:run(step)) }
-    for sequence in node.ends { out.push(:finish(sequence)) }
-
-    decision = strategy.decide(visit.node, visit.situation)
-    proof tree.branches_can_arrive(
-      strategy.costs, strategy.slots, visit.node, visit.situation, decision,
+    steps = sequences[node.example][tree.steps_applied(visit)..node.length]
+    arrive(edit out, visit.approach, steps, node.ends)
+    proof arrives(
+      before,
+      out,
+      visit.approach,
+      opening(node, sequences),
+      tree.start_length(visit),
+      node.ends,
+      sequences,
     )
+    spec arrived = out
     if decision.should_save {
       out.push(:save(visit.first_free_slot))
-      slot_of[visit.node] = visit.first_free_slot
+      proof adds_one(arrived, out, sequences)
     }
 
-    for at, branch in reverse decision.branches {
-      invariant every each in pending { tree.can_arrive(each.node, each.situation, strategy.slots) }
+    var next = next_visits(visit, decision.branches)
+    spec visits = next
+    next.reverse()
+    pending.append(next)
 
-      pending.push(Visit {
-        node: branch.node,
-        approach: if at == 0 {
-          :from_parent(visit.node)
-        } else {
-          :from_anchor(decision.branches[at - 1].way_back)
-        },
-        situation: branch.situation,
-        first_free_slot: visit.first_free_slot + Int(branch.holds_near),
-      })
+    spec held_before = held
+    spec held = if decision.should_save {
+      held[..visit.first_free_slot] + [visit.node]
+    } else {
+      held
+    }
+
+    proof {
+      prove strategy.is_step(waiting, decision, visits, pending)
+      strategy.step_keeps_ready(waiting, held_before, decision, visits, pending, held)
+      step_keeps_states(
+        strategy, waiting, held_before, before, decision, visits, pending, held, out, sequences,
+      )
+      step_finishes_ends(strategy, waiting, before, decision, visits, pending, out, sequences)
+      strategy.step_leaves_fewer(waiting, decision, visits, pending)
     }
   }
 
+  proof unfold will_finish_each(tree, out, pending, sequences)
   out
+}
+
+// How many of a node's steps have been applied once the walk has gone back for it.
+fn Tree.steps_applied(self, visit: Visit) -> Size {
+  match visit.approach {
+    :from_parent(parent) => @nodes[parent].length
+    :from_restart => 0
+    :from_snapshot(snapshot) => @nodes[snapshot.node].length
+  }
+}
+
+// Writes the instructions that get to a node, and finish the sequences that end there.
+fn arrive<Step: Key + Copy + Owned>(
+  edit out: List<Instruction<Step>>,
+  approach: Approach,
+  steps: [Step],
+  ends: [Size],
+) {
+  claim never panics
+  claim terminates
+  claim is_arrival(old out, out, approach, steps, ends)
+
+  match approach {
+    :from_parent(_) => {}
+    :from_restart => out.push(:restart)
+    :from_snapshot(snapshot) => out.push(:restore(snapshot.slot))
+  }
+
+  spec went_back = out
+  for at, step in steps {
+    invariant adds_runs(went_back, out, steps[..at])
+
+    out.push(:run(step))
+  }
+
+  spec ran = out
+  for at, sequence in ends {
+    invariant adds_finishes(ran, out, ends[..at])
+
+    out.push(:finish(sequence))
+  }
+
+  prove out[..went_back.size] == went_back and out[..ran.size] == ran
+}
+
+// Returns a visit for each branch, in the order that they're walked.
+fn next_visits(visit: Visit, branches: [Branch]) -> List<Visit> {
+  proved require every branch in branches { has_slots(visit, branch) }
+  claim never panics
+  claim terminates
+  claim result.size == branches.size and are_visits_for(visit, branches, result)
+
+  var visits = List<Visit>(), approach = Approach.from_parent(visit.node)
+  for at, branch in branches {
+    invariant visits.size == at and are_visits_for(visit, branches, visits)
+    invariant is_approach(approach, visit, branches, at)
+
+    first_free_slot = visit.first_free_slot + Int(branch.holds_near)
+    visits.push(Visit { node: branch.node, approach, situation: branch.situation, first_free_slot })
+    approach = match branch.way_back {
+      some(node) => :from_snapshot(Snapshot { node, slot: first_free_slot - 1 })
+      none => :from_restart
+    }
+  }
+
+  visits
 }

@@ -23,7 +23,9 @@ spec fn is_linked_at(nodes: [Node], at: Int) -> Bool {
   node = nodes[at]
   node.depth <= at
     and (if node.parent is some(parent) {
-      Int(parent) < at and is_below(node, nodes[Int(parent)])
+      Int(parent) < at
+        and is_below(node, nodes[Int(parent)])
+        and any child in nodes[Int(parent)].children { Int(child) == at }
     } else {
       at == 0
     })
@@ -82,7 +84,7 @@ proof fn Tree.links_of(self, node: NodeId) {
   }
 
   claim if @nodes[node].parent is some(parent) {
-    parent < node and is_below(@nodes[node], @nodes[parent])
+    parent < node and is_below(@nodes[node], @nodes[parent]) and @nodes[parent].children.has(node)
   } else {
     Int(node) == 0 and @nodes[node].depth == 0
   }
@@ -526,7 +528,7 @@ spec fn is_merged_up_to<Step: Key + Copy + Owned>(
     if at < done {
       is_sound(node, sequences) and is_split(node, nodes, sequences)
     } else {
-      is_node_for(node, members_of[at], sequences)
+      is_node_for(node, members_of[at], sequences) and node.children.is_empty()
     }
   }
 }
@@ -572,11 +574,16 @@ proof fn is_ready_to_split<Step: Key + Copy + Owned>(
     members_of.size == nodes.size,
     is_linked(nodes),
     is_merged_up_to(at, nodes, members_of, sequences)
-  claim is_node_for(nodes[at], members_of[at], sequences), nodes[at].depth <= at
+  claim is_node_for(nodes[at], members_of[at], sequences),
+    nodes[at].depth <= at,
+    nodes[at].children.is_empty()
 }
 
 proof fn graft_keeps_links(at: Int, before: [Node], children: [Node], after: [Node]) {
-  require is_grafted(at, before, children, after), is_linked(before), at < 1 << 32
+  require is_grafted(at, before, children, after),
+    is_linked(before),
+    at < 1 << 32,
+    before[at].children.is_empty()
   require every child in children { is_new_child(child, before[at], NodeId(at)) }
   claim is_linked(after)
 
@@ -590,6 +597,7 @@ proof fn graft_keeps_links(at: Int, before: [Node], children: [Node], after: [No
   prove every i in 0..after.size { is_linked_at(after, i) } by {
     prove is_linked_at(before, at)
     if i < before.size { prove is_linked_at(before, i) }
+    if i >= before.size { prove Int(after[at].children[i - before.size]) == i }
     cases i == at, i < before.size
   }
 }
@@ -684,7 +692,9 @@ proof fn graft_merges_one_more<Step: Key + Copy + Owned>(
   require are_groups_after(opening(before[at], sequences), groups, sequences),
     children.size == groups.size
   require every i, child in children {
-    is_node_for(child, groups[i], sequences) and child.length > before[at].length
+    is_node_for(child, groups[i], sequences)
+      and child.length > before[at].length
+      and child.children.is_empty()
   }
 
   require members_after == members_before.with_item_at(at, []) + groups
