@@ -200,6 +200,8 @@ fn Strategy.table_for(self, node: NodeId) -> List<Gain> {
     }
   }
 
+  // The tables are most of the memory on a deep tree.
+  gains.shrink_to_fit()
   gains
 }
 
