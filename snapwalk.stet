@@ -11,7 +11,13 @@ import ./meaning
 // These are parts, and not modules, so that their functions stay private. A `proved require` on a
 // `pub` one would have to be proved again by every program that imports this package.
 part tree, strategy, walk
-part proofs/tree, proofs/gains, proofs/strategy, proofs/shares, proofs/instructions, proofs/walk
+part proofs/tree
+part proofs/gains
+part proofs/strategy
+part proofs/shares
+part proofs/instructions
+part proofs/walk
+part proofs/cost
 
 // A cost, in whatever unit you like, such as milliseconds.
 pub type Cost = Int where it >= 0
@@ -71,6 +77,7 @@ pub fn plan<Step: Key + Copy + Owned>(
   run_cost: pure fn(Step) -> Cost uses nothing,
 ) -> Plan<Step> fails CostOverflow {
   require sequences.size <= max_sequences, sequences.sum(sequence => sequence.size) <= max_steps
+  claim never panics
   claim terminates
   spec separately = meaning.separate_cost(sequences, costs, run_cost)
   claim fails == (separately > Int.max_value())
@@ -95,10 +102,13 @@ pub fn plan<Step: Key + Copy + Owned>(
   tree = merge(sequences, run_cost)
   proof baselines_fit(tree, sequences, costs, run_cost)
   strategy = Strategy.new(tree, slots, costs)
-  instructions = walk(strategy, sequences)
+  instructions = walk(strategy, sequences, run_cost)
   slots_used = count_slots(instructions)
   proof walks_in_its_slots(instructions, sequences)
+  proof weight_bounds_cost(instructions, costs, run_cost)
+  proof strategy.tree.unfold_baseline(costs, NodeId(0))
   prove slots_used <= slots and meaning.walks(instructions, sequences, slots_used)
+  prove meaning.total_cost(instructions, costs, run_cost) <= separately
 
   // A wrong plan would silently spoil the caller's results, so none leaves here unchecked.
   if slots_used > slots or not check.is_valid(instructions, sequences, slots_used) {

@@ -10,19 +10,26 @@ data Snapshot { node: NodeId, slot: Size }
 // a stack, so the situation's anchor is in the last of them, unless the visit owns it.
 data Visit { node: NodeId, approach: Approach, situation: Situation, first_free_slot: Size }
 
+// The strategy already knows the costs, so `_run_cost` is only there for the claims.
 fn walk<Step: Key + Copy + Owned>(
   strategy: Strategy,
   sequences: [List<Step>],
+  _run_cost: pure fn(Step) -> Cost uses nothing,
 ) -> List<Instruction<Step>> {
+  proved require is_priced(strategy.tree.nodes, sequences, _run_cost)
   proved require strategy.is_known_from(0), is_tree_of(strategy.tree.nodes, sequences)
   claim never panics
   claim terminates
   claim plays(result, sequences) and slots_in(result) <= strategy.slot_limit()
   claim every index in 0..sequences.size { meaning.times_finished(index, result) == 1 }
 
+  claim weight_of(result, strategy.costs, _run_cost)
+    <= strategy.tree.baseline(strategy.costs, NodeId(0))
+
   tree = strategy.tree
   var out = List<Instruction<Step>>()
   proof root_of(tree, sequences)
+  proof tree.unfold_baseline(strategy.costs, NodeId(0))
   if tree.nodes.is_empty() { return out }
 
   // This is a stack and not a recursion, since the caller decides how deep the tree is.
@@ -38,10 +45,14 @@ fn walk<Step: Key + Copy + Owned>(
   // The node whose snapshot is in each slot.
   spec var held = List<NodeId>()
   proof starts_walking(strategy, pending, out, sequences)
+  proof tree.gain_is_bounded(strategy.costs, NodeId(0), pending[0].situation)
   while not pending.is_empty() {
     invariant strategy.are_ready(pending, held) and has_states(tree, out, pending, held, sequences)
     invariant plays(out, sequences) and slots_in(out) <= strategy.slot_limit()
     invariant will_finish_each(tree, out, pending, sequences)
+    invariant weight_of(out, strategy.costs, _run_cost)
+        + pending.sum(each => strategy.weight_to_come(each))
+      <= tree.baseline(strategy.costs, NodeId(0))
     decreases tree.visits_left(pending)
 
     spec waiting = pending
@@ -88,6 +99,8 @@ fn walk<Step: Key + Copy + Owned>(
         strategy, waiting, held_before, before, decision, visits, pending, held, out, sequences,
       )
       step_finishes_ends(strategy, waiting, before, decision, visits, pending, out, sequences)
+      arrival_weighs(strategy, visit, held_before, before, arrived, sequences, _run_cost)
+      strategy.step_keeps_weight(waiting, decision, visits, pending)
       strategy.step_leaves_fewer(waiting, decision, visits, pending)
     }
   }

@@ -1,0 +1,195 @@
+// Proves that a plan weighs just what its strategy promised, and so costs no more than separate
+// runs.
+
+part of snapwalk
+
+// What the instructions take, weighed as a Gain is.
+spec fn weight_of<Step: Key + Copy + Owned>(
+  instructions: [Instruction<Step>],
+  costs: Costs,
+  run_cost: pure fn(Step) -> Cost uses nothing,
+) -> Int {
+  decreases instructions.size
+
+  last = instructions.last() else return 0
+  weight_of(instructions[..instructions.size - 1], costs, run_cost) + match last {
+    :restart => weigh(costs.restart, 0)
+    :run(step) => weigh(run_cost(step), 1)
+    :save(_) => weight_of_save(costs)
+    :restore(_) => weigh(costs.restore, 0)
+    :finish(_) => 0
+  }
+}
+
+proof fn weight_bounds_cost<Step: Key + Copy + Owned>(
+  instructions: [Instruction<Step>],
+  costs: Costs,
+  run_cost: pure fn(Step) -> Cost uses nothing,
+) {
+  decreases instructions.size
+  claim weigh(meaning.total_cost(instructions, costs, run_cost), 0)
+    <= weight_of(instructions, costs, run_cost)
+
+  if instructions.size > 0 {
+    weight_bounds_cost(instructions[..instructions.size - 1], costs, run_cost)
+  }
+}
+
+proof fn runs_weigh<Step: Key + Copy + Owned>(
+  before: [Instruction<Step>],
+  after: [Instruction<Step>],
+  steps: [Step],
+  costs: Costs,
+  run_cost: pure fn(Step) -> Cost uses nothing,
+) {
+  require adds_runs(before, after, steps)
+  decreases steps.size
+  claim weight_of(after, costs, run_cost)
+    == weight_of(before, costs, run_cost) + weigh(steps.sum(step => run_cost(step)), steps.size)
+
+  if steps.size > 0 {
+    runs_weigh(before, after[..after.size - 1], steps[..steps.size - 1], costs, run_cost)
+  } else {
+    prove after == before
+  }
+}
+
+proof fn finishes_weigh_nothing<Step: Key + Copy + Owned>(
+  before: [Instruction<Step>],
+  after: [Instruction<Step>],
+  ends: [Size],
+  costs: Costs,
+  run_cost: pure fn(Step) -> Cost uses nothing,
+) {
+  require adds_finishes(before, after, ends)
+  decreases ends.size
+  claim weight_of(after, costs, run_cost) == weight_of(before, costs, run_cost)
+
+  if ends.size > 0 {
+    finishes_weigh_nothing(before, after[..after.size - 1], ends[..ends.size - 1], costs, run_cost)
+  } else {
+    prove after == before
+  }
+}
+
+// How much less it takes to get to a node this way than by a restart.
+spec fn Tree.credit(self, costs: Costs, visit: Visit) -> Int {
+  if visit.approach is :from_parent(parent) {
+    @reach(costs, parent)
+  } else {
+    @head_start(costs, start_of(visit))
+  }
+}
+
+// What a visit will weigh, with all those that follow from it.
+spec fn Strategy.weight_to_come(self, visit: Visit) -> Int {
+  @tree.baseline(@costs, visit.node) - @spared(visit)
+}
+
+spec fn Strategy.spared(self, visit: Visit) -> Int {
+  @tree.gain(@costs, visit.node, visit.situation) + @tree.credit(@costs, visit)
+}
+
+proof fn arrival_weighs<Step: Key + Copy + Owned>(
+  strategy: Strategy,
+  visit: Visit,
+  held: [NodeId],
+  before: [Instruction<Step>],
+  after: [Instruction<Step>],
+  sequences: [List<Step>],
+  run_cost: pure fn(Step) -> Cost uses nothing,
+) {
+  tree = strategy.tree
+  costs = strategy.costs
+  steps = tree.opening_of(visit.node, sequences)
+  applied = tree.start_length(visit)
+  ends = tree.nodes[visit.node].ends
+
+  require is_tree_of(tree.nodes, sequences),
+    is_priced(tree.nodes, sequences, run_cost),
+    strategy.is_ready(visit, held)
+  require applied <= steps.size, is_arrival(before, after, visit.approach, steps[applied..], ends)
+
+  claim weight_of(after, costs, run_cost)
+    == weight_of(before, costs, run_cost)
+      + tree.reach(costs, visit.node)
+      - tree.credit(costs, visit)
+
+  ran = after[..after.size - ends.size]
+  went_back = after[..after.size - ends.size - (steps.size - applied)]
+  finishes_weigh_nothing(ran, after, ends, costs, run_cost)
+  runs_weigh(went_back, ran, steps[applied..], costs, run_cost)
+  facts_of(tree, visit.node, sequences)
+  tree.above_is_earlier(start_of(visit), visit.node)
+  prove tree.nodes[visit.node].run_cost
+    == steps[..applied].sum(step => run_cost(step)) + steps[applied..].sum(step => run_cost(step))
+  if start_of(visit) is some(start) {
+    facts_of(tree, start, sequences)
+    above_is_opening(tree, start, visit.node, sequences)
+    prove tree.opening_of(start, sequences) == steps[..applied]
+    prove tree.nodes[start].run_cost == steps[..applied].sum(step => run_cost(step))
+  }
+
+  if visit.approach is :from_parent(_) { prove went_back == before }
+}
+
+// Each branch pays for the trip back to the next one, so the sum is shifted by one.
+proof fn Strategy.visits_spare(
+  self,
+  visit: Visit,
+  branches: [Branch],
+  visits: [Visit],
+  count: Int,
+) {
+  require are_visits_for(visit, branches, visits), 0 < count <= visits.size
+  decreases count
+  claim visits[..count].sum(each => @spared(each))
+    == @tree.reach(@costs, visit.node)
+      + branches[..count].sum(branch => @tree.branch_gain(@costs, branch))
+      - @tree.head_start(@costs, branches[count - 1].way_back)
+
+  prove is_approach(visits[count - 1].approach, visit, branches, count - 1)
+
+  if count > 1 { @visits_spare(visit, branches, visits, count - 1) }
+}
+
+proof fn Strategy.step_keeps_weight(
+  self,
+  before: [Visit],
+  decision: Decision,
+  visits: [Visit],
+  after: [Visit],
+) {
+  visit = before[before.size - 1]
+
+  require @is_step(before, decision, visits, after)
+
+  claim before.sum(each => @weight_to_come(each))
+    == after.sum(each => @weight_to_come(each))
+      + @tree.reach(@costs, visit.node)
+      - @tree.credit(@costs, visit)
+      + if decision.should_save { weight_of_save(@costs) } else { 0 }
+
+  @visits_are_children(visit, decision, visits)
+  permutation_size(visits.map(each => each.node), @tree.children(visit.node))
+  permutation_sum(
+    visits.map(each => each.node),
+    @tree.children(visit.node),
+    id => @tree.baseline(@costs, id),
+  )
+  @tree.unfold_baseline(@costs, visit.node)
+  prove after.sum(each => @weight_to_come(each))
+    == before.sum(each => @weight_to_come(each))
+      - @weight_to_come(visit)
+      + visits.sum(each => @weight_to_come(each))
+  if visits.size > 0 {
+    @visits_spare(visit, decision.branches, visits, visits.size)
+    prove decision.branches[visits.size - 1].way_back
+      == @tree.anchors_at(visit.node, visit.situation, decision.should_save).far
+    prove visits.sum(each => @weight_to_come(each))
+      == @tree.baseline(@costs, visit.node) - visits.sum(each => @spared(each))
+  } else {
+    @tree.shares_useful_slots(visit.node)
+    unfold @tree.gain(@costs, visit.node, visit.situation)
+  }
+}
