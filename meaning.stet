@@ -74,3 +74,11 @@ pub spec fn separate_cost<Step>(
 ) -> Int {
   sequences.sum(sequence => costs.restart + sequence.sum(step => run_cost(step)))
 }
+
+// The base 2 logarithm, rounded down, or 0 for 0.
+pub spec fn log2(number: Int) -> Int {
+  decreases max(number, 0)
+  claim result >= 0
+
+  if number <= 1 { 0 } else { 1 + log2(number / 2) }
+}

@@ -18,6 +18,7 @@ part proofs/shares
 part proofs/instructions
 part proofs/walk
 part proofs/cost
+part proofs/slots
 
 // A cost, in whatever unit you like, such as milliseconds.
 pub type Cost = Int where it >= 0
@@ -91,6 +92,8 @@ pub fn plan<Step: Key + Copy + Owned>(
       and result.cost <= separately
   }
 
+  claim if succeeds { result.slots_used <= meaning.log2(sequences.size) }
+
   // The saving is what the caller is really spared, and is never a loss.
   claim if succeeds {
     0 <= result.saving() == separately - meaning.total_cost(result.instructions, costs, run_cost)
@@ -101,6 +104,7 @@ pub fn plan<Step: Key + Copy + Owned>(
   proof each_cost_is_part_of_the_total(sequences, costs, run_cost)
   tree = merge(sequences, run_cost)
   proof baselines_fit(tree, sequences, costs, run_cost)
+  proof few_slots_are_useful(tree, sequences)
   strategy = Strategy.new(tree, slots, costs)
   instructions = walk(strategy, sequences, run_cost)
   slots_used = count_slots(instructions)
