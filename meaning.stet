@@ -53,6 +53,28 @@ pub spec fn walks<Step: Owned + Copy + Equal>(
   }) and every sequence in 0..sequences.size { times_finished(sequence, instructions) == 1 }
 }
 
+// Each step in the tree is the last of a different opening. This counts the `run`s that complete
+// one.
+pub spec fn times_run<Step: Owned + Copy + Equal>(
+  opening: [Step],
+  done: [Instruction<Step>],
+) -> Int {
+  decreases done.size
+
+  last = done.last() else return 0
+  times_run(opening, done[..done.size - 1])
+    + Int(last is :run(_) and steps_in(:live, done) is some(steps) and steps == opening)
+}
+
+pub spec fn runs_each_step_once<Step: Owned + Copy + Equal>(
+  instructions: [Instruction<Step>],
+  sequences: [List<Step>],
+) -> Bool {
+  every sequence in sequences {
+    every length in 1..=sequence.size { times_run(sequence[..length], instructions) == 1 }
+  }
+}
+
 pub spec fn total_cost<Step: Owned>(
   instructions: [Instruction<Step>],
   costs: Costs,

@@ -18,7 +18,7 @@ part proofs/shares
 part proofs/instructions
 part proofs/walk
 part proofs/cost
-part proofs/slots
+part proofs/slots, proofs/ideal, proofs/once
 
 // A cost, in whatever unit you like, such as milliseconds.
 pub type Cost = Int where it >= 0
@@ -93,6 +93,13 @@ pub fn plan<Step: Key + Copy + Owned>(
   }
 
   claim if succeeds { result.slots_used <= meaning.log2(sequences.size) }
+
+  claim if succeeds
+      and slots >= meaning.log2(sequences.size)
+      and costs.save == 0
+      and costs.restore == 0 {
+    meaning.runs_each_step_once(result.instructions, sequences)
+  }
 
   // The saving is what the caller is really spared, and is never a loss.
   claim if succeeds {

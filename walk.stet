@@ -26,6 +26,8 @@ fn walk<Step: Key + Copy + Owned>(
   claim weight_of(result, strategy.costs, _run_cost)
     <= strategy.tree.baseline(strategy.costs, NodeId(0))
 
+  claim if strategy.is_roomy() { meaning.runs_each_step_once(result, sequences) }
+
   tree = strategy.tree
   var out = List<Instruction<Step>>()
   proof root_of(tree, sequences)
@@ -46,6 +48,7 @@ fn walk<Step: Key + Copy + Owned>(
   spec var held = List<NodeId>()
   proof starts_walking(strategy, pending, out, sequences)
   proof tree.gain_is_bounded(strategy.costs, NodeId(0), pending[0].situation)
+  proof starts_direct(strategy, pending, out, sequences)
   while not pending.is_empty() {
     invariant strategy.are_ready(pending, held) and has_states(tree, out, pending, held, sequences)
     invariant plays(out, sequences) and slots_in(out) <= strategy.slot_limit()
@@ -53,6 +56,7 @@ fn walk<Step: Key + Copy + Owned>(
     invariant weight_of(out, strategy.costs, _run_cost)
         + pending.sum(each => strategy.weight_to_come(each))
       <= tree.baseline(strategy.costs, NodeId(0))
+    invariant if strategy.is_roomy() { will_run_each_once(strategy, out, pending, sequences) }
     decreases tree.visits_left(pending)
 
     spec waiting = pending
@@ -101,11 +105,18 @@ fn walk<Step: Key + Copy + Owned>(
       step_finishes_ends(strategy, waiting, before, decision, visits, pending, out, sequences)
       arrival_weighs(strategy, visit, held_before, before, arrived, sequences, _run_cost)
       strategy.step_keeps_weight(waiting, decision, visits, pending)
+      if strategy.is_roomy() {
+        step_runs_new_steps(
+          strategy, waiting, before, arrived, decision, visits, pending, out, sequences,
+        )
+      }
+
       strategy.step_leaves_fewer(waiting, decision, visits, pending)
     }
   }
 
   proof unfold will_finish_each(tree, out, pending, sequences)
+  proof if strategy.is_roomy() { has_run_each_once(strategy, out, pending, sequences) }
   out
 }
 
