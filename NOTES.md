@@ -20,5 +20,6 @@
   instructions.
 - Among the plans that it weighs, the planner settles a tie in cost by running fewer steps, and then
   by saving less often. The same input always gives the same plan.
+- `plan` panics if it's given more than 2^31 sequences, or 2^40 or more steps in all.
 - The fresh state may be saved too, if restoring it is cheaper than a restart.
 - Every snapshot takes one slot, and costs the same to save or restore, whatever its steps.

@@ -77,8 +77,12 @@ pub fn plan<Step: Key + Copy + Owned>(
   costs: Costs,
   run_cost: pure fn(Step) -> Cost uses nothing,
 ) -> Plan<Step> fails CostOverflow {
-  require sequences.size <= max_sequences, sequences.sum(sequence => sequence.size) <= max_steps
-  claim never panics
+  // The only panic is for more sequences or steps than the planner can count.
+  claim never panics except [refuse_size]
+  claim before refuse_size() {
+    sequences.size > max_sequences or sequences.sum(sequence => sequence.size) > max_steps
+  }
+
   claim terminates
   spec separately = meaning.separate_cost(sequences, costs, run_cost)
   claim fails == (separately > Int.max_value())
@@ -106,6 +110,7 @@ pub fn plan<Step: Key + Copy + Owned>(
     0 <= result.saving() == separately - meaning.total_cost(result.instructions, costs, run_cost)
   }
 
+  if not is_countable(sequences) { refuse_size() }
   separate_cost = cost_of_separate_runs(sequences, costs, run_cost) else fail CostOverflow {}
 
   proof each_cost_is_part_of_the_total(sequences, costs, run_cost)
@@ -138,6 +143,24 @@ pub fn Plan.saving(self) -> Int {
   claim @cost + result == @separate_cost
 
   @separate_cost - @cost
+}
+
+// This isn't a `require` of `plan`, since each caller would get a warning about its loop.
+fn is_countable<Step>(sequences: [List<Step>]) -> Bool {
+  claim result
+    == (sequences.size <= max_sequences and sequences.sum(sequence => sequence.size) <= max_steps)
+
+  var steps = 0
+  for sequence in sequences {
+    steps += sequence.size
+    if steps > max_steps { return false }
+  }
+
+  sequences.size <= max_sequences
+}
+
+fn refuse_size() -> never {
+  panic("a plan can have at most {max_sequences} sequences, and {max_steps} steps in all")
 }
 
 fn count_slots<Step: Owned>(instructions: [Instruction<Step>]) -> Size {
