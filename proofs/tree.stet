@@ -505,7 +505,9 @@ proof fn groups_are_apart<Step: Key + Copy + Owned>(
       )
     }
 
-    groups_are_apart(rest, length, next[..last], groups[..last], sequences)
+    earlier = next[..last]
+    prove every i in 0..last { earlier[i] == next[i] }
+    groups_are_apart(rest, length, earlier, groups[..last], sequences)
   }
 }
 
@@ -555,7 +557,7 @@ proof fn starts_merging<Step: Key + Copy + Owned>(
 ) {
   require nodes.size == 1, members_of.size == 1, is_node_for(nodes[0], members_of[0], sequences)
   require nodes[0].parent is none, nodes[0].depth == 0, nodes[0].children.is_empty()
-  require are_members(members_of[0], [], sequences)
+  require are_members(members_of[0], [], sequences), sequences.size <= max_sequences
   claim is_linked(nodes), is_merged_up_to(0, nodes, members_of, sequences)
 
   members_start_with(members_of[0], [], sequences)
