@@ -56,9 +56,14 @@ The planner weighs saving at each fork against replaying from an earlier snapsho
 walks a fork's hungriest branch last, so that it can reuse the fork's slot. It completes one branch
 before it starts the next, so with too few slots and a price on saving, a plan can miss the cheapest.
 
-On the small trees in the tests, a search of all possible plans finds nothing cheaper when saving is
-free or there are enough slots, and nothing more than 2% cheaper otherwise. Those are measurements,
-and not a bound for every tree.
+The miss can be large. With one slot, the tests have six sequences whose plan costs 9% more than the
+cheapest (120 against 110), and 1,640 sequences whose plan costs 44% more than one made by hand
+(1,240 against 860). In both, many branches each have a quick end and a costly fork, and it would pay
+to finish all the quick ends first. Worse trees may exist. The only bound is the cost of separate runs.
+
+Random trees make the planner look better. On those in the tests, which have at most nine sequences,
+a search of all possible plans finds nothing cheaper when saving is free or there are enough slots,
+and nothing more than 2% cheaper otherwise.
 
 Time and memory grow with the total length of the sequences, at worst times the useful slots. 131,072
 sequences of 17 steps, or 4,000 of about 1,000 steps, took under a second and 350 MB on one machine.

@@ -1,6 +1,6 @@
 // Compares plans with the cheapest there are, which a search of every list of instructions finds.
 import random
-import snapwalk { Costs }
+import snapwalk { Costs, Instruction, Plan }
 import ./worlds { Step, World }
 
 // A state is its position in the list of openings. `finished` has a bit for each sequence.
@@ -111,14 +111,68 @@ test "two slots are shared out in the cheapest way on a tree that could use thre
   expect world.plan().cost == least_cost(world)
 }
 
-// The planner finishes one branch before it starts the next, and that isn't always best.
-test "with one slot and a price on saving, the plan is within 2% of the cheapest" {
+// The planner finishes one branch before it starts the next, and that isn't always best. Random
+// trees seldom show it, so the two tests after this one have trees that are made to.
+test "with one slot and a price on saving, plans for random trees are within 2% of the cheapest" {
   set_time_limit(120s)
   for seed in 0..100 {
     world = random_world(seed, 9, 1)
     least = least_cost(world)
     expect least <= world.plan().cost <= least * 102 / 100
   }
+}
+
+// After a shared step come several branches. Each has an end of its own, and then a step that some
+// more sequences share. The other steps are free.
+fn combs(branches: Size, teeth: Size, first_cost: Int, second_cost: Int) -> List<List<Step>> {
+  var sequences = List<List<Step>>()
+  for name in 0..branches {
+    start: List<Step> = [Step { name: 0, cost: first_cost }, Step { name, cost: 0 }]
+    sequences.push(start + [Step { name: 0, cost: 0 }])
+    for tooth in 0..teeth {
+      sequences.push(start + [Step { name: 1, cost: second_cost }, Step { name: tooth, cost: 0 }])
+    }
+  }
+
+  sequences
+}
+
+// README.md quotes the figures in these two tests, so change it if the planner gets better.
+test "six sequences can cost 9% more than the cheapest plan" {
+  costs = Costs { save: 10, restore: 0, restart: 4 }
+  world = World { sequences: combs(2, 2, 6, 30), slots: 1, costs }
+  expect world.plan().cost == 120 and least_cost(world) == 110
+}
+
+test "a larger tree of that shape can cost 44% more than a plan that's made by hand" {
+  branches = 40
+  teeth = 40
+  costs = Costs { save: 10, restore: 0 }
+  world = World { sequences: combs(branches, teeth, 10, 1), slots: 1, costs }
+
+  // One snapshot serves the first end of every branch, and then each branch is run again.
+  var instructions: List<Instruction<Step>> = [:restart, :run(world.sequences[0][0]), :save(0)]
+  for branch in 0..branches {
+    first = branch * (teeth + 1)
+    instructions.push(:restore(0))
+    for step in world.sequences[first][1..] { instructions.push(:run(step)) }
+    instructions.push(:finish(first))
+  }
+
+  for branch in 0..branches {
+    first = branch * (teeth + 1) + 1
+    instructions.push(:restart)
+    for step in world.sequences[first][..3] { instructions.push(:run(step)) }
+    instructions.push(:save(0))
+    for index in first..first + teeth {
+      instructions.extend([:restore(0), :run(world.sequences[index][3]), :finish(index)])
+    }
+  }
+
+  found = world.plan()
+  by_hand = world.play(Plan { ..found, instructions })
+  for index, sequence in world.sequences { expect by_hand.ends.get(index) == [sequence] }
+  expect found.cost == 1240 and by_hand.cost == 860
 }
 
 // Ties are rare among varied prices, so these are all 0, 1 or 2.
