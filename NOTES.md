@@ -14,12 +14,13 @@
 3. The plan never costs more than running each sequence separately.
 4. With enough slots and free snapshots, each step in the tree runs once, even a step that's free.
 5. The cost and the saving that I'm told are what the instructions really add up to.
+6. Planning ends, with a plan or with `CostOverflow`, for any input within README.md's limits on size.
 
 ## Other rules
 - Empty and repeated sequences are allowed, and each gets its own `finish`. No sequences give no
   instructions.
 - Among the plans that it weighs, the planner settles a tie in cost by running fewer steps, and then
-  by saving less often. The same input always gives the same plan.
-- `plan` panics if it's given more than 2^31 sequences, or 2^40 or more steps in all.
+  by saving less often. Only 2^24 saves or more can outweigh a step. The same input always gives the
+  same plan.
 - The fresh state may be saved too, if restoring it is cheaper than a restart.
 - Every snapshot takes one slot, and costs the same to save or restore, whatever its steps.

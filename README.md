@@ -69,19 +69,32 @@ Time and memory grow with the total length of the sequences, at worst times the 
 sequences of 17 steps, or 4,000 of about 1,000 steps, took under a second and 350 MB on one machine.
 
 ## What's proved, checked and tested
-**Checked on every call.** `plan` plays its answer against your sequences, and panics rather than
-return one that breaks these rules. It's proved that any plan that it returns keeps them.
+**Proved,** of the planner itself, for any sequences, slots and costs:
+- `plan` ends, and returns a plan. It fails with `CostOverflow` exactly when separate runs would cost
+  too much for an Int. Its only panic is for more than 2^31 sequences, or 2^40 or more steps in all.
 - Each sequence is finished once, with exactly its own steps applied, in order.
-- No more slots are used than you allowed, and an empty slot is never restored.
+- No more slots are used than you allowed, or than log2 of the number of sequences. An empty slot is
+  never restored.
 - The plan costs no more than separate runs.
+- If you allow log2 slots, and saving and restoring cost 0, each step in the tree runs exactly once.
+- `cost` is what the instructions add up to, and `separate_cost` is what restarting for each sequence
+  and running all its steps would cost. `saving()` is the difference, and is never negative.
 
-**Proved.** `cost` is what the instructions add up to, and `separate_cost` is what restarting for each
-sequence and running all its steps would cost. `CostOverflow` comes exactly when that's too large.
-`saving()` is the difference between the two, and is never negative.
-All the proofs are checked with Int as the type of a step.
+The claims are on `plan` in snapwalk.stet, meaning.stet defines their terms, and proofs/ has the rest.
+
+**Where the proofs stop.** They're checked for steps that are Ints, Texts and one kind of record, with
+any `run_cost` (see proved.stet). Other types run the same code, but aren't proved here. The proofs
+suppose that `run_cost` returns and that memory doesn't run out, and say nothing of how long planning
+takes. `stet add` still lists panics, guards and loops, since it counts them without the claims. The
+`must` lines that would remove that notice would make your own release redo the proofs.
+
+**Checked on every call too,** whatever your type of step. `plan` plays its answer against your
+sequences, and would panic rather than return one that has a wrong end, uses a slot too many or
+costs more than separate runs. It doesn't check that each step runs once.
 
 **Only tested,** on examples, generated trees and large ones:
-- Planning ends, and its answer passes the check, so it doesn't panic.
-- With enough slots and free snapshots, each step in the tree runs once.
-- The limit of log2 slots, and how close a plan is to the cheapest.
+- How close a plan is to the cheapest. A plan that never saved would meet every proved rule, unless
+  snapshots are free and there are enough slots.
+- Ties go to fewer steps and then fewer saves, which is compared with a search of all plans.
 - Another slot never makes a plan dearer, and every snapshot that's saved is restored.
+- How an instruction is printed.
