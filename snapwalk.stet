@@ -11,14 +11,10 @@ import ./meaning
 // These are parts, and not modules, so that their functions stay private. A `proved require` on a
 // `pub` one would have to be proved again by every program that imports this package.
 part tree, strategy, walk
-part proofs/tree
-part proofs/gains
-part proofs/strategy
-part proofs/shares
-part proofs/instructions
-part proofs/walk
-part proofs/cost
-part proofs/slots, proofs/ideal, proofs/once
+
+// Each of these builds on those before it.
+part proofs/tree, proofs/gains, proofs/strategy, proofs/shares, proofs/instructions, proofs/walk
+part proofs/cost, proofs/slots, proofs/ideal, proofs/once
 
 // A cost, in whatever unit you like, such as milliseconds.
 pub type Cost = Int where it >= 0
@@ -113,7 +109,6 @@ pub fn plan<Step: Key + Copy + Owned>(
   if not is_countable(sequences) { refuse_size() }
   separate_cost = cost_of_separate_runs(sequences, costs, run_cost) else fail CostOverflow {}
 
-  proof each_cost_is_part_of_the_total(sequences, costs, run_cost)
   tree = merge(sequences, run_cost)
   proof baselines_fit(tree, sequences, costs, run_cost)
   proof few_slots_are_useful(tree, sequences)
@@ -122,7 +117,8 @@ pub fn plan<Step: Key + Copy + Owned>(
   slots_used = count_slots(instructions)
   proof walks_in_its_slots(instructions, sequences)
   proof weight_bounds_cost(instructions, costs, run_cost)
-  proof strategy.tree.unfold_baseline(costs, NodeId(0))
+
+  // So neither check below can fail, for the types of step that are proved.
   prove slots_used <= slots and meaning.walks(instructions, sequences, slots_used)
   prove meaning.total_cost(instructions, costs, run_cost) <= separately
 
@@ -169,10 +165,7 @@ fn count_slots<Step: Owned>(instructions: [Instruction<Step>]) -> Size {
   claim result == slots_in(instructions)
 
   var count: Size = 0
-  proof saves_are_in_slots(instructions)
-  for at, instruction in instructions {
-    invariant count == slots_in(instructions[..at])
-
+  for instruction in instructions {
     if instruction is :save(slot) { count = max(count, slot + 1) }
   }
 

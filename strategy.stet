@@ -60,13 +60,9 @@ fn Strategy.new(take tree: Tree, slots: Size, costs: Costs) -> Strategy {
   claim result.tree == tree and result.slots == slots and result.costs == costs
   claim result.is_known_from(0)
 
-  spec given = tree
   var outlooks = List<Outlook>()
   for id: NodeId, node in tree.nodes {
     invariant outlooks.size == Int(id)
-    invariant every i, outlook in outlooks {
-      outlook.head_start == tree.head_start(costs, NodeId(i))
-    }
 
     proof tree.reach_fits(costs, id)
     avoided = i128(costs.restart) + node.run_cost - costs.restore
@@ -77,13 +73,8 @@ fn Strategy.new(take tree: Tree, slots: Size, costs: Costs) -> Strategy {
 
   var strategy = Strategy { tree, slots, costs, outlooks }
   for at in reverse 0..strategy.outlooks.size {
-    invariant strategy.tree == given and strategy.slots == slots and strategy.costs == costs
-    invariant strategy.is_known_from(at)
-
-    proof given.links_of(NodeId(at))
     node = NodeId.at(strategy.tree.nodes, at)
     strategy.outlooks[at].useful_slots = strategy.count_useful_slots(node)
-    prove strategy.is_known_from(at + 1)
     strategy.outlooks[at].gains = strategy.table_for(node)
   }
 
@@ -98,7 +89,6 @@ fn Strategy.decide(self, node: NodeId, situation: Situation) -> Decision {
   claim @tree.is_decision(@costs, node, situation, result)
 
   children = @tree.nodes[node].children
-  proof @tree.links_of(node)
   if children.is_empty() { return Decision { should_save: false, branches: [] } }
 
   Arrangement { anchors, heir, .. } = @best_arrangement(node, situation)
@@ -179,20 +169,13 @@ fn Strategy.table_for(self, node: NodeId) -> List<Gain> {
 
   anchors = @tree.anchors_above(node)
   spec width = anchors.size
-  proof {
-    @tree.anchors_are_above(node)
-    @tree.shares_useful_slots(node)
-  }
+  proof { @tree.anchors_are_above(node) }
 
   var gains = List<Gain>()
   for row in 0..2 * min(useful_slots, @slots) + 1 {
     invariant gains.size == row * width
-    invariant @tree.starts_table(@costs, node, gains)
 
     for column, anchor in anchors {
-      invariant gains.size == row * width + column
-      invariant @tree.starts_table(@costs, node, gains)
-
       situation = Situation { anchor, free_slots: (row + 1) / 2, owns_anchor: row % 2 == 1 }
       gain = @best_arrangement(node, situation).gain
       proof @tree.extends_table(@costs, node, gains, row, column, situation, gain)
@@ -212,7 +195,6 @@ fn Strategy.gain_below(self, node: NodeId, situation: Situation) -> Gain {
   claim result == @tree.gain(@costs, node, situation)
 
   outlook = @outlook(node)
-  proof unfold @tree.gain(@costs, node, situation)
   if outlook.useful_slots == 0 { return 0 }
 
   row = 2 * min(situation.free_slots, outlook.useful_slots) - Int(situation.owns_anchor)
@@ -239,8 +221,6 @@ fn Strategy.best_arrangement(self, node: NodeId, situation: Situation) -> Arrang
 
   free_slots = min(situation.free_slots, @outlook(node).useful_slots)
   proof {
-    unfold @tree.gain(@costs, node, situation)
-    @tree.links_of(node)
     @tree.above_is_earlier(situation.anchor, node)
     @tree.no_fork_gains_nothing(@costs, node, situation.anchor)
   }
@@ -309,7 +289,6 @@ fn Strategy.side_branch(self, node: NodeId, anchors: Anchors) -> Branch {
   claim is_near_branch(result, anchors) or is_far_branch(result, anchors)
   claim @tree.branch_gain(@costs, result) == @tree.side_gain(@costs, node, anchors)
 
-  proof unfold @tree.side_gain(@costs, node, anchors)
   from_far = far_branch(node, anchors)
   near = anchors.near else return from_far
   situation = Situation { anchor: near, free_slots: anchors.free_slots - 1 }
@@ -330,7 +309,6 @@ fn Strategy.heir_branch(self, node: NodeId, anchors: Anchors) -> Branch {
   claim is_far_branch(result, anchors) or @tree.keeps_near(result, anchors)
   claim @tree.gain(@costs, node, result.situation) == @tree.heir_gain(@costs, node, anchors)
 
-  proof unfold @tree.heir_gain(@costs, node, anchors)
   released = far_branch(node, anchors)
   near = anchors.near else return released
   kept = Situation { anchor: near, free_slots: anchors.free_slots, owns_anchor: true }

@@ -45,12 +45,9 @@ fn merge<Step: Key + Copy + Owned>(
 
   // A node's members are the sequences that pass through it. They're kept until it's been split.
   everyone: List<Size> = List.filled_by(sequences.size, i => i)
-  proof has_everyone(everyone, sequences)
   var nodes: List<Node> = [new_node(sequences, everyone, 0, 0, run_cost)]
   var members_of: List<List<Size>> = [everyone], at = 0
-  proof starts_merging(nodes, members_of, sequences)
   while at < nodes.size {
-    invariant 0 <= at <= nodes.size and members_of.size == nodes.size
     invariant is_linked(nodes) and is_priced(nodes, sequences, run_cost)
     invariant is_merged_up_to(at, nodes, members_of, sequences)
     invariant nodes.size + members_of.sum(members => most_nodes_below(members)) < 2 * sequences.size
@@ -59,7 +56,6 @@ fn merge<Step: Key + Copy + Owned>(
     spec nodes_before = nodes
     spec members_before = members_of
     proof is_ready_to_split(at, nodes, members_of, sequences)
-    prove members_of.sum(members => most_nodes_below(members)) >= 0
     groups = split(sequences, nodes[at], replace(edit members_of[at], []))
     children = new_children(sequences, nodes[at], NodeId(at), groups, run_cost)
     spec new_groups = groups
@@ -68,13 +64,10 @@ fn merge<Step: Key + Copy + Owned>(
 
     first = nodes.size
     prove members_of.sum(members => most_nodes_below(members)) >= 0
-    prove first + children.size < 2 * sequences.size
     nodes[at].children = List.filled_by(children.size, i => NodeId(first + i))
     nodes.append(children)
     proof {
-      prove is_grafted(at, nodes_before, new_nodes, nodes)
       graft_keeps_links(at, nodes_before, new_nodes, nodes)
-      graft_keeps_prices(at, nodes_before, new_nodes, nodes, sequences, run_cost)
       graft_merges_one_more(
         at, nodes_before, members_before, new_nodes, new_groups, nodes, members_of, sequences,
       )
@@ -83,7 +76,6 @@ fn merge<Step: Key + Copy + Owned>(
     at += 1
   }
 
-  proof ends_merging(nodes, members_of, sequences)
   Tree { nodes }
 }
 
@@ -151,13 +143,7 @@ fn new_children<Step: Key + Copy + Owned>(
   claim every i, child in result { is_node_for(child, groups[i], sequences) }
 
   var children = List<Node>()
-  for at, group in groups {
-    invariant children.size == at
-    invariant every child in children { is_new_child(child, parent, id) }
-    invariant is_priced(children, sequences, run_cost)
-    invariant every i, child in children { is_node_for(child, groups[i], sequences) }
-
-    prove is_group_after(steps, group, sequences)
+  for group in groups {
     proof adds_a_step(sequences[group[0]], parent.length, run_cost)
     cost = parent.run_cost + run_cost(sequences[group[0]][parent.length])
     node = new_node(sequences, group, parent.length + 1, cost, run_cost)
@@ -189,15 +175,12 @@ fn new_node<Step: Key + Copy + Owned>(
   claim result.parent is none and result.depth == 0 and result.children.is_empty()
 
   example = members[0]
-  proof members_start_with(members, sequences[example][..start], sequences)
   length = shared_length(sequences, members, start)
-  proof keeps_members(members, sequences[example][..start], sequences[example][..length], sequences)
 
   var cost = cost_so_far
   for at in start..length {
     invariant cost >= cost_so_far and cost == sequences[example][..at].sum(step => run_cost(step))
 
-    proof adds_a_step(sequences[example], at, run_cost)
     cost += run_cost(sequences[example][at])
   }
 
@@ -227,8 +210,6 @@ fn shared_length<Step: Key + Copy + Owned>(
   // This goes a step at a time, and not a member at a time, so that it never reads past the fork.
   example = sequences[members[0]]
   for at in start..example.size {
-    invariant every member in members { agree_up_to(at, example, sequences[member]) }
-
     if members.any(member => at == sequences[member].size or sequences[member][at] != example[at]) {
       return at
     }
@@ -249,12 +230,10 @@ fn Tree.anchors_above(self, node: NodeId) -> List<Anchor> {
     invariant Int(at) < @nodes.size and @anchors(at) + found.reversed() == @anchors(node)
     decreases Int(at)
 
-    proof @links_of(at)
     found.push(parent)
     at = parent
   }
 
-  proof @links_of(at)
   found.push(none)
   found.reverse()
   found

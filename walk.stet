@@ -146,21 +146,9 @@ fn arrive<Step: Key + Copy + Owned>(
     :from_snapshot(snapshot) => out.push(:restore(snapshot.slot))
   }
 
-  spec went_back = out
-  for at, step in steps {
-    invariant adds_runs(went_back, out, steps[..at])
+  for step in steps { out.push(:run(step)) }
 
-    out.push(:run(step))
-  }
-
-  spec ran = out
-  for at, sequence in ends {
-    invariant adds_finishes(ran, out, ends[..at])
-
-    out.push(:finish(sequence))
-  }
-
-  prove out[..went_back.size] == went_back and out[..ran.size] == ran
+  for sequence in ends { out.push(:finish(sequence)) }
 }
 
 // Returns a visit for each branch, in the order that they're walked.
@@ -171,10 +159,7 @@ fn next_visits(visit: Visit, branches: [Branch]) -> List<Visit> {
   claim result.size == branches.size and are_visits_for(visit, branches, result)
 
   var visits = List<Visit>(), approach = Approach.from_parent(visit.node)
-  for at, branch in branches {
-    invariant visits.size == at and are_visits_for(visit, branches, visits)
-    invariant is_approach(approach, visit, branches, at)
-
+  for branch in branches {
     first_free_slot = visit.first_free_slot + Int(branch.holds_near)
     visits.push(Visit { node: branch.node, approach, situation: branch.situation, first_free_slot })
     approach = match branch.way_back {

@@ -49,8 +49,6 @@ proof fn runs_weigh<Step: Key + Copy + Owned>(
 
   if steps.size > 0 {
     runs_weigh(before, after[..after.size - 1], steps[..steps.size - 1], costs, run_cost)
-  } else {
-    prove after == before
   }
 }
 
@@ -67,8 +65,6 @@ proof fn finishes_weigh_nothing<Step: Key + Copy + Owned>(
 
   if ends.size > 0 {
     finishes_weigh_nothing(before, after[..after.size - 1], ends[..ends.size - 1], costs, run_cost)
-  } else {
-    prove after == before
   }
 }
 
@@ -123,14 +119,7 @@ proof fn arrival_weighs<Step: Key + Copy + Owned>(
   tree.above_is_earlier(start_of(visit), visit.node)
   prove tree.nodes[visit.node].run_cost
     == steps[..applied].sum(step => run_cost(step)) + steps[applied..].sum(step => run_cost(step))
-  if start_of(visit) is some(start) {
-    facts_of(tree, start, sequences)
-    above_is_opening(tree, start, visit.node, sequences)
-    prove tree.opening_of(start, sequences) == steps[..applied]
-    prove tree.nodes[start].run_cost == steps[..applied].sum(step => run_cost(step))
-  }
-
-  if visit.approach is :from_parent(_) { prove went_back == before }
+  if start_of(visit) is some(start) { above_is_opening(tree, start, visit.node, sequences) }
 }
 
 // Each branch pays for the trip back to the next one, so the sum is shifted by one.
@@ -147,8 +136,6 @@ proof fn Strategy.visits_spare(
     == @tree.reach(@costs, visit.node)
       + branches[..count].sum(branch => @tree.branch_gain(@costs, branch))
       - @tree.head_start(@costs, branches[count - 1].way_back)
-
-  prove is_approach(visits[count - 1].approach, visit, branches, count - 1)
 
   if count > 1 { @visits_spare(visit, branches, visits, count - 1) }
 }

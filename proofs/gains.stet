@@ -54,13 +54,9 @@ proof fn Tree.unfold_baseline(self, costs: Costs, node: NodeId) {
       @children(node).sum(child => @baseline(costs, child))
     }
 
-  unfold @baseline(costs, node)
   prove every count in 0..=@children(node).size {
     @baselines(costs, node, count) == @children(node)[..count].map(child => @baseline(costs, child))
   }
-
-  prove @baselines(costs, node, @children(node).size)
-    == @children(node).map(child => @baseline(costs, child))
 }
 
 spec fn Tree.useful_slots(self, node: NodeId) -> Int {
@@ -90,12 +86,9 @@ proof fn Tree.unfold_useful_slots(self, node: NodeId) {
   needs = @children(node).map(child => @useful_slots(child))
   claim @useful_slots(node) == slots_for(needs)
 
-  unfold @useful_slots(node)
   prove every count in 0..=@children(node).size {
     @needs(node, count) == @children(node)[..count].map(child => @useful_slots(child))
   }
-
-  prove @needs(node, @children(node).size) == needs
 }
 
 spec fn Tree.anchors_at(self, node: NodeId, situation: Situation, should_save: Bool) -> Anchors {
@@ -159,7 +152,6 @@ proof fn Tree.unfold_arranged_gain(self, costs: Costs, node: NodeId, anchors: An
   claim @arranged_gain(costs, node, anchors)
     == @children(node).sum(child => @side_gain(costs, child, anchors)) + largest(bonuses)
 
-  unfold @arranged_gain(costs, node, anchors)
   children = @children(node)
   prove every count in 0..=children.size {
     @side_gains(costs, node, anchors, count)
@@ -170,10 +162,6 @@ proof fn Tree.unfold_arranged_gain(self, costs: Costs, node: NodeId, anchors: An
     @bonuses(costs, node, anchors, count)
       == children[..count].map(child => @bonus(costs, child, anchors))
   }
-
-  prove @side_gains(costs, node, anchors, children.size)
-    == children.map(child => @side_gain(costs, child, anchors))
-  prove @bonuses(costs, node, anchors, children.size) == bonuses
 }
 
 spec fn Tree.bonus(self, costs: Costs, node: NodeId, anchors: Anchors) -> Int {
@@ -239,8 +227,6 @@ proof fn Tree.has_best_heir(self, costs: Costs, node: NodeId, anchors: Anchors, 
   claim @arranged_gain(costs, node, anchors) == @gain_with_heir(costs, node, anchors, heir)
 
   @unfold_arranged_gain(costs, node, anchors)
-  bonuses = @children(node).map(child => @bonus(costs, child, anchors))
-  prove largest(bonuses) == bonuses[heir]
 }
 
 // The position of an heir that gives the best gain.
@@ -285,25 +271,12 @@ proof fn Tree.shares_useful_slots(self, node: NodeId) {
   claim if @children(node).is_empty() { @useful_slots(node) == 0 }
 
   @unfold_useful_slots(node)
-  needs = @children(node).map(child => @useful_slots(child))
-  prove every i, child in @children(node) {
-    @useful_slots(child) == needs[i] <= @useful_slots(node)
-  }
-
-  prove needs.count(need => need == @useful_slots(node)) <= 1
 }
 
 proof fn Tree.no_fork_gains_nothing(self, costs: Costs, node: NodeId, anchor: Anchor) {
   anchors = Anchors { near: none, far: anchor, free_slots: 0 }
   claim if @useful_slots(node) == 0 and @children(node).size > 0 {
     @arranged_gain(costs, node, anchors) == 0
-  }
-
-  if @useful_slots(node) == 0 and @children(node).size > 0 {
-    @shares_useful_slots(node)
-    prove @best_heir(costs, node, anchors) == 0
-    unfold @heir_gain(costs, @children(node)[0], anchors)
-    unfold @gain(costs, @children(node)[0], with_far(anchors))
   }
 }
 
@@ -314,12 +287,8 @@ proof fn Tree.gain_is_bounded(self, costs: Costs, node: NodeId, situation: Situa
   claim 0 <= @gain(costs, node, situation) <= @baseline(costs, node) - @reach(costs, node)
 
   unfold @gain(costs, node, situation)
-  @shares_useful_slots(node)
-  if @children(node).is_empty() {
-    @unfold_baseline(costs, node)
-  } else {
+  if @children(node).is_empty() {} else {
     @arranged_gain_is_bounded(costs, node, @anchors_at(node, situation, false))
-    @arranged_gain_is_bounded(costs, node, @anchors_at(node, situation, true))
   }
 }
 
@@ -330,8 +299,6 @@ proof fn Tree.arranged_gain_is_bounded(self, costs: Costs, node: NodeId, anchors
 
   children = @children(node)
   @links_of(node)
-  @above_children(anchors.near, node)
-  @above_children(anchors.far, node)
   prove every child in children { @has_bounded_gains(costs, child, anchors) } by {
     @child_gains_are_bounded(costs, child, anchors)
   }
@@ -360,10 +327,6 @@ proof fn Tree.child_gains_are_bounded(self, costs: Costs, node: NodeId, anchors:
   @above_is_earlier(anchors.near, node)
   @above_is_earlier(anchors.far, node)
   @gain_is_bounded(costs, node, with_far(anchors))
-  @gain_is_bounded(costs, node, with_near(anchors))
-  @gain_is_bounded(costs, node, owning_near(anchors))
-  unfold @side_gain(costs, node, anchors)
-  unfold @heir_gain(costs, node, anchors)
 }
 
 proof fn has_term<T: Exact>(items: [T], at: Int, f: fn(T) -> Int) {
@@ -394,7 +357,6 @@ proof fn Tree.branch_fits(self, costs: Costs, branch: Branch) {
   require @is_above(branch.situation.anchor, branch.node), @is_above(branch.way_back, branch.node)
   claim 0 <= @branch_gain(costs, branch) < 1 << 127
 
-  @reach_fits(costs, branch.node)
   @above_is_earlier(branch.way_back, branch.node)
   @gain_is_bounded(costs, branch.node, branch.situation)
 }
@@ -416,13 +378,10 @@ proof fn Tree.branches_fit(self, costs: Costs, node: NodeId, anchors: Anchors) {
 
   @reach_fits(costs, node)
   @arranged_gain_is_bounded(costs, node, anchors)
-  @above_children(anchors.near, node)
-  @above_children(anchors.far, node)
   prove every child in children { @has_bounded_gains(costs, child, anchors) } by {
     @child_gains_are_bounded(costs, child, anchors)
   }
 
   @unfold_baseline(costs, node)
   sum_le(children, child => @side_gain(costs, child, anchors), child => @baseline(costs, child))
-  prove children.sum(child => @side_gain(costs, child, anchors)) < 1 << 127
 }

@@ -44,13 +44,9 @@ spec fn Tree.ideal_below(self, costs: Costs, node: NodeId) -> Int {
 proof fn Tree.unfold_ideal(self, costs: Costs, node: NodeId) {
   claim @ideal(costs, node) == @ideal_below(costs, node) + @ideal_at(costs, node)
 
-  unfold @ideal(costs, node)
   prove every count in 0..=@children(node).size {
     @ideals(costs, node, count) == @children(node)[..count].map(child => @ideal(costs, child))
   }
-
-  prove @ideals(costs, node, @children(node).size)
-    == @children(node).map(child => @ideal(costs, child))
 }
 
 proof fn Tree.no_fork_has_no_ideal(self, costs: Costs, node: NodeId) {
@@ -58,7 +54,6 @@ proof fn Tree.no_fork_has_no_ideal(self, costs: Costs, node: NodeId) {
   decreases @nodes_after(node)
   claim @ideal(costs, node) == 0
 
-  @unfold_ideal(costs, node)
   @shares_useful_slots(node)
   if @children(node).size > 0 { @no_fork_has_no_ideal(costs, @children(node)[0]) }
 }
@@ -68,18 +63,6 @@ proof fn others_differ(low: [Int], high: [Int], at: Int, margin: Int) {
   require low.size == high.size, 0 <= at < low.size
   require every i, each in low { i == at or each + margin <= high[i] }
   claim low.sum() - low[at] + (low.size - 1) * margin <= high.sum() - high[at]
-
-  all_differ(low.without(at), high.without(at), margin)
-}
-
-proof fn all_differ(low: [Int], high: [Int], margin: Int) {
-  require low.size == high.size, every i, each in low { each + margin <= high[i] }
-  decreases low.size
-  claim low.sum() + low.size * margin <= high.sum()
-
-  if low.size > 0 {
-    all_differ(low[..low.size - 1], high[..low.size - 1], margin)
-  }
 }
 
 proof fn Tree.gain_is_at_most_ideal(self, costs: Costs, node: NodeId, situation: Situation) {
@@ -87,19 +70,14 @@ proof fn Tree.gain_is_at_most_ideal(self, costs: Costs, node: NodeId, situation:
   decreases (@nodes_after(node), 1)
   claim @gain(costs, node, situation) <= @ideal(costs, node)
 
-  unfold @gain(costs, node, situation)
-  @shares_useful_slots(node)
   if @useful_slots(node) == 0 {
     @no_fork_has_no_ideal(costs, node)
   } else {
     @unfold_ideal(costs, node)
     @above_is_earlier(situation.anchor, node)
     reach = @reach(costs, node)
-    trips = @children(node).size - 1
     @arranged_gain_is_at_most(costs, node, @anchors_at(node, situation, false), max(reach - 1, 0))
     @arranged_gain_is_at_most(costs, node, @anchors_at(node, situation, true), reach)
-    prove trips * max(reach - 1, 0) <= @ideal_at(costs, node)
-    prove trips * reach - 1 <= @ideal_at(costs, node)
   }
 }
 
@@ -120,16 +98,11 @@ proof fn Tree.arranged_gain_is_at_most(
     <= @ideal_below(costs, node) + (children.size - 1) * per_trip
 
   @above_children(anchors.near, node)
-  @above_children(anchors.far, node)
   prove every child in children {
     @side_gain(costs, child, anchors) <= @ideal(costs, child) + per_trip
       and @heir_gain(costs, child, anchors) <= @ideal(costs, child)
   } by {
     @gain_is_at_most_ideal(costs, child, with_far(anchors))
-    @gain_is_at_most_ideal(costs, child, with_near(anchors))
-    @gain_is_at_most_ideal(costs, child, owning_near(anchors))
-    unfold @side_gain(costs, child, anchors)
-    unfold @heir_gain(costs, child, anchors)
   }
 
   others_differ(
@@ -176,10 +149,7 @@ proof fn Tree.enough_slots_reach_ideal(self, costs: Costs, node: NodeId, situati
 
   unfold @gain(costs, node, situation)
   @shares_useful_slots(node)
-  if @useful_slots(node) == 0 {
-    @no_fork_has_no_ideal(costs, node)
-    return
-  }
+  if @useful_slots(node) == 0 { return }
 
   // The hungriest branch is the heir, and each of the others can spare a slot for this fork.
   children = @children(node)
@@ -193,8 +163,6 @@ proof fn Tree.enough_slots_reach_ideal(self, costs: Costs, node: NodeId, situati
   } by {
     @enough_slots_reach_ideal(costs, child, with_far(anchors))
     if i != heir { @enough_slots_reach_ideal(costs, child, with_near(anchors)) }
-    unfold @side_gain(costs, child, anchors)
-    unfold @heir_gain(costs, child, anchors)
   }
 
   @arranged_gain_is_at_least(costs, node, anchors, heir, per_trip)
@@ -222,14 +190,6 @@ proof fn only_first_needs_all(needs: [Int]) {
 
   first = place_of_max(needs)
   claim every i, need in needs { i == first or need < slots_for(needs) }
-
-  most = largest(needs)
-  prove needs.without(first).count(need => need == most) == needs.count(need => need == most) - 1
-  prove every i, need in needs {
-    i == first or needs.without(first)[if i < first { i } else { i - 1 }] == need
-  }
-
-  count_range(needs.without(first), need => need == most)
 }
 
 // How many steps lead to a node's parent.
@@ -266,17 +226,10 @@ proof fn Strategy.next_is_at_most_ideal(
   claim @is_at_most_ideal(visit.node, visits[at])
   claim at == 0 or decision.should_save or start_of(visits[at]) != visit.node
 
-  anchors = @tree.anchors_at(visit.node, visit.situation, decision.should_save)
   @tree.branches_can_arrive(@costs, @slots, visit.node, visit.situation, decision)
   @tree.above_is_earlier(visit.situation.anchor, visit.node)
-  prove @tree.can_arrive(decision.branches[at].node, decision.branches[at].situation, @slots)
   @tree.gain_is_at_most_ideal(@costs, visits[at].node, visits[at].situation)
   prove is_approach(visits[at].approach, visit, decision.branches, at)
-  if at > 0 {
-    earlier = decision.branches[at - 1]
-    prove start_of(visits[at]) == earlier.way_back
-      and (earlier.way_back == anchors.near or earlier.way_back == anchors.far)
-  }
 }
 
 // The visits can fall short of the ideal by at most the 1 that a save weighs. A replay weighs far
@@ -325,6 +278,8 @@ proof fn Strategy.next_are_direct(self, visit: Visit, decision: Decision, visits
   }
 
   if visits.size > 1 { @next_is_at_most_ideal(visit, decision, visits, 1) }
+
+  // The second visit starts at this node, which takes a snapshot of it.
   prove shortfall <= 0
   @tree.links_of(node)
 }

@@ -69,10 +69,6 @@ proof fn adds_one<Step: Key + Copy + Owned>(
       == meaning.times_finished(index, before)
         + Int(last is :finish(finished) and finished == index)
   }
-
-  prove every at in 0..before.size { after[..at] == before[..at] }
-  unfold plays(before, sequences)
-  unfold plays(after, sequences)
 }
 
 proof fn saves_are_in_slots<Step: Owned>(instructions: [Instruction<Step>]) {
@@ -90,7 +86,6 @@ proof fn walks_in_its_slots<Step: Key + Copy + Owned>(
   claim meaning.walks(instructions, sequences, slots_in(instructions))
 
   saves_are_in_slots(instructions)
-  unfold plays(instructions, sequences)
 }
 
 // Arriving at a node.
@@ -176,9 +171,6 @@ proof fn after_runs<Step: Key + Copy + Owned>(
 
   if applied < steps.size {
     after_runs(before, after[..after.size - 1], steps[..steps.size - 1], applied, sequences)
-    adds_one(after[..after.size - 1], after, sequences)
-  } else {
-    prove after == before
   }
 }
 
@@ -203,9 +195,6 @@ proof fn after_finishes<Step: Key + Copy + Owned>(
 
   if ends.size > 0 {
     after_finishes(before, after[..after.size - 1], ends[..ends.size - 1], sequences)
-    adds_one(after[..after.size - 1], after, sequences)
-  } else {
-    prove after == before
   }
 }
 
@@ -230,11 +219,6 @@ proof fn arrives<Step: Key + Copy + Owned>(
 
   ran = after[..after.size - ends.size]
   went_back = after[..after.size - ends.size - (steps.size - applied)]
-  if approach is :from_parent(_) {
-    prove went_back == before
-  } else {
-    adds_one(before, went_back, sequences)
-  }
 
   after_runs(went_back, ran, steps, applied, sequences)
   after_finishes(ran, after, ends, sequences)

@@ -26,9 +26,6 @@ proof fn runs_complete<Step: Key + Copy + Owned>(
       sequences,
     )
     after_runs(before, after, steps, applied, sequences)
-    cases prefix.size < steps.size, prefix.size == steps.size
-  } else {
-    prove after == before
   }
 }
 
@@ -44,8 +41,6 @@ proof fn others_complete_nothing<Step: Key + Copy + Owned>(
 
   if before.size < after.size {
     others_complete_nothing(before, after[..after.size - 1], prefix)
-  } else {
-    prove after == before
   }
 }
 
@@ -67,15 +62,8 @@ proof fn arrival_completes<Step: Key + Copy + Owned>(
 
   ran = after[..after.size - ends.size]
   went_back = after[..after.size - ends.size - (steps.size - applied)]
-  if approach is :from_parent(_) {
-    prove went_back == before
-  } else {
-    adds_one(before, went_back, sequences)
-  }
 
-  others_complete_nothing(before, went_back, prefix)
   runs_complete(went_back, ran, steps, applied, prefix, sequences)
-  others_complete_nothing(ran, after, prefix)
 }
 
 // A sequence that takes the first step toward a node goes all the way there.
@@ -93,19 +81,11 @@ proof fn has_no_turning<Step: Key + Copy + Owned>(
     sequences[index][..length].is_prefix_of(tree.opening_of(node, sequences))
   claim tree.is_on_way(node, sequences, index)
 
-  tree.links_of(node)
-  root_of(tree, sequences)
   if tree.nodes[node].parent is some(parent) {
     steps = tree.opening_of(parent, sequences)
     next = tree.opening_of(node, sequences).get(steps.size)
     facts_of(tree, parent, sequences)
-    unfold is_split(tree.nodes[parent], tree.nodes, sequences)
     prove goes_past(steps, sequences[index]) and sequences[index].get(steps.size) == next
-    prove every child in tree.children(parent) {
-      if tree.is_on_way(child, sequences, index) { child == node }
-    } by {
-      prove tree.opening_of(child, sequences).get(steps.size) == next
-    }
   }
 }
 
@@ -138,17 +118,8 @@ proof fn is_here_or_below<Step: Key + Copy + Owned>(
     == Int(is_here)
       + tree.children(node).sum(child => Int(tree.leads_to(child, sequences, index, length)))
 
-  tree.links_of(node)
-  facts_of(tree, node, sequences)
   if is_here { has_no_turning(tree, node, sequences, index, length) }
-  prove every child in tree.children(node) { tree.length_above(child) == tree.nodes[node].length }
-  if length > tree.nodes[node].length {
-    takes_one_way(tree, node, sequences, sequences[index])
-    prove tree.children(node).sum(child => Int(tree.leads_to(child, sequences, index, length)))
-      == Int(goes_past(tree.opening_of(node, sequences), sequences[index]))
-  } else {
-    prove tree.children(node).sum(child => Int(tree.leads_to(child, sequences, index, length))) == 0
-  }
+  if length > tree.nodes[node].length { takes_one_way(tree, node, sequences, sequences[index]) }
 }
 
 // How often a step has been run, and will be by the visits to come if they're direct.
@@ -199,18 +170,13 @@ proof fn starts_direct<Step: Key + Copy + Owned>(
   claim if strategy.is_roomy() { will_run_each_once(strategy, out, pending, sequences) }
 
   if not strategy.is_roomy() { return }
-  tree.links_of(NodeId(0))
   tree.gain_is_at_most_ideal(strategy.costs, NodeId(0), pending[0].situation)
   tree.enough_slots_reach_ideal(strategy.costs, NodeId(0), pending[0].situation)
   prove every index, sequence in sequences {
     every length in 1..=sequence.size {
       times_in_all(tree, out, pending, sequences, index, length) == 1
     }
-  } by {
-    unfold times_in_all(tree, out, pending, sequences, index, length)
   }
-
-  unfold will_run_each_once(strategy, out, pending, sequences)
 }
 
 proof fn step_runs_new_steps<Step: Key + Copy + Owned>(
@@ -242,9 +208,7 @@ proof fn step_runs_new_steps<Step: Key + Copy + Owned>(
 
   claim will_run_each_once(strategy, out, after, sequences)
 
-  unfold will_run_each_once(strategy, done, before, sequences)
   strategy.next_are_direct(visit, decision, visits)
-  prove every each in after { strategy.is_direct(each) }
   prove every index, sequence in sequences {
     every length in 1..=sequence.size {
       times_in_all(tree, out, after, sequences, index, length) == 1
@@ -270,11 +234,7 @@ proof fn step_runs_new_steps<Step: Key + Copy + Owned>(
       after,
       id => Int(tree.leads_to(id, sequences, index, length)),
     )
-    unfold times_in_all(tree, done, before, sequences, index, length)
-    unfold times_in_all(tree, out, after, sequences, index, length)
   }
-
-  unfold will_run_each_once(strategy, out, after, sequences)
 }
 
 proof fn has_run_each_once<Step: Key + Copy + Owned>(
@@ -285,12 +245,4 @@ proof fn has_run_each_once<Step: Key + Copy + Owned>(
 ) {
   require pending.is_empty(), will_run_each_once(strategy, out, pending, sequences)
   claim meaning.runs_each_step_once(out, sequences)
-
-  unfold will_run_each_once(strategy, out, pending, sequences)
-  prove every index, sequence in sequences {
-    every length in 1..=sequence.size { meaning.times_run(sequence[..length], out) == 1 }
-  } by {
-    prove times_in_all(strategy.tree, out, pending, sequences, index, length) == 1
-    unfold times_in_all(strategy.tree, out, pending, sequences, index, length)
-  }
 }

@@ -11,14 +11,6 @@ spec fn Tree.opening_of<Step: Key + Copy + Owned>(
   opening_at(node, @nodes, sequences)
 }
 
-proof fn at_most_one<T: Exact>(items: [T], test: fn(T) -> Bool) {
-  require every j in 0..items.size {
-    every i in 0..j { not (test(items[i]) and test(items[j])) }
-  }
-
-  claim items.count(test) <= 1
-}
-
 proof fn facts_of<Step: Key + Copy + Owned>(tree: Tree, node: NodeId, sequences: [List<Step>]) {
   require is_tree_of(tree.nodes, sequences), Int(node) < tree.nodes.size
   claim is_sound(tree.nodes[node], sequences), is_split(tree.nodes[node], tree.nodes, sequences)
@@ -26,9 +18,6 @@ proof fn facts_of<Step: Key + Copy + Owned>(tree: Tree, node: NodeId, sequences:
   claim every child in tree.children(node) {
     goes_past(tree.opening_of(node, sequences), tree.opening_of(child, sequences))
   }
-
-  unfold is_tree_of(tree.nodes, sequences)
-  unfold is_split(tree.nodes[node], tree.nodes, sequences)
 }
 
 // A sequence that goes past a node goes through just one of its children.
@@ -45,22 +34,12 @@ proof fn takes_one_way<Step: Key + Copy + Owned>(
 
   steps = tree.opening_of(node, sequences)
   facts_of(tree, node, sequences)
-  unfold is_split(tree.nodes[node], tree.nodes, sequences)
   prove every child in tree.children(node) {
     way = tree.opening_of(child, sequences)
     if way.is_prefix_of(sequence) {
       goes_past(steps, sequence) and way.get(steps.size) == sequence.get(steps.size)
     }
   }
-
-  at_most_one(
-    tree.children(node),
-    child => tree.opening_of(child, sequences).is_prefix_of(sequence),
-  )
-  count_range(
-    tree.children(node),
-    child => tree.opening_of(child, sequences).is_prefix_of(sequence),
-  )
 }
 
 // Adds up the weights of the sequences that pass through a node.
@@ -136,17 +115,7 @@ proof fn children_share_total<Step: Key + Copy + Owned>(
 
   children = tree.children(node)
   indexes = range_list(0, sequences.size)
-  facts_of(tree, node, sequences)
-  unfold tree.total_through(node, sequences, weights)
   has_term(indexes, tree.nodes[node].example, index => tree.share(node, sequences, weights, index))
-  prove weights.sum() == indexes.sum(index => weights.get(index) else 0)
-  prove total <= weights.sum()
-  prove every child in children {
-    tree.total_through(child, sequences, weights)
-      == indexes.sum(index => tree.share(child, sequences, weights, index))
-  } by {
-    unfold tree.total_through(child, sequences, weights)
-  }
 
   sum_by_rows_or_columns(
     children,
@@ -215,15 +184,6 @@ proof fn baseline_is_within_total<Step: Key + Copy + Owned>(
   }
 }
 
-proof fn opening_costs_less<Step: Key + Copy + Owned>(
-  steps: [Step],
-  length: Int,
-  run_cost: pure fn(Step) -> Cost uses nothing,
-) {
-  require 0 <= length <= steps.size
-  claim steps[..length].sum(step => run_cost(step)) <= steps.sum(step => run_cost(step))
-}
-
 proof fn baselines_fit<Step: Key + Copy + Owned>(
   tree: Tree,
   sequences: [List<Step>],
@@ -241,12 +201,6 @@ proof fn baselines_fit<Step: Key + Copy + Owned>(
   weights = separate_weights(sequences, costs, run_cost)
   weights_add_up(sequences, costs, run_cost)
   prove every weight in weights { weight >= 0 }
-  prove every id: NodeId, node in tree.nodes {
-    weights.get(node.example) is some(weight) and tree.reach(costs, id) <= weight
-  } by {
-    facts_of(tree, id, sequences)
-    opening_costs_less(sequences[node.example], node.length, run_cost)
-  }
 
   prove every id: NodeId, _ in tree.nodes {
     tree.baseline(costs, id) < weigh(separately + 1, 0)

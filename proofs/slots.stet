@@ -13,8 +13,6 @@ proof fn log2_grows(low: Int, high: Int) {
 proof fn log2_of_sum(a: Int, b: Int, total: Int) {
   require a >= 1, b >= 1, a + b <= total
   claim min(meaning.log2(a), meaning.log2(b)) < meaning.log2(total)
-
-  log2_grows(min(a, b), total / 2)
 }
 
 // A fork only needs a slot more if two of its branches need the most, and that doubles the count.
@@ -26,27 +24,15 @@ proof fn slots_for_counts(needs: [Int], counts: [Int], total: Int) {
   if needs.size > 0 {
     first = place_of_max(needs)
     most = largest(needs)
-    has_term(counts, first, count => count)
     log2_grows(counts[first], total)
     if needs.count(need => need == most) > 1 {
-      prove needs.without(first).count(need => need == most) > 0
-      prove any i, need in needs { i != first and need == most }
       prove every i, need in needs {
         if i != first and need == most { most < meaning.log2(total) }
       } by {
-        has_two_terms(counts, min(first, i), max(first, i))
         log2_of_sum(counts[first], counts[i], total)
       }
     }
   }
-}
-
-proof fn has_two_terms(numbers: [Int], i: Int, j: Int) {
-  require 0 <= i < j < numbers.size, every number in numbers { number >= 0 }
-  claim numbers[i] + numbers[j] <= numbers.sum()
-
-  prove numbers.sum() == numbers[..j].sum() + numbers[j..].sum()
-  prove numbers[i] <= numbers[..j].sum() and numbers[j] <= numbers[j..].sum()
 }
 
 proof fn useful_slots_are_few<Step: Key + Copy + Owned>(
@@ -62,7 +48,6 @@ proof fn useful_slots_are_few<Step: Key + Copy + Owned>(
   claim tree.useful_slots(node) <= meaning.log2(tree.total_through(node, sequences, ones))
 
   children_share_total(tree, node, sequences, ones)
-  prove ones.sum() == ones.size
   prove every child in tree.children(node) {
     count = tree.total_through(child, sequences, ones)
     count >= 1 and tree.useful_slots(child) <= meaning.log2(count)
@@ -85,6 +70,5 @@ proof fn few_slots_are_useful<Step: Key + Copy + Owned>(tree: Tree, sequences: [
   if tree.nodes.size > 0 {
     ones = sequences.map(_ => 1)
     useful_slots_are_few(tree, NodeId(0), sequences, ones)
-    log2_grows(tree.total_through(NodeId(0), sequences, ones), sequences.size)
   }
 }

@@ -47,11 +47,6 @@ spec fn Tree.is_table(self, costs: Costs, slots: Size, node: NodeId, gains: [Gai
       and @starts_table(costs, node, gains))
 }
 
-proof fn divides_back(row: Int, column: Int, width: Int) {
-  require 0 <= row, 0 <= column < width
-  claim (row * width + column) / width == row and (row * width + column) % width == column
-}
-
 proof fn Tree.extends_table(
   self,
   costs: Costs,
@@ -69,10 +64,6 @@ proof fn Tree.extends_table(
     situation.owns_anchor == (row % 2 == 1)
   require gain == @gain(costs, node, situation)
   claim @starts_table(costs, node, gains + [gain])
-
-  divides_back(row, column, @anchors(node).size)
-  unfold @situation_at(node, gains.size)
-  prove @situation_at(node, gains.size) == situation
 }
 
 proof fn Tree.reads_table(
@@ -98,17 +89,10 @@ proof fn Tree.reads_table(
   @above_has_column(situation.anchor, node)
   width = @nodes[node].depth + 1
   at = row * width + @column(situation.anchor)
-  divides_back(row, @column(situation.anchor), width)
-  unfold @is_table(costs, slots, node, gains)
-  prove (row + 1) * width <= (2 * min(@useful_slots(node), slots) + 1) * width
   prove 0 <= at < gains.size
-  unfold @situation_at(node, at)
   capped = Situation { ..situation, free_slots: min(situation.free_slots, @useful_slots(node)) }
   prove @situation_at(node, at) == capped
   unfold @starts_table(costs, node, gains)
-  prove gains[at] == @gain(costs, node, capped)
-  unfold @gain(costs, node, capped)
-  unfold @gain(costs, node, situation)
 }
 
 // Whether a node's table covers a situation.
@@ -218,12 +202,8 @@ proof fn Tree.branches_can_arrive(
       and @is_above(branch.way_back, branch.node)
   }
 
-  anchors = @anchors_at(node, situation, decision.should_save)
-  @above_children(anchors.near, node)
-  @above_children(anchors.far, node)
   prove every branch in decision.branches { @children(node).has(branch.node) } by {
     id = branch.node
     prove decision.branches.count(each => each.node == id) > 0
-    prove @children(node).count(child => child == id) > 0
   }
 }

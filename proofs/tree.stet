@@ -88,19 +88,11 @@ proof fn Tree.links_of(self, node: NodeId) {
   } else {
     Int(node) == 0 and @nodes[node].depth == 0
   }
-
-  prove is_linked_at(@nodes, Int(node))
-  prove every child in @nodes[node].children {
-    Int(child) < @nodes.size and is_linked_at(@nodes, Int(child))
-  }
 }
 
 proof fn Tree.above_children(self, anchor: Anchor, node: NodeId) {
   require Int(node) < @nodes.size, anchor == node or @is_above(anchor, node)
-  claim every child in @nodes[node].children { @is_above(anchor, child) } by {
-    @links_of(node)
-    unfold @is_above(anchor, child)
-  }
+  claim every child in @nodes[node].children { @is_above(anchor, child) }
 }
 
 proof fn Tree.above_is_earlier(self, anchor: Anchor, node: NodeId) {
@@ -113,8 +105,6 @@ proof fn Tree.above_is_earlier(self, anchor: Anchor, node: NodeId) {
       and @nodes[id].run_cost <= @nodes[node].run_cost
   }
 
-  @links_of(node)
-  unfold @is_above(anchor, node)
   if @nodes[node].parent is some(parent) and anchor != parent { @above_is_earlier(anchor, parent) }
 }
 
@@ -124,14 +114,7 @@ proof fn Tree.anchors_are_above(self, node: NodeId) {
   claim @anchors(node).size == @nodes[node].depth + 1
   claim every anchor in @anchors(node) { @is_above(anchor, node) }
 
-  @links_of(node)
-  unfold @anchors(node)
-  if @nodes[node].parent is some(parent) {
-    @anchors_are_above(parent)
-    prove every anchor in @anchors(node) { @is_above(anchor, node) } by {
-      unfold @is_above(anchor, node)
-    }
-  }
+  if @nodes[node].parent is some(parent) { @anchors_are_above(parent) }
 }
 
 proof fn Tree.above_has_column(self, anchor: Anchor, node: NodeId) {
@@ -139,9 +122,6 @@ proof fn Tree.above_has_column(self, anchor: Anchor, node: NodeId) {
   decreases Int(node)
   claim @anchors(node).get(@column(anchor)) == some(anchor)
 
-  @links_of(node)
-  unfold @anchors(node)
-  unfold @is_above(anchor, node)
   if @nodes[node].parent is some(parent) {
     @anchors_are_above(parent)
     if anchor != parent { @above_has_column(anchor, parent) }
@@ -231,15 +211,6 @@ spec fn each_cost_fits<Step: Key + Copy + Owned>(
   every sequence in sequences { sequence.sum(step => run_cost(step)) <= Int.max_value() }
 }
 
-proof fn each_cost_is_part_of_the_total<Step: Key + Copy + Owned>(
-  sequences: [List<Step>],
-  costs: Costs,
-  run_cost: pure fn(Step) -> Cost uses nothing,
-) {
-  require meaning.separate_cost(sequences, costs, run_cost) <= Int.max_value()
-  claim each_cost_fits(sequences, run_cost)
-}
-
 proof fn adds_a_step<Step: Key + Copy + Owned>(
   steps: [Step],
   at: Int,
@@ -297,20 +268,6 @@ spec fn is_node_for<Step: Key + Copy + Owned>(
 
 spec fn most_nodes_below(members: [Size]) -> Int { max(2 * members.size - 2, 0) }
 
-proof fn has_everyone<Step: Key + Copy + Owned>(members: [Size], sequences: [List<Step>]) {
-  require members.size == sequences.size, every i, member in members { member == i }
-  claim are_members(members, [], sequences)
-
-  prove every index: Size { members.count_of(index) == Int(index < members.size) } by {
-    counts_up(members, index)
-  }
-}
-
-proof fn counts_up(numbers: [Size], number: Size) {
-  require every i, each in numbers { each == i }
-  claim numbers.count_of(number) == Int(number < numbers.size)
-}
-
 proof fn members_start_with<Step: Key + Copy + Owned>(
   members: [Size],
   steps: [Step],
@@ -319,39 +276,10 @@ proof fn members_start_with<Step: Key + Copy + Owned>(
   require are_members(members, steps, sequences)
   claim every member in members {
     member < sequences.size and steps.is_prefix_of(sequences[member])
-  } by {
-    count_of_positive(members, member)
   }
 
   claim every index: Size {
     if index < sequences.size and steps.is_prefix_of(sequences[index]) { members.has(index) }
-  } by {
-    count_of_positive(members, index)
-  }
-}
-
-proof fn keeps_members<Step: Key + Copy + Owned>(
-  members: [Size],
-  steps: [Step],
-  more: [Step],
-  sequences: [List<Step>],
-) {
-  require are_members(members, steps, sequences), steps.is_prefix_of(more)
-  require every member in members {
-    member < sequences.size and more.is_prefix_of(sequences[member])
-  }
-
-  claim are_members(members, more, sequences)
-
-  members_start_with(members, steps, sequences)
-  prove every index: Size {
-    members.count_of(index) == Int(index < sequences.size and more.is_prefix_of(sequences[index]))
-  }
-}
-
-proof fn counts_after_filter(numbers: [Size], keep: fn(Size) -> Bool) {
-  claim every number: Size {
-    numbers.filter(keep).count_of(number) == if keep(number) { numbers.count_of(number) } else { 0 }
   }
 }
 
@@ -365,11 +293,6 @@ proof fn finds_ends<Step: Key + Copy + Owned>(
   require ends
     == members.filter(member => member < sequences.size and sequences[member].size == steps.size)
   claim are_ends(ends, steps, sequences)
-
-  counts_after_filter(
-    members,
-    member => member < sequences.size and sequences[member].size == steps.size,
-  )
 }
 
 // Splitting a node's members by their next step.
@@ -425,16 +348,6 @@ proof fn narrows_members<Step: Key + Copy + Owned>(
     == members.filter(member => member < sequences.size and sequences[member].size > steps.size)
   require group == longer.filter(member => has_step(member, steps.size, next, sequences))
   claim are_members(group, steps + [next], sequences)
-
-  counts_after_filter(
-    members,
-    member => member < sequences.size and sequences[member].size > steps.size,
-  )
-  counts_after_filter(longer, member => has_step(member, steps.size, next, sequences))
-  prove every sequence in sequences {
-    (steps + [next]).is_prefix_of(sequence)
-      == (steps.is_prefix_of(sequence) and sequence.get(steps.size) == next)
-  }
 }
 
 proof fn makes_groups<Step: Key + Copy + Owned>(
@@ -460,14 +373,6 @@ proof fn makes_groups<Step: Key + Copy + Owned>(
   }
 
   claim are_groups_after(steps, groups, sequences)
-
-  members_start_with(members, steps, sequences)
-  prove every i, group in groups {
-    is_group_after(steps, group, sequences) and sequences[group[0]][steps.size] == next[i]
-  } by {
-    members_start_with(group, steps + [next[i]], sequences)
-    prove sequences[group[0]][..steps.size + 1] == steps + [next[i]]
-  }
 }
 
 proof fn groups_are_apart<Step: Key + Copy + Owned>(
@@ -550,22 +455,6 @@ spec fn is_grafted(at: Int, before: [Node], children: [Node], after: [Node]) -> 
     and every i in before.size..after.size { after[i] == children[i - before.size] }
 }
 
-proof fn starts_merging<Step: Key + Copy + Owned>(
-  nodes: [Node],
-  members_of: [List<Size>],
-  sequences: [List<Step>],
-) {
-  require nodes.size == 1, members_of.size == 1, is_node_for(nodes[0], members_of[0], sequences)
-  require nodes[0].parent is none, nodes[0].depth == 0, nodes[0].children.is_empty()
-  require are_members(members_of[0], [], sequences), sequences.size <= max_sequences
-  claim is_linked(nodes), is_merged_up_to(0, nodes, members_of, sequences)
-
-  members_start_with(members_of[0], [], sequences)
-  members_start_with(members_of[0], opening(nodes[0], sequences), sequences)
-  prove every index in 0..sequences.size { members_of[0].has(index) }
-  prove has_root(nodes, sequences)
-}
-
 proof fn is_ready_to_split<Step: Key + Copy + Owned>(
   at: Int,
   nodes: [Node],
@@ -589,32 +478,9 @@ proof fn graft_keeps_links(at: Int, before: [Node], children: [Node], after: [No
   require every child in children { is_new_child(child, before[at], NodeId(at)) }
   claim is_linked(after)
 
-  prove every i, node in before {
-    after[i].parent == node.parent
-      and after[i].depth == node.depth
-      and after[i].length == node.length
-      and after[i].run_cost == node.run_cost
-  }
-
   prove every i in 0..after.size { is_linked_at(after, i) } by {
-    prove is_linked_at(before, at)
-    if i < before.size { prove is_linked_at(before, i) }
     if i >= before.size { prove Int(after[at].children[i - before.size]) == i }
-    cases i == at, i < before.size
   }
-}
-
-proof fn graft_keeps_prices<Step: Key + Copy + Owned>(
-  at: Int,
-  before: [Node],
-  children: [Node],
-  after: [Node],
-  sequences: [List<Step>],
-  run_cost: pure fn(Step) -> Cost uses nothing,
-) {
-  require is_grafted(at, before, children, after)
-  require is_priced(before, sequences, run_cost), is_priced(children, sequences, run_cost)
-  claim is_priced(after, sequences, run_cost)
 }
 
 proof fn groups_split<Step: Key + Copy + Owned>(
@@ -636,30 +502,6 @@ proof fn groups_split<Step: Key + Copy + Owned>(
   }
 
   claim is_split(node, nodes, sequences)
-
-  prove every i, child in node.children {
-    way = opening_at(child, nodes, sequences)
-    goes_past(steps, way) and way.get(steps.size) == sequences[groups[i][0]][steps.size]
-  }
-
-  prove every i, group in groups {
-    every member in group {
-      member < sequences.size
-        and opening_at(node.children[i], nodes, sequences).is_prefix_of(sequences[member])
-    }
-  } by {
-    members_start_with(group, opening(children[i], sequences), sequences)
-  }
-
-  prove every index in 0..sequences.size {
-    if goes_past(steps, sequences[index]) {
-      any child in node.children {
-        opening_at(child, nodes, sequences).is_prefix_of(sequences[index])
-      }
-    }
-  }
-
-  unfold is_split(node, nodes, sequences)
 }
 
 proof fn stays_split<Step: Key + Copy + Owned>(
@@ -674,9 +516,6 @@ proof fn stays_split<Step: Key + Copy + Owned>(
   }
 
   claim is_split(node, after, sequences)
-
-  unfold is_split(node, before, sequences)
-  unfold is_split(node, after, sequences)
 }
 
 proof fn graft_merges_one_more<Step: Key + Copy + Owned>(
@@ -702,30 +541,11 @@ proof fn graft_merges_one_more<Step: Key + Copy + Owned>(
   require members_after == members_before.with_item_at(at, []) + groups
   claim is_merged_up_to(at + 1, after, members_after, sequences)
 
-  prove every i, node in before { opening(after[i], sequences) == opening(node, sequences) }
-  prove has_root(after, sequences)
   prove every i in 0..at {
     is_sound(after[i], sequences) and is_split(after[i], after, sequences)
   } by {
-    prove is_linked_at(before, i)
-    prove is_split(before[i], before, sequences)
     stays_split(before[i], before, after, sequences)
   }
 
-  prove is_node_for(before[at], members_before[at], sequences)
-
   groups_split(after[at], groups, children, after, sequences)
-  prove is_sound(after[at], sequences) and is_split(after[at], after, sequences)
-  prove every i in at + 1..after.size { is_node_for(after[i], members_after[i], sequences) } by {
-    cases i < before.size
-  }
-}
-
-proof fn ends_merging<Step: Key + Copy + Owned>(
-  nodes: [Node],
-  members_of: [List<Size>],
-  sequences: [List<Step>],
-) {
-  require is_merged_up_to(nodes.size, nodes, members_of, sequences)
-  claim is_tree_of(nodes, sequences)
 }

@@ -56,7 +56,6 @@ proof fn Strategy.visits_are_children(self, visit: Visit, decision: Decision, vi
 
   claim is_permutation(nodes, @tree.children(visit.node))
 
-  prove nodes == decision.branches.map(branch => branch.node)
   prove every id: NodeId {
     nodes.count_of(id) == decision.branches.count(branch => branch.node == id)
   }
@@ -162,29 +161,14 @@ proof fn Strategy.next_is_ready(
   claim @is_ready(visits[at], held_after)
 
   anchors = @tree.anchors_at(visit.node, visit.situation, decision.should_save)
-  branch = decision.branches[at]
   @tree.branches_can_arrive(@costs, @slots, visit.node, visit.situation, decision)
-  @tree.shares_useful_slots(visit.node)
   @tree.above_children(visit.node, visit.node)
-  @tree.above_children(anchors.near, visit.node)
   @tree.above_children(anchors.far, visit.node)
-  prove @tree.children(visit.node).has(branch.node)
-  prove @is_held(anchors.near, visit.first_free_slot, held_after)
-  prove @is_held(anchors.far, visit.first_free_slot - 1, held_after)
-  prove if anchors.near is not none {
-    anchors.free_slots > 0 and visit.first_free_slot < held_after.size
-  }
 
-  prove is_near_branch(branch, anchors)
-    or is_far_branch(branch, anchors)
-    or @tree.keeps_near(branch, anchors)
   if at > 0 {
     earlier = decision.branches[at - 1]
     prove earlier.way_back == if earlier.holds_near { anchors.near } else { anchors.far }
   }
-
-  prove is_approach(visits[at].approach, visit, decision.branches, at)
-  prove @tree.is_above(start_of(visits[at]), branch.node)
 }
 
 proof fn Strategy.next_keep_apart(
@@ -197,22 +181,6 @@ proof fn Strategy.next_keep_apart(
 ) {
   require @follows(visit, decision, visits), 0 <= sooner < later < visits.size
   claim slots_needed(visits[later]) <= visits[sooner].first_free_slot
-
-  anchors = @tree.anchors_at(visit.node, visit.situation, decision.should_save)
-  branches = decision.branches
-  prove is_approach(visits[later].approach, visit, branches, later)
-  prove branches[sooner].holds_near
-    or (is_far_branch(branches[later], anchors) and not branches[later - 1].holds_near)
-  prove not (branches[later].holds_near and branches[later].situation.owns_anchor)
-}
-
-proof fn Strategy.stays_ready(self, visit: Visit, before: [NodeId], after: [NodeId], kept: Int) {
-  require @is_ready(visit, before),
-    slots_needed(visit) <= kept <= before.size,
-    before[..kept].is_prefix_of(after)
-  claim @is_ready(visit, after)
-
-  prove every slot in 0..kept { before[slot] == after[slot] }
 }
 
 proof fn Strategy.step_keeps_ready(
@@ -232,15 +200,8 @@ proof fn Strategy.step_keeps_ready(
   claim @are_ready(after, held_after)
 
   visit = before[top]
-  unfold @are_ready(before, held)
-  prove @is_ready(visit, held)
-  prove after.size == top + visits.size
-  prove every i in 0..top { after[i] == before[i] }
-  prove every i in top..after.size { after[i] == visits[after.size - 1 - i] }
   prove every i in 0..after.size { @is_ready(after[i], held_after) } by {
-    if i < top {
-      @stays_ready(before[i], held, held_after, visit.first_free_slot)
-    } else {
+    if i < top {} else {
       @next_is_ready(visit, held, decision, visits, held_after, after.size - 1 - i)
     }
   }
@@ -251,11 +212,7 @@ proof fn Strategy.step_keeps_ready(
     if i >= top {
       @next_keep_apart(visit, decision, visits, after.size - 1 - j, after.size - 1 - i)
     }
-
-    cases j < top
   }
-
-  unfold @are_ready(after, held_after)
 }
 
 // The states.
@@ -291,9 +248,7 @@ proof fn above_is_opening<Step: Key + Copy + Owned>(
   decreases Int(node)
   claim tree.opening_of(anchor, sequences).is_prefix_of(tree.opening_of(node, sequences))
 
-  unfold tree.is_above(anchor, node)
   if tree.nodes[node].parent is some(parent) {
-    tree.links_of(node)
     facts_of(tree, parent, sequences)
     if anchor != parent { above_is_opening(tree, anchor, parent, sequences) }
   }
@@ -322,21 +277,8 @@ proof fn is_ready_to_visit<Step: Key + Copy + Owned>(
     index < sequences.size and sequences[index] == steps
   }
 
-  unfold strategy.are_ready(pending, held)
-  unfold has_states(tree, done, pending, held, sequences)
-  prove strategy.is_ready(visit, held)
-  facts_of(tree, visit.node, sequences)
   tree.above_is_earlier(start_of(visit), visit.node)
-  if start_of(visit) is some(start) {
-    facts_of(tree, start, sequences)
-    above_is_opening(tree, start, visit.node, sequences)
-  }
-
-  ends = tree.nodes[visit.node].ends
-  unfold are_ends(ends, steps, sequences)
-  prove every index in ends { index < sequences.size and sequences[index] == steps } by {
-    count_of_positive(ends, index)
-  }
+  if start_of(visit) is some(start) { above_is_opening(tree, start, visit.node, sequences) }
 }
 
 spec fn Tree.start_length(self, visit: Visit) -> Int {
@@ -371,22 +313,6 @@ proof fn step_keeps_states<Step: Key + Copy + Owned>(
   }
 
   claim has_states(tree, out, after, held_after, sequences)
-
-  unfold has_states(tree, done, before, held, sequences)
-  prove after.size == top + visits.size
-  prove every i in 0..top { after[i] == before[i] }
-  prove every i in top..after.size { after[i] == visits[after.size - 1 - i] }
-  prove every at, visit in visits {
-    if visit.approach is :from_parent(parent) { at == 0 and parent == before[top].node }
-  }
-
-  prove every slot: Size {
-    if held_after.get(slot) is some(node) {
-      is_in(:slot(slot), out, tree.opening_of(node, sequences))
-    }
-  }
-
-  unfold has_states(tree, out, after, held_after, sequences)
 }
 
 // The sequences.
@@ -430,8 +356,6 @@ proof fn starts_walking<Step: Key + Copy + Owned>(
 
   claim strategy.are_ready(pending, []), has_states(strategy.tree, out, pending, [], sequences)
   claim will_finish_each(strategy.tree, out, pending, sequences)
-
-  unfold will_finish_each(strategy.tree, out, pending, sequences)
 }
 
 proof fn ends_or_goes_on<Step: Key + Copy + Owned>(
@@ -445,11 +369,7 @@ proof fn ends_or_goes_on<Step: Key + Copy + Owned>(
     == tree.nodes[node].ends.count_of(index)
       + tree.children(node).sum(child => Int(tree.is_on_way(child, sequences, index)))
 
-  facts_of(tree, node, sequences)
   takes_one_way(tree, node, sequences, sequences[index])
-  unfold are_ends(tree.nodes[node].ends, tree.opening_of(node, sequences), sequences)
-  prove tree.children(node).sum(child => Int(tree.is_on_way(child, sequences, index)))
-    == Int(goes_past(tree.opening_of(node, sequences), sequences[index]))
 }
 
 proof fn step_finishes_ends<Step: Key + Copy + Owned>(
@@ -474,7 +394,6 @@ proof fn step_finishes_ends<Step: Key + Copy + Owned>(
 
   claim will_finish_each(tree, out, after, sequences)
 
-  unfold will_finish_each(tree, done, before, sequences)
   prove every index in 0..sequences.size {
     meaning.times_finished(index, out)
         + after.sum(visit => Int(tree.is_on_way(visit.node, sequences, index)))
@@ -489,8 +408,6 @@ proof fn step_finishes_ends<Step: Key + Copy + Owned>(
       id => Int(tree.is_on_way(id, sequences, index)),
     )
   }
-
-  unfold will_finish_each(tree, out, after, sequences)
 }
 
 // The end.
@@ -524,10 +441,7 @@ proof fn Tree.unfold_nodes_below(self, node: NodeId, count: Int) {
   decreases count
   claim @nodes_below(node, count) == @children(node)[..count].sum(child => @visits_from(child))
 
-  if count > 0 {
-    @unfold_nodes_below(node, count - 1)
-    unfold @visits_from(@children(node)[count - 1])
-  }
+  if count > 0 { @unfold_nodes_below(node, count - 1) }
 }
 
 proof fn Strategy.step_leaves_fewer(
@@ -543,5 +457,4 @@ proof fn Strategy.step_leaves_fewer(
   node = before[before.size - 1].node
   @step_moves_total(before, decision, visits, after, id => @tree.visits_from(id))
   @tree.unfold_nodes_below(node, @tree.children(node).size)
-  unfold @tree.visits_from(node)
 }
