@@ -1,5 +1,5 @@
 // Checks a finished plan by playing it against the caller's own sequences. It knows nothing of how
-// the plan was made, so the planner can change freely.
+// the plan was made, and it guards the types of step that the planner isn't proved for.
 
 import ./meaning
 import ./snapwalk { Cost, Costs, Instruction }

@@ -155,9 +155,9 @@ fn Strategy.count_useful_slots(self, node: NodeId) -> Size {
   if needs.count(need => need == most) > 1 { most + 1 } else { most }
 }
 
-// Works out a node's table. There's a column for a restart and then for each node
-// above, from the root down. There's a row for no free slots, and two for each number after that,
-// of which the first owns its anchor. With no fork, there's no table.
+// Works out a node's table. There's a column for a restart and then for each node above, from the
+// root down. There's a row for no free slots, and two for each number after that, of which the
+// first owns its anchor. With no fork, there's no table.
 fn Strategy.table_for(self, node: NodeId) -> List<Gain> {
   proved require @knows_below(node)
   claim never panics
@@ -169,7 +169,7 @@ fn Strategy.table_for(self, node: NodeId) -> List<Gain> {
 
   anchors = @tree.anchors_above(node)
   spec width = anchors.size
-  proof { @tree.anchors_are_above(node) }
+  proof @tree.anchors_are_above(node)
 
   var gains = List<Gain>()
   for row in 0..2 * min(useful_slots, @slots) + 1 {
@@ -235,6 +235,8 @@ fn Strategy.best_arrangement(self, node: NodeId, situation: Situation) -> Arrang
   if free_slots == 0 or @outlook(node).head_start == 0 { return unsaved }
 
   saved = @arrange(node, Anchors { near: node, far: situation.anchor, free_slots })
+
+  // The 1 counts this save, to settle ties.
   gain = saved.gain - (i128(@costs.save) * cost_weight + 1)
   if gain > unsaved.gain { Arrangement { ..saved, gain } } else { unsaved }
 }
