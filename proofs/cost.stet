@@ -173,10 +173,29 @@ proof fn Strategy.step_keeps_weight(
     @visits_spare(visit, decision.branches, visits, visits.size)
     prove decision.branches[visits.size - 1].way_back
       == @tree.anchors_at(visit.node, visit.situation, decision.should_save).far
-    prove visits.sum(each => @weight_to_come(each))
-      == @tree.baseline(@costs, visit.node) - visits.sum(each => @spared(each))
+
+    // The prover can do without this, but only by a long search that each user would repeat.
+    sums_subtract(
+      visits,
+      each => @weight_to_come(each),
+      each => @tree.baseline(@costs, each.node),
+      each => @spared(each),
+    )
   } else {
     @tree.shares_useful_slots(visit.node)
     unfold @tree.gain(@costs, visit.node, visit.situation)
   }
+}
+
+proof fn sums_subtract(
+  visits: [Visit],
+  gap: fn(Visit) -> Int,
+  high: fn(Visit) -> Int,
+  low: fn(Visit) -> Int,
+) {
+  require every visit in visits { gap(visit) == high(visit) - low(visit) }
+  decreases visits.size
+  claim visits.sum(gap) == visits.sum(high) - visits.sum(low)
+
+  if visits.size > 0 { sums_subtract(visits[..visits.size - 1], gap, high, low) }
 }

@@ -375,6 +375,7 @@ proof fn makes_groups<Step: Key + Copy + Owned>(
   claim are_groups_after(steps, groups, sequences)
 }
 
+// Each member has one next step, so it's counted in at most one group.
 proof fn groups_are_apart<Step: Key + Copy + Owned>(
   members: [Size],
   length: Int,
@@ -392,33 +393,34 @@ proof fn groups_are_apart<Step: Key + Copy + Owned>(
   }
 
   claim groups.sum(group => group.size) <= members.size
-  decreases groups.size
 
-  if groups.size > 0 {
-    last = groups.size - 1
-    final = next[last]
-    rest = members.filter(member => not has_step(member, length, final, sequences))
-    prove rest.size + groups[last].size == members.size
-    prove every i in 0..last {
-      groups[i] == rest.filter(member => has_step(member, length, next[i], sequences))
-    } by {
-      step = next[i]
-      filters_within(
-        members,
-        member => not has_step(member, length, final, sequences),
-        member => has_step(member, length, step, sequences),
-      )
+  prove every j in 0..groups.size {
+    every i in 0..j {
+      every member in groups[i] { not groups[j].has(member) }
     }
-
-    earlier = next[..last]
-    prove every i in 0..last { earlier[i] == next[i] }
-    groups_are_apart(rest, length, earlier, groups[..last], sequences)
   }
+
+  prove every group in groups { group.size <= members.count(member => group.has(member)) }
+
+  apart_groups_fit(members, groups)
 }
 
-proof fn filters_within(numbers: [Size], wide: fn(Size) -> Bool, narrow: fn(Size) -> Bool) {
-  require every number in numbers { wide(number) or not narrow(number) }
-  claim numbers.filter(wide).filter(narrow) == numbers.filter(narrow)
+// This induction leaves the steps out. A user's release proves each generic lemma again for their
+// type of step, and a long search that passes for one type may fail for another.
+proof fn apart_groups_fit(members: [Size], groups: [List<Size>]) {
+  require every j in 0..groups.size {
+    every i in 0..j {
+      every member in groups[i] { not groups[j].has(member) }
+    }
+  }
+
+  require every group in groups { group.size <= members.count(member => group.has(member)) }
+
+  decreases groups.size
+  claim groups.sum(group => group.size)
+    <= members.count(member => groups.any(group => group.has(member)))
+
+  if groups.size > 0 { apart_groups_fit(members, groups[..groups.size - 1]) }
 }
 
 // The loop in `merge`.
