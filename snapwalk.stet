@@ -73,10 +73,11 @@ pub fn plan<Step: Key + Copy + Owned>(
   costs: Costs,
   run_cost: pure fn(Step) -> Cost uses nothing,
 ) -> Plan<Step> fails CostOverflow {
-  // The only panic is for more sequences or steps than the planner can count.
+  // The only panic is for more sequences or steps than the planner can count. The limits are
+  // README.md's, and aren't the code's constants, so that lowering one of those breaks the claim.
   claim never panics except [refuse_size]
   claim before refuse_size() {
-    sequences.size > max_sequences or sequences.sum(sequence => sequence.size) > max_steps
+    sequences.size > 1 << 31 or sequences.sum(sequence => sequence.size) >= 1 << 40
   }
 
   claim terminates
