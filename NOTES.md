@@ -10,6 +10,7 @@
 
 ## Rules that must always hold
 1. Every one of my sequences is finished once, with exactly its own steps applied, in order.
+   A step is never run in a state where none of my sequences has it.
 2. The plan never holds more snapshots than I allowed, and never restores one that it didn't save.
 3. The plan never costs more than running each sequence separately.
 4. With enough slots and free snapshots, each step in the tree runs once, even a step that's free.

@@ -73,6 +73,7 @@ sequences of 17 steps, or 4,000 of about 1,000 steps, took under a second and 35
 - `plan` ends, and returns a plan. It fails with `CostOverflow` exactly when separate runs would cost
   too much for an Int. Its only panic is for more than 2^31 sequences, or 2^40 or more steps in all.
 - Each sequence is finished once, with exactly its own steps applied, in order.
+- A step is only run where one of your sequences has it, after the same earlier steps.
 - No more slots are used than you allowed, or than log2 of the number of sequences. An empty slot is
   never restored.
 - The plan costs no more than separate runs.
@@ -90,7 +91,8 @@ takes. `stet add` still lists panics, guards and loops, since it counts them wit
 
 **Checked on every call too,** whatever your type of step. `plan` plays its answer against your
 sequences, and would panic rather than return one that has a wrong end, uses a slot too many or
-costs more than separate runs. It doesn't check that each step runs once.
+costs more than separate runs. It doesn't check that each step runs once, or only where a sequence
+has it.
 
 **Only tested,** on examples, generated trees and large ones:
 - How close a plan is to the cheapest. A plan that never saved would meet every proved rule, unless

@@ -53,6 +53,21 @@ pub spec fn walks<Step: Owned + Copy + Equal>(
   }) and every sequence in 0..sequences.size { times_finished(sequence, instructions) == 1 }
 }
 
+// Whether every `run` leaves the live state at an opening of one of the sequences.
+pub spec fn stays_in_tree<Step: Owned + Copy + Equal>(
+  done: [Instruction<Step>],
+  sequences: [List<Step>],
+) -> Bool {
+  decreases done.size
+
+  last = done.last() else return true
+  stays_in_tree(done[..done.size - 1], sequences)
+    and if last is :run(_) {
+      steps_in(:live, done) is some(steps)
+        and any sequence in sequences { steps.is_prefix_of(sequence) }
+    }
+}
+
 // Each step in the tree is the last of a different opening. This counts the `run`s that complete
 // one.
 pub spec fn times_run<Step: Owned + Copy + Equal>(

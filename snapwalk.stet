@@ -14,7 +14,7 @@ part tree, strategy, walk
 
 // Each of these builds on those before it.
 part proofs/tree, proofs/gains, proofs/strategy, proofs/shares, proofs/instructions, proofs/walk
-part proofs/cost, proofs/slots, proofs/ideal, proofs/once
+part proofs/cost, proofs/slots, proofs/ideal, proofs/once, proofs/strays
 
 // A cost, in whatever unit you like, such as milliseconds.
 pub type Cost = Int where it >= 0
@@ -86,6 +86,9 @@ pub fn plan<Step: Key + Copy + Owned>(
   claim if succeeds {
     meaning.walks(result.instructions, sequences, result.slots_used) and result.slots_used <= slots
   }
+
+  // A step can't be undone, so none is run in a state where no sequence has it.
+  claim if succeeds { meaning.stays_in_tree(result.instructions, sequences) }
 
   claim if succeeds {
     result.cost == meaning.total_cost(result.instructions, costs, run_cost)

@@ -22,6 +22,7 @@ fn walk<Step: Key + Copy + Owned>(
   claim terminates
   claim plays(result, sequences) and slots_in(result) <= strategy.slot_limit()
   claim every index in 0..sequences.size { meaning.times_finished(index, result) == 1 }
+  claim meaning.stays_in_tree(result, sequences)
 
   claim weight_of(result, strategy.costs, _run_cost)
     <= strategy.tree.baseline(strategy.costs, NodeId(0))
@@ -53,6 +54,7 @@ fn walk<Step: Key + Copy + Owned>(
     invariant strategy.are_ready(pending, held) and has_states(tree, out, pending, held, sequences)
     invariant plays(out, sequences) and slots_in(out) <= strategy.slot_limit()
     invariant will_finish_each(tree, out, pending, sequences)
+    invariant meaning.stays_in_tree(out, sequences)
     invariant weight_of(out, strategy.costs, _run_cost)
         + pending.sum(each => strategy.weight_to_come(each))
       <= tree.baseline(strategy.costs, NodeId(0))
@@ -102,6 +104,8 @@ fn walk<Step: Key + Copy + Owned>(
       step_keeps_states(
         strategy, waiting, held_before, before, decision, visits, pending, held, out, sequences,
       )
+      arrival_stays_in_tree(tree, visit, before, arrived, sequences)
+      others_stay_in_tree(arrived, out, sequences)
       step_finishes_ends(strategy, waiting, before, decision, visits, pending, out, sequences)
       arrival_weighs(strategy, visit, held_before, before, arrived, sequences, _run_cost)
       strategy.step_keeps_weight(waiting, decision, visits, pending)

@@ -21,6 +21,15 @@ test "each sequence is finished once, with its own steps" (
   for index, sequence in world.sequences { expect ends.get(index) == [sequence] }
 }
 
+test "a step is only run where a sequence has it" (
+  sketches: List<Sketch>,
+  slots: Slots,
+  prices: Prices,
+) {
+  world = world_of(sketches, slots, prices)
+  expect world.play(world.plan()).reached == world.openings()
+}
+
 test "the costs are true, and never above separate runs" (
   sketches: List<Sketch>,
   slots: Slots,

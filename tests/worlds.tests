@@ -29,11 +29,18 @@ pub fn World.plan(self) -> Plan<Step> {
   snapwalk.plan(@sequences, @slots, @costs, step => step.cost) catch e { panic("{e}") }
 }
 
-pub data Outcome { ends: Map<Size, List<List<Step>>>, cost: Int, runs: Int, saves: Int }
+// `reached` has each state that a `run` led to.
+pub data Outcome {
+  ends: Map<Size, List<List<Step>>>,
+  reached: Set<List<Step>>,
+  cost: Int,
+  runs: Int,
+  saves: Int,
+}
 
 // This panics if the plan uses a slot that it wasn't given, or a state that doesn't exist.
 pub fn World.play(self, found: Plan<Step>) -> Outcome {
-  var outcome = Outcome { ends: Map(), cost: 0, runs: 0, saves: 0 }
+  var outcome = Outcome { ends: Map(), reached: Set(), cost: 0, runs: 0, saves: 0 }
   var live = List<Step>(), slots = List<List<Step>?>.filled(@slots, none)
   for instruction in found.instructions {
     match instruction {
@@ -43,6 +50,7 @@ pub fn World.play(self, found: Plan<Step>) -> Outcome {
       }
       :run(step) => {
         live.push(step)
+        outcome.reached.add(live)
         outcome.cost += step.cost
         outcome.runs += 1
       }
