@@ -7,6 +7,7 @@
   A restart has a cost too, which is 0 unless the caller sets it.
 - **Does the plan have to be the cheapest there is?** The spec asks only that it's no dearer than
   separate runs, so planning stays quick on large trees and doesn't search every possible plan.
+  With too few slots and a price on saving, a plan can cost nearly twice the cheapest. Is that enough?
 
 ## Rules that must always hold
 1. Every one of my sequences is finished once, with exactly its own steps applied, in order.

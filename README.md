@@ -57,9 +57,11 @@ walks a fork's hungriest branch last, so that it can reuse the fork's slot. It c
 before it starts the next, so with too few slots and a price on saving, a plan can miss the cheapest.
 
 The miss can be large. With one slot, the tests have six sequences whose plan costs 9% more than the
-cheapest (120 against 110), and 1,640 sequences whose plan costs 44% more than one made by hand
-(1,240 against 860). In both, many branches each have a quick end and a costly fork, and it would pay
-to finish all the quick ends first. Worse trees may exist. The only bound is the cost of separate runs.
+cheapest (120 against 110), and 12,000 whose plan costs 91% more than one made by hand (8,002 against
+4,180). In both, many branches each have quick ends and a costly fork, and it would pay to finish all
+the quick ends first. With more slots, the planner can also overlook an earlier snapshot where a later
+one serves two forks in a row, which costs 17% in another test (420 against 359). Worse trees may
+exist. The only bound is the cost of separate runs.
 
 Random trees make the planner look better. On those in the tests, which have at most nine sequences,
 a search of all possible plans finds nothing cheaper when saving is free or there are enough slots,
@@ -97,6 +99,7 @@ has it.
 **Only tested,** on examples, generated trees and large ones:
 - How close a plan is to the cheapest. A plan that never saved would meet every proved rule, unless
   snapshots are free and there are enough slots.
-- Ties go to fewer steps and then fewer saves, which is compared with a search of all plans.
+- Ties go to fewer steps and then fewer saves. That's among the plans that the planner weighs, so one
+  that it misses may cost the same and run fewer steps.
 - Another slot never makes a plan dearer, and every snapshot that's saved is restored.
 - How an instruction is printed.

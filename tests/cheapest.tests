@@ -112,7 +112,7 @@ test "two slots are shared out in the cheapest way on a tree that could use thre
 }
 
 // The planner finishes one branch before it starts the next, and that isn't always best. Random
-// trees seldom show it, so the two tests after this one have trees that are made to.
+// trees seldom show it, so the three tests after this one have trees that are made to.
 test "with one slot and a price on saving, plans for random trees are within 2% of the cheapest" {
   set_time_limit(120s)
   for seed in 0..100 {
@@ -122,57 +122,117 @@ test "with one slot and a price on saving, plans for random trees are within 2% 
   }
 }
 
-// After a shared step come several branches. Each has an end of its own, and then a step that some
-// more sequences share. The other steps are free.
-fn combs(branches: Size, teeth: Size, first_cost: Int, second_cost: Int) -> List<List<Step>> {
+// Sequences that part just after this opening, each by a step that's free.
+fn fan(opening: [Step], count: Size) -> List<List<Step>> {
+  List.filled_by(count, name => opening + [Step { name: -1 - name, cost: 0 }])
+}
+
+// After a shared step come several branches. Each has some quick ends of its own, and then a step
+// that some more sequences share. The other steps are free.
+fn combs(
+  branches: Size,
+  quick_ends: Size,
+  teeth: Size,
+  first_cost: Int,
+  second_cost: Int,
+) -> List<List<Step>> {
   var sequences = List<List<Step>>()
   for name in 0..branches {
     start: List<Step> = [Step { name: 0, cost: first_cost }, Step { name, cost: 0 }]
-    sequences.push(start + [Step { name: 0, cost: 0 }])
-    for tooth in 0..teeth {
-      sequences.push(start + [Step { name: 1, cost: second_cost }, Step { name: tooth, cost: 0 }])
-    }
+    sequences.append(fan(start, quick_ends))
+    sequences.append(fan(start + [Step { name: 0, cost: second_cost }], teeth))
   }
 
   sequences
 }
 
-// README.md quotes the figures in these two tests, so change it if the planner gets better.
+// Plays a plan that finishes the sequences in this order, each from the latest snapshot on its way.
+// After running a step, it saves if `slot_for` gives a slot for the sequence and the steps so far.
+fn cost_by_hand(world: World, order: [Size], slot_for: fn([Step], Size) -> Size?) -> Int {
+  var instructions = List<Instruction<Step>>(), held = Map<Size, List<Step>>()
+  for index in order {
+    sequence = world.sequences[index]
+    var way_back: Instruction<Step> = :restart, applied = 0
+    for slot, steps in held {
+      if steps.size > applied and sequence.first_items(steps.size) == steps {
+        way_back = :restore(slot)
+        applied = steps.size
+      }
+    }
+
+    instructions.push(way_back)
+    for at in applied..sequence.size {
+      instructions.push(:run(sequence[at]))
+      if slot_for(sequence, at + 1) is some(slot) {
+        instructions.push(:save(slot))
+        held[slot] = copy sequence[..at + 1]
+      }
+    }
+
+    instructions.push(:finish(index))
+  }
+
+  outcome = world.play(Plan { instructions, cost: 0, separate_cost: 0, slots_used: world.slots })
+  for index, sequence in world.sequences {
+    if outcome.ends.get(index) != [sequence] { panic("the plan misses sequence {index}") }
+  }
+
+  outcome.cost
+}
+
+// One snapshot serves the quick ends of every branch, and then each branch is run again.
+fn cost_of_quick_ends_first(world: World) -> Int {
+  indexes: List<Size> = List.filled_by(world.sequences.size, index => index)
+  order = indexes.sorted_by(index => world.sequences[index].size)
+  cost_by_hand(world, order, (sequence, length) => match (length, sequence.size) {
+    (1, 3) | (3, 4) => 0
+    else => none
+  })
+}
+
+// README.md quotes figures from the next three tests, so change it if the planner gets better.
 test "six sequences can cost 9% more than the cheapest plan" {
   costs = Costs { save: 10, restore: 0, restart: 4 }
-  world = World { sequences: combs(2, 2, 6, 30), slots: 1, costs }
+  world = World { sequences: combs(2, 1, 2, 6, 30), slots: 1, costs }
   expect world.plan().cost == 120 and least_cost(world) == 110
 }
 
-test "a larger tree of that shape can cost 44% more than a plan that's made by hand" {
-  branches = 40
-  teeth = 40
+test "larger trees of that shape can cost 46% and 91% more than plans that are made by hand" {
   costs = Costs { save: 10, restore: 0 }
-  world = World { sequences: combs(branches, teeth, 10, 1), slots: 1, costs }
+  large = World { sequences: combs(40, 1, 40, 10, 1), slots: 1, costs }
+  expect large.plan().cost == 1240 and cost_of_quick_ends_first(large) == 850
 
-  // One snapshot serves the first end of every branch, and then each branch is run again.
-  var instructions: List<Instruction<Step>> = [:restart, :run(world.sequences[0][0]), :save(0)]
-  for branch in 0..branches {
-    first = branch * (teeth + 1)
-    instructions.push(:restore(0))
-    for step in world.sequences[first][1..] { instructions.push(:run(step)) }
-    instructions.push(:finish(first))
+  larger = World {
+    sequences: combs(40, 100, 200, 1, 1),
+    slots: 1,
+    costs: Costs { ..costs, save: 100 },
   }
 
-  for branch in 0..branches {
-    first = branch * (teeth + 1) + 1
-    instructions.push(:restart)
-    for step in world.sequences[first][..3] { instructions.push(:run(step)) }
-    instructions.push(:save(0))
-    for index in first..first + teeth {
-      instructions.extend([:restore(0), :run(world.sequences[index][3]), :finish(index)])
+  expect larger.plan().cost == 8002 and cost_of_quick_ends_first(larger) == 4180
+}
+
+// The plan by hand completes one branch at a time, as the planner does. But where one snapshot
+// serves two forks in a row, the planner loses sight of any that's above it.
+test "with two slots, overlooking an earlier snapshot can cost 17% more" {
+  var sequences = List<List<Step>>()
+  for name in 0..10 {
+    upper: List<Step> = [Step { name: 0, cost: 9 }, Step { name, cost: 1 }]
+    lower = upper + [Step { name: 0, cost: 0 }]
+    sequences.append(fan(upper, 20) + fan(lower, 20))
+    for side in 0..2 {
+      sequences.append(fan(lower + [Step { name: side, cost: 1 }], 20))
     }
   }
 
-  found = world.plan()
-  by_hand = world.play(Plan { ..found, instructions })
-  for index, sequence in world.sequences { expect by_hand.ends.get(index) == [sequence] }
-  expect found.cost == 1240 and by_hand.cost == 860
+  world = World { sequences, slots: 2, costs: Costs { save: 10, restore: 0 } }
+  order: List<Size> = List.filled_by(sequences.size, index => index)
+  by_hand = cost_by_hand(world, order, (sequence, length) => match (length, sequence.size) {
+    (1, _) => 0
+    (2, 3) | (4, 5) => 1
+    else => none
+  })
+
+  expect world.plan().cost == 420 and by_hand == 359
 }
 
 // Ties are rare among varied prices, so these are all 0, 1 or 2.
