@@ -42,8 +42,9 @@ It prints these instructions, one on each line, and then `costs 112, and saves 1
 
 demo/main.stet is a program that carries out a plan.
 
-- A step is any type that can be a Map's key. Equal steps from equal states have to have the same
-  effect, since they're shared. To keep two apart, give them different values, such as a seed.
+- A step is any type that can be a Map's key and owns its data, so use Text and not Str. Equal steps
+  from equal states have to have the same effect, since they're shared. To keep two apart, give them
+  different values, such as a seed.
 - Sequences are finished in whatever order is cheap. If checking an end changes the state, make the
   check the sequence's last step.
 - Costs are whole numbers from 0 up, in any one unit. `Costs` also has `restart`, which is 0 unless
@@ -69,6 +70,9 @@ and nothing more than 2% cheaper otherwise.
 
 Time and memory grow with the total length of the sequences, at worst times the useful slots. 131,072
 sequences of 17 steps, or 4,000 of about 1,000 steps, took under a second and 350 MB on one machine.
+The worst is a long run with a fork or an end after every step, where each slot that you allow, up to
+log2 of the sequences, can take 32 bytes for each step in the input. One such tree, with 4,256
+sequences of about 2,100 steps, took 7 seconds and 2.3 GB with 8 slots, and 550 MB with one.
 
 ## What's proved, checked and tested
 **Proved,** of the planner itself, for any sequences, slots and costs:
@@ -86,10 +90,12 @@ sequences of 17 steps, or 4,000 of about 1,000 steps, took under a second and 35
 The claims are on `plan` in snapwalk.stet, meaning.stet defines their terms, and proofs/ has the rest.
 
 **Where the proofs stop.** They're checked for steps that are Ints, Texts and one kind of record, with
-any `run_cost` (see proved.stet). Other types run the same code, but aren't proved here. The proofs
-suppose that `run_cost` returns and that memory doesn't run out, and say nothing of how long planning
-takes. `stet add` still lists panics, guards and loops, since it counts them without the claims. The
-`must` lines that would remove that notice would make your own release redo the proofs.
+any `run_cost` (see proved.stet). Other types run the same code. If you put a claim on your own
+function that calls `plan`, your release proves what it relies on for your type, as test/importer.sh
+shows. slow/step_types.sh tries that for 14 types. The proofs suppose that `run_cost` returns and that
+memory doesn't run out, and say nothing of how long planning takes. `stet add` still lists panics,
+guards and loops, since it counts them without the claims. A `must` line would remove that notice, but
+your release would then be refused.
 
 **Checked on every call too,** whatever your type of step. `plan` plays its answer against your
 sequences, and would panic rather than return one that has a wrong end, uses a slot too many or
