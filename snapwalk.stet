@@ -122,8 +122,10 @@ pub fn plan<Step: Key + Copy + Owned>(
   proof walks_in_its_slots(instructions, sequences)
   proof weight_bounds_cost(instructions, costs, run_cost)
 
-  // So neither check below can fail, for the types of step that are proved.
+  // So the first check below can't fail, for the types of step that are proved.
   prove slots_used <= slots and meaning.walks(instructions, sequences, slots_used)
+
+  // Nor can the second.
   prove meaning.total_cost(instructions, costs, run_cost) <= separately
 
   // A wrong plan would silently spoil the caller's results, so none leaves here unchecked.

@@ -173,6 +173,7 @@ fn Strategy.table_for(self, node: NodeId) -> List<Gain> {
 
   var gains = List<Gain>()
   for row in 0..2 * min(useful_slots, @slots) + 1 {
+    // The rows before this one are full, so `gain_below` can find an entry by its row and column.
     invariant gains.size == row * width
 
     for column, anchor in anchors {

@@ -144,7 +144,6 @@ fn new_children<Step: Key + Copy + Owned>(
 
   var children = List<Node>()
   for group in groups {
-    proof adds_a_step(sequences[group[0]], parent.length, run_cost)
     cost = parent.run_cost + run_cost(sequences[group[0]][parent.length])
     node = new_node(sequences, group, parent.length + 1, cost, run_cost)
     children.push(Node { ..node, parent: id, depth: parent.depth + 1 })

@@ -115,10 +115,7 @@ proof fn arrival_weighs<Step: Key + Copy + Owned>(
   went_back = after[..after.size - ends.size - (steps.size - applied)]
   finishes_weigh_nothing(ran, after, ends, costs, run_cost)
   runs_weigh(went_back, ran, steps[applied..], costs, run_cost)
-  facts_of(tree, visit.node, sequences)
   tree.above_is_earlier(start_of(visit), visit.node)
-  prove tree.nodes[visit.node].run_cost
-    == steps[..applied].sum(step => run_cost(step)) + steps[applied..].sum(step => run_cost(step))
   if start_of(visit) is some(start) { above_is_opening(tree, start, visit.node, sequences) }
 }
 

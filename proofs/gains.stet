@@ -286,7 +286,6 @@ proof fn Tree.gain_is_bounded(self, costs: Costs, node: NodeId, situation: Situa
   decreases (@nodes_after(node), 2, 0)
   claim 0 <= @gain(costs, node, situation) <= @baseline(costs, node) - @reach(costs, node)
 
-  unfold @gain(costs, node, situation)
   if @children(node).is_empty() {} else {
     @arranged_gain_is_bounded(costs, node, @anchors_at(node, situation, false))
   }

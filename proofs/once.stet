@@ -84,7 +84,6 @@ proof fn has_no_turning<Step: Key + Copy + Owned>(
   if tree.nodes[node].parent is some(parent) {
     steps = tree.opening_of(parent, sequences)
     next = tree.opening_of(node, sequences).get(steps.size)
-    facts_of(tree, parent, sequences)
     prove goes_past(steps, sequences[index]) and sequences[index].get(steps.size) == next
   }
 }

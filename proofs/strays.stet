@@ -69,7 +69,5 @@ proof fn arrival_stays_in_tree<Step: Key + Copy + Owned>(
   ran = after[..after.size - node.ends.size]
   went_back = after[..after.size - node.ends.size - (steps.size - applied)]
 
-  others_stay_in_tree(before, went_back, sequences)
   runs_stay_in_tree(went_back, ran, steps, applied, node.example, sequences)
-  others_stay_in_tree(ran, after, sequences)
 }

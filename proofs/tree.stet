@@ -211,17 +211,6 @@ spec fn each_cost_fits<Step: Key + Copy + Owned>(
   every sequence in sequences { sequence.sum(step => run_cost(step)) <= Int.max_value() }
 }
 
-proof fn adds_a_step<Step: Key + Copy + Owned>(
-  steps: [Step],
-  at: Int,
-  run_cost: pure fn(Step) -> Cost uses nothing,
-) {
-  require 0 <= at < steps.size
-  claim steps[..at + 1].sum(step => run_cost(step))
-    == steps[..at].sum(step => run_cost(step)) + run_cost(steps[at])
-  claim steps[..at + 1].sum(step => run_cost(step)) <= steps.sum(step => run_cost(step))
-}
-
 // The members of one node.
 
 // Whether `members` lists each sequence that starts with these steps once, and no others.

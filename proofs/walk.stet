@@ -59,11 +59,6 @@ proof fn Strategy.visits_are_children(self, visit: Visit, decision: Decision, vi
   prove every id: NodeId {
     nodes.count_of(id) == decision.branches.count(branch => branch.node == id)
   }
-
-  prove every id: NodeId {
-    @tree.children(visit.node).count_of(id)
-      == @tree.children(visit.node).count(child => child == id)
-  }
 }
 
 // A step takes a node's value off the stack's total, and puts its children's on.
