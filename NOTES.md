@@ -1,30 +1,43 @@
 # Notes
 
 ## Open questions about the spec
-- **How does a caller learn that a sequence's end is reached?** The spec lists four instructions,
-  and none of them says so. There's a fifth, `finish`, which is free and leaves the state alone.
-- **Does a restart cost anything?** The spec gives costs only for running, saving and restoring.
-  A restart has a cost too, which is 0 unless the caller sets it.
-- **Does the plan have to be the cheapest there is?** The spec asks only that it's no dearer than
-  separate runs, so planning stays quick on large trees and doesn't search every possible plan.
-  With too few slots and a price on saving, a plan can cost nearly twice the cheapest. Is that enough?
-- **How large can the input be?** The spec gives no sizes. Long runs that fork at every step need the
-  most memory, which was 2.3 GB for 9 million steps and 8 slots.
+None.
 
 ## Rules that must always hold
-1. Every one of my sequences is finished once, with exactly its own steps applied, in order.
-   A step is never run in a state where none of my sequences has it.
-2. The plan never holds more snapshots than I allowed, and never restores one that it didn't save.
-3. The plan never costs more than running each sequence separately.
+1. Over a whole walk, whatever I report, each sequence is either finished once, with exactly its own
+   steps applied in order, or reported blocked once, and never both. A plan finishes every sequence
+   that's left, and never runs a step in a state where none of those has it.
+2. Over a whole walk, I never hold more snapshots than I allowed, and am never told to use a state
+   that I don't have.
+3. A plan never costs more than running each of its sequences separately. Going on never costs more
+   than planning what's left afresh.
 4. With enough slots and free snapshots, each step in the tree runs once, even a step that's free.
-5. The cost and the saving that I'm told are what the instructions really add up to.
+   If steps fail but I list no lost state, none is run twice in the whole walk.
+5. The cost and the saving that I'm told are what the plan's own instructions really add up to.
 6. Planning ends, with a plan or with `CostOverflow`, for any input within README.md's limits on size.
+   A report ends with a plan or a refusal, and a refusal changes nothing.
 
 ## Other rules
+- A fifth instruction, `finish`, says that a sequence's end is reached. It's free, and leaves the
+  state alone.
+- A restart has a cost, which is 0 unless I set it.
+- A plan needn't be the cheapest there is. README.md gives the misses, the limits on size and the
+  memory that's needed, and those are accepted.
 - Empty and repeated sequences are allowed, and each gets its own `finish`. No sequences give no
   instructions.
 - Among the plans that it weighs, the planner settles a tie in cost by running fewer steps, and then
-  by saving less often. Only 2^24 saves or more can outweigh a step. The same input always gives the
-  same plan.
+  by saving less often. Only 2^24 saves or more can outweigh a step. After a report, any tie that
+  remains goes to the old plan's order. The same input and reports always give the same plans.
 - The fresh state may be saved too, if restoring it is cheaper than a restart.
 - Every snapshot takes one slot, and costs the same to save or restore, whatever its steps.
+- A failed step blocks each sequence that's left and has that step after the same earlier steps, even
+  if the step worked before and I hold a snapshot from after it. Nothing else blocks any.
+- A sequence is only finished once I've completed its `finish`.
+- States are lost after the instructions that I completed. Losing an empty slot, or listing one twice,
+  is harmless.
+- Going on also costs no more than running each sequence that's left from its best held snapshot or a
+  restart. If I listed no lost state, it costs no more than what they need of the old plan.
+- Answering a report takes at most a few times as long as the first planning, however many came
+  before.
+- A report with several faults is refused for the first of these: too many instructions, a failed
+  step where the next instruction isn't a run, a slot that I didn't allow.
