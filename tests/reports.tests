@@ -1,0 +1,174 @@
+// Walks in which things go wrong. A User tests each answer that it gets against the rules.
+import snapwalk { Blocked, Cost, CostOverflow, Costs, Report, Walk }
+import ./users { User }
+import ./worlds { Price, Sketch, Step, World }
+
+const boot = Step { name: 0, cost: 60 }
+const log_in = Step { name: 1, cost: 10 }
+const log_out = Step { name: 2, cost: 10 }
+const buy = Step { name: 3, cost: 10 }
+const browse = Step { name: 4, cost: 10 }
+const pay = Step { name: 5, cost: 10 }
+const ship = Step { name: 6, cost: 10 }
+const refund = Step { name: 7, cost: 10 }
+
+const usual = Costs { save: 4, restore: 2 }
+
+const shop = World {
+  sequences: [[boot, log_in, buy], [boot, log_in, log_out], [boot, browse]],
+  slots: 1,
+  costs: usual,
+}
+
+fn failure_after(completed: Size) -> Report { Report { completed, step_failed: true } }
+
+test "a walk starts with the first plan" {
+  first = User(shop).walk.plan
+  expect first == shop.plan()
+  expect first.instructions == [
+    :restart,
+    :run(boot),
+    :save(0),
+    :run(browse),
+    :finish(2),
+    :restore(0),
+    :run(log_in),
+    :save(0),
+    :run(buy),
+    :finish(0),
+    :restore(0),
+    :run(log_out),
+    :finish(1),
+  ]
+}
+
+test "a shared step that fails blocks all that are left below it" {
+  var user = User(shop)
+  expect user.report(failure_after(6)) == Blocked { sequences: [0, 1], position: 1 }
+  expect user.walk.plan.instructions.is_empty() and user.walk.plan.cost == 0
+
+  user = User(shop)
+  expect user.report(failure_after(1)) == Blocked { sequences: [0, 1, 2], position: 0 }
+}
+
+test "a failure doesn't block what's finished, or the same step after other ones" {
+  sequences: List<List<Step>> = [
+    [boot, pay],
+    [boot, log_in, pay],
+    [boot],
+    [boot, pay, ship],
+    [boot, pay, refund],
+  ]
+  var user = User(World { sequences, slots: 0, costs: usual })
+  expect user.walk.plan.instructions[..10] == [
+    :restart,
+    :run(boot),
+    :finish(2),
+    :run(pay),
+    :finish(0),
+    :run(ship),
+    :finish(3),
+    :restart,
+    :run(boot),
+    :run(pay),
+  ]
+
+  is_early = each(true, false)
+  expect user.report(failure_after(if is_early { 3 } else { 9 }))
+    == Blocked { sequences: if is_early { [0, 3, 4] } else { [4] }, position: 1 }
+  expect user.walk.plan.instructions == [:restart, :run(boot), :run(log_in), :run(pay), :finish(1)]
+  expect user.walk.plan.cost == 80
+}
+
+test "a report that can't be true is refused, and changes nothing" {
+  var user = User(shop)
+  expect user.walk.report(Report { completed: 14 }) fails :too_many_completed(14)
+  expect user.walk.report(failure_after(14)) fails :too_many_completed(14)
+  expect user.walk.report(failure_after(2)) fails :no_step_to_fail(2)
+  expect user.walk.report(failure_after(13)) fails :no_step_to_fail(13)
+  expect user.walk.report(Report { completed: 8, lost_slots: [1] }) fails :slot_not_allowed(1)
+  expect user.walk.report(Report {
+    ..failure_after(8),
+    lost_slots: [0, 99],
+  }) fails :slot_not_allowed(99)
+
+  expect user.walk.plan == shop.plan()
+  user.finish()
+}
+
+test "a refusal says why" {
+  expect "{snapwalk.Refusal.too_many_completed(14)}"
+    == "the plan has fewer instructions than the 14 completed"
+  expect "{snapwalk.Refusal.no_step_to_fail(2)}"
+    == "no step can have failed, since no run follows the 2 completed"
+  expect "{snapwalk.Refusal.slot_not_allowed(1)}"
+    == "slot 1 is beyond those that were allowed, which count from 0"
+}
+
+test "a plan that's completed leaves an empty one, which can be reported on too" {
+  var user = User(shop)
+  expect user.report(Report { completed: 13 }) is none and user.walk.plan.instructions.is_empty()
+  expect user.report(Report { completed: 0, lost_live: true, lost_slots: [0] }) is none
+  expect user.walk.report(Report { completed: 1 }) fails :too_many_completed(1)
+}
+
+test "losing an empty slot is harmless, even one that no plan would use" {
+  var user = User(shop)
+  expect user.report(Report { completed: 0, lost_slots: [0] }) is none
+  expect user.walk.plan == shop.plan() and user.walk.plan.cost == 112
+
+  roomy = World { ..shop, slots: 1 << 56 }
+  user = User(roomy)
+  expect user.report(Report { completed: 0, lost_slots: [9, 9, (1 << 56) - 1] }) is none
+  expect user.walk.plan == roomy.plan()
+}
+
+fn own_value(step: Cost) -> Cost { step }
+
+test "a walk's costs may add up to the largest Int, and no more" {
+  most = Int.max_value()
+  costs = Costs { save: each(0, 1, most), restore: each(0, 1, most) }
+  expect Walk.new([[most], [1]], 1, costs, own_value) fails CostOverflow {}
+
+  var walk = Walk.new([[most / 3, 0], [most / 3, 1], [most / 3]], 1, costs, own_value)
+  expect walk.plan.separate_cost == most
+  first_cost = walk.plan.cost
+  _ = walk.report(Report { completed: each(0..5), lost_live: each(true, false), lost_slots: [0] })
+  expect walk.plan.cost <= first_cost
+}
+
+// Something that goes wrong, at whatever place in the plan `at` comes to.
+data Mishap { at: u8, step_fails: Bool, loses_live: Bool, loses_slots: [Bool; 4] }
+
+fn Mishap.report_for(self, user: User) -> Report {
+  instructions = user.walk.plan.instructions
+  completed = Int(@at) % (instructions.size + 1)
+  slots: List<Size> = List.filled_by(user.world.slots, slot => slot)
+  Report {
+    completed,
+    step_failed: @step_fails and instructions.get(completed) is some(:run(_)),
+    lost_live: @loses_live,
+    lost_slots: slots.filter(slot => @loses_slots[slot]),
+  }
+}
+
+type Slots = Int where 0 <= it <= 4
+
+test "whatever is reported, each sequence is finished or blocked once, and in the same way" (
+  sketches: List<Sketch>,
+  slots: Slots,
+  prices: [Price; 3],
+  mishaps: List<Mishap>,
+) {
+  costs = Costs { save: prices[0], restore: prices[1], restart: prices[2] }
+  var user = User(World { sequences: worlds.sequences_from(sketches), slots, costs })
+  var twin = User(user.world).walk
+  for mishap in mishaps {
+    report = mishap.report_for(user)
+    expect user.report(report) == twin.report(report)
+    expect user.walk.plan == twin.plan
+  }
+
+  user.finish()
+  expect (user.finished + user.blocked).sorted() == List.filled_by(sketches.size, index => index)
+}

@@ -1,0 +1,109 @@
+// A user who carries out a walk's plans and reports on them. It keeps its own account of its states
+// and of what's left, from the ticket's words, and expects the walk to agree.
+import snapwalk { Blocked, Cost, Instruction, Plan, Report, Walk }
+import ./worlds { Step, World }
+
+pub data User {
+  world: World,
+  walk: Walk<Step>,
+  live: List<Step>? = none,
+  slots: Map<Size, List<Step>> = Map(),
+  finished: List<Size> = [],
+  blocked: List<Size> = [],
+
+  // The state that each run led to, or would have if it hadn't failed.
+  runs: List<List<Step>> = [],
+}
+
+fn cost_of(step: Step) -> Cost { step.cost }
+
+pub fn User.new(take world: World) -> User {
+  walk = Walk.new(world.sequences, world.slots, world.costs, cost_of) catch e { panic("{e}") }
+  User { world, walk }
+}
+
+pub fn User.left(self) -> List<Size> {
+  indexes: List<Size> = List.filled_by(@world.sequences.size, index => index)
+  indexes.filter(index => not @finished.has(index) and not @blocked.has(index))
+}
+
+fn User.left_with(self, opening: [Step]) -> List<Size> {
+  @left().filter(index => @world.sequences[index].first_items(opening.size) == opening)
+}
+
+fn User.carry_out(edit self, instruction: Instruction<Step>) {
+  match instruction {
+    :restart => @live = List<Step>()
+    :run(step) => {
+      after = (@live else panic("there's no state to run a step in")) + [step]
+      expect not @left_with(after).is_empty()
+      @runs.push(after)
+      @live = after
+    }
+    :save(slot) => {
+      expect slot < @walk.plan.slots_used <= @world.slots
+      @slots[slot] = @live else panic("there's no state to save")
+    }
+    :restore(slot) => {
+      expect slot < @walk.plan.slots_used <= @world.slots
+      @live = copy @slots.get(slot) else panic("slot {slot} is empty")
+    }
+    :finish(index) => {
+      expect @left().has(index) and @live == @world.sequences[index]
+      @finished.push(index)
+    }
+  }
+}
+
+// Makes the report true, and then gives it.
+pub fn User.report(edit self, report: Report) -> Blocked? {
+  instructions = copy @walk.plan.instructions
+  for instruction in instructions[..report.completed] { @carry_out(instruction) }
+
+  var expected: Blocked? = none
+  if report.step_failed {
+    @carry_out(instructions[report.completed])
+    spoiled = @live.take() else panic("no step was run")
+    sequences = @left_with(spoiled)
+    @blocked.extend(sequences)
+    expected = Blocked { sequences, position: spoiled.size - 1 }
+  }
+
+  if report.lost_live { @live = none }
+  @slots.retain((slot, _) => not report.lost_slots.has(slot))
+
+  blocked = @walk.report(report) catch e { panic("{e}") }
+  expect blocked == expected
+  @judge_plan()
+  blocked
+}
+
+// Completes the plan.
+pub fn User.finish(edit self) {
+  _ = @report(Report { completed: @walk.plan.instructions.size })
+  expect @left().is_empty()
+}
+
+// Tries the whole of the new plan, however much of it will really be carried out.
+fn User.judge_plan(self) {
+  Plan { instructions, cost, separate_cost, .. } = @walk.plan
+  var trial = copy self
+  for instruction in instructions { trial.carry_out(instruction) }
+  expect trial.left().is_empty()
+  expect instructions.is_empty() == @left().is_empty()
+
+  afresh = World { ..@world, sequences: @left().map(index => @world.sequences[index]) }.plan()
+  expect cost == instructions.sum(instruction => @price(instruction))
+  expect separate_cost == afresh.separate_cost
+  expect cost <= afresh.cost
+}
+
+fn User.price(self, instruction: Instruction<Step>) -> Int {
+  match instruction {
+    :restart => @world.costs.restart
+    :run(step) => step.cost
+    :save(_) => @world.costs.save
+    :restore(_) => @world.costs.restore
+    :finish(_) => 0
+  }
+}
