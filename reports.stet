@@ -82,9 +82,7 @@ pub fn Walk.report(edit self, report: Report) -> Blocked? fails Refusal {
   if report.step_failed or report.lost_live { @states.live = none }
   for slot in report.lost_slots { _ = @states.slots.swap_remove(slot) }
 
-  everyone: List<Size> = List.filled_by(@sequences.size, i => i)
-  left = everyone.filter(index => @is_left[index])
-  @plan = plan_afresh(left, @sequences, @slots, @costs, @run_cost)
+  @plan = @plan_rest()
   blocked
 }
 
@@ -140,23 +138,4 @@ fn block<Step: Key + Copy + Owned>(
 
 fn opens_with<Step: Key + Copy + Owned>(sequence: [Step], steps: [Step]) -> Bool {
   steps.size <= sequence.size and sequence[..steps.size] == steps
-}
-
-// Plans some of the sequences as if there were no others, but under their own numbers.
-fn plan_afresh<Step: Key + Copy + Owned>(
-  left: [Size],
-  sequences: [List<Step>],
-  slots: Size,
-  costs: Costs,
-  run_cost: pure fn(Step) -> Cost uses nothing,
-) -> Plan<Step> {
-  var afresh = plan(left.map(index => sequences[index]), slots, costs, run_cost) catch _ {
-    panic("some of the sequences cost more than all of them")
-  }
-
-  for edit instruction in afresh.instructions {
-    if instruction is :finish(place) { instruction = :finish(left[place]) }
-  }
-
-  afresh
 }

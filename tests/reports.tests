@@ -11,6 +11,7 @@ const browse = Step { name: 4, cost: 10 }
 const pay = Step { name: 5, cost: 10 }
 const ship = Step { name: 6, cost: 10 }
 const refund = Step { name: 7, cost: 10 }
+const sign_up = Step { name: 8, cost: 10 }
 
 const usual = Costs { save: 4, restore: 2 }
 
@@ -18,6 +19,15 @@ const shop = World {
   sequences: [[boot, log_in, buy], [boot, log_in, log_out], [boot, browse]],
   slots: 1,
   costs: usual,
+}
+
+fn accounts() -> World {
+  var sequences = List<List<Step>>()
+  for entry in [log_in, sign_up] {
+    for action in [buy, browse, log_out] { sequences.push([boot, entry, action]) }
+  }
+
+  World { sequences, slots: 2, costs: usual }
 }
 
 fn failure_after(completed: Size) -> Report { Report { completed, step_failed: true } }
@@ -78,6 +88,38 @@ test "a failure doesn't block what's finished, or the same step after other ones
     == Blocked { sequences: if is_early { [0, 3, 4] } else { [4] }, position: 1 }
   expect user.walk.plan.instructions == [:restart, :run(boot), :run(log_in), :run(pay), :finish(1)]
   expect user.walk.plan.cost == 80
+}
+
+test "after a failure, the walk goes on from a snapshot" {
+  var user = User(shop)
+  expect user.report(failure_after(3)) == Blocked { sequences: [2], position: 1 }
+  rest = user.walk.plan
+  expect rest.instructions[0] == :restore(0)
+  expect rest.cost == 38 and rest.saving() == 122 and rest.separate_cost == 160
+
+  expect rest.instructions[3] == :run(buy)
+  expect user.report(failure_after(3)) == Blocked { sequences: [0], position: 2 }
+  user.finish()
+  expect user.finished == [1]
+  expect user.runs == [[boot], [boot, browse], [boot, log_in], shop.sequences[0], shop.sequences[1]]
+}
+
+test "the cost of going on depends on what's lost" {
+  (lost_live, lost_slot, cost) =
+    each((false, false, 22), (true, false, 24), (false, true, 26), (true, true, 96))
+  var user = User(shop)
+  lost_slots: List<Size> = if lost_slot { [0] } else { [] }
+  expect user.report(Report { completed: 8, lost_live, lost_slots }) is none
+  expect user.left() == [0, 1] and user.walk.plan.cost == cost
+}
+
+test "a lost snapshot is made again from the one before it" {
+  var user = User(accounts())
+  expect user.walk.plan.instructions[..5]
+    == [:restart, :run(boot), :save(0), :run(log_in), :save(1)]
+  _ = user.report(Report { completed: 5, lost_live: true, lost_slots: [1] })
+  expect user.left().size == 6 and user.walk.plan.cost == 100
+  expect not user.walk.plan.instructions.has(:run(boot))
 }
 
 test "a report that can't be true is refused, and changes nothing" {

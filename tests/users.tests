@@ -96,6 +96,19 @@ fn User.judge_plan(self) {
   expect cost == instructions.sum(instruction => @price(instruction))
   expect separate_cost == afresh.separate_cost
   expect cost <= afresh.cost
+  expect cost <= @left().sum(index => @cost_alone(@world.sequences[index]))
+}
+
+// What a sequence costs from its best held snapshot, or a restart.
+fn User.cost_alone(self, sequence: [Step]) -> Int {
+  var least = @world.costs.restart + sequence.sum(step => step.cost)
+  for _, steps in @slots {
+    if sequence.first_items(steps.size) == steps {
+      least = min(least, @world.costs.restore + sequence[steps.size..].sum(step => step.cost))
+    }
+  }
+
+  least
 }
 
 fn User.price(self, instruction: Instruction<Step>) -> Int {
