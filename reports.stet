@@ -82,7 +82,7 @@ pub fn Walk.report(edit self, report: Report) -> Blocked? fails Refusal {
   if report.step_failed or report.lost_live { @states.live = none }
   for slot in report.lost_slots { _ = @states.slots.swap_remove(slot) }
 
-  @plan = @plan_rest()
+  @plan = @plan_rest(instructions[report.completed..])
   blocked
 }
 

@@ -16,13 +16,14 @@ Score is Ordered
 
 // Follows a few routes, and returns the best plan. Each route is there for one of the limits on
 // cost, since following it costs no more than the plan that it's taken from.
-fn Walk.plan_rest(self) -> Plan<Step> {
+fn Walk.plan_rest(self, old_rest: [Instruction<Step>]) -> Plan<Step> {
   everyone: List<Size> = List.filled_by(@sequences.size, i => i)
   left = everyone.filter(index => @is_left[index])
   var best = plan_afresh(left, @sequences, @slots, @costs, @run_cost)
 
+  // The old plan's route is last, so that it wins a tie.
   one_by_one = left.map(index => Stop.finish(index))
-  for route in [one_by_one, @route_of(best.instructions)] {
+  for route in [one_by_one, @route_of(best.instructions), @route_of(old_rest)] {
     instructions = @follow(route)
     cost = check.cost_within(best.cost, instructions, @costs, @run_cost) else continue
     if score(cost, instructions) <= score(best.cost, best.instructions) {

@@ -1,4 +1,6 @@
 // Walks in which things go wrong. A User tests each answer that it gets against the rules.
+import arrays
+import random
 import snapwalk { Blocked, Cost, CostOverflow, Costs, Report, Walk }
 import ./users { User }
 import ./worlds { Price, Sketch, Step, World }
@@ -122,6 +124,27 @@ test "a lost snapshot is made again from the one before it" {
   expect not user.walk.plan.instructions.has(:run(boot))
 }
 
+test "a snapshot is used up before the lost one above it is made again" {
+  var user = User(accounts())
+  _ = user.report(Report { completed: 5, lost_slots: [0] })
+  expect user.left().size == 6 and user.walk.plan.cost == 142
+}
+
+test "a flaky step is retried from the last snapshot, and the plan then carries on" {
+  var user = User(shop)
+  _ = user.report(Report { completed: 3, lost_live: true })
+  expect user.walk.plan.instructions == [:restore(0)] + shop.plan().instructions[3..]
+}
+
+test "if nothing went wrong, the plan carries on as it was" {
+  world = each(shop, accounts())
+  first = world.plan().instructions
+  completed = each(0..=first.size)
+  var user = User(world)
+  _ = user.report(Report { completed })
+  expect user.walk.plan.instructions == first[completed..]
+}
+
 test "a report that can't be true is refused, and changes nothing" {
   var user = User(shop)
   expect user.walk.report(Report { completed: 14 }) fails :too_many_completed(14)
@@ -179,6 +202,25 @@ test "a walk's costs may add up to the largest Int, and no more" {
   expect walk.plan.cost <= first_cost
 }
 
+test "where a free step fails wherever it's run, no step is run twice" {
+  sequences = List.filled_by(64, leaf => {
+    List.filled_by(3, level => Step { name: (leaf >> (4 - 2 * level)) & 3, cost: 0 })
+  })
+
+  d = Step { name: 3, cost: 0 }
+  var user = User(World { sequences, slots: 6, costs: Costs { save: 0, restore: 0 } }), reports = 0
+  while user.walk.plan.instructions.find(:run(d)) is some(completed) {
+    blocked = user.report(failure_after(completed)) else panic("the failure blocked nothing")
+    for index in blocked.sequences { expect sequences[index].find(d) == blocked.position }
+    reports += 1
+  }
+
+  user.finish()
+  expect reports == 13 and user.runs.size == 52 and Set.of(user.runs).size == 52
+  expect user.finished.size == 27 and user.finished.all(index => not sequences[index].has(d))
+  expect user.blocked.size == 37 and Set.of(user.blocked).size == 37
+}
+
 // Something that goes wrong, at whatever place in the plan `at` comes to.
 data Mishap { at: u8, step_fails: Bool, loses_live: Bool, loses_slots: [Bool; 4] }
 
@@ -190,7 +232,7 @@ fn Mishap.report_for(self, user: User) -> Report {
     completed,
     step_failed: @step_fails and instructions.get(completed) is some(:run(_)),
     lost_live: @loses_live,
-    lost_slots: slots.filter(slot => @loses_slots[slot]),
+    lost_slots: slots.filter(slot => @loses_slots[slot % 4]),
   }
 }
 
@@ -213,4 +255,61 @@ test "whatever is reported, each sequence is finished or blocked once, and in th
 
   user.finish()
   expect (user.finished + user.blocked).sorted() == List.filled_by(sketches.size, index => index)
+}
+
+test "with log2(sequences) free snapshots and nothing lost, no step is run twice" (
+  sketches: List<Sketch>,
+  restart: Price,
+  mishaps: List<Mishap>,
+) {
+  var slots = 0
+  while 2 << slots <= sketches.size { slots += 1 }
+
+  costs = Costs { save: 0, restore: 0, restart }
+  var user = User(World { sequences: worlds.sequences_from(sketches), slots, costs })
+  for mishap in mishaps {
+    _ = user.report(Report { ..mishap.report_for(user), lost_live: false, lost_slots: [] })
+  }
+
+  user.finish()
+  expect Set.of(user.runs).size == user.runs.size
+}
+
+// The generated walks above are short, and seldom have a report that loses little or nothing.
+test "the rules hold over long walks of bushy trees, with many ties" {
+  set_time_limit(120s)
+  seed = each(0..400)
+  var rng = random.new(u64(seed))
+  is_roomy = seed % 4 == 0
+  dearest = [1, 3, 20][seed % 3]
+  prices = List.filled_by(18, _ => rng.below(dearest))
+  sequences = List.filled_by(24, _ => List.filled_by(rng.below(7), level => {
+    name = rng.below(2 + level % 2)
+    Step { name, cost: prices[3 * level + name] }
+  }))
+
+  restart = rng.below(dearest)
+  var user = User(
+    if is_roomy {
+      World { sequences, slots: 4, costs: Costs { save: 0, restore: 0, restart } }
+    } else {
+      costs = Costs { save: rng.below(dearest), restore: rng.below(dearest), restart }
+      World { sequences, slots: rng.below(5), costs }
+    }
+  )
+
+  while not user.left().is_empty() {
+    loses_slots = arrays.map([0; 4], _ => not is_roomy and rng.below(8) == 0)
+    loses_live = not is_roomy and rng.below(5) == 0
+    mishap = Mishap {
+      at: u8(rng.below(12)),
+      step_fails: rng.below(3) == 0,
+      loses_live,
+      loses_slots,
+    }
+
+    _ = user.report(mishap.report_for(user))
+  }
+
+  if is_roomy { expect Set.of(user.runs).size == user.runs.size }
 }

@@ -75,6 +75,10 @@ pub fn User.report(edit self, report: Report) -> Blocked? {
   blocked = @walk.report(report) catch e { panic("{e}") }
   expect blocked == expected
   @judge_plan()
+  if not report.lost_live and report.lost_slots.is_empty() {
+    expect @walk.plan.cost <= @cost_of_needed(instructions[report.completed..])
+  }
+
   blocked
 }
 
@@ -109,6 +113,23 @@ fn User.cost_alone(self, sequence: [Step]) -> Int {
   }
 
   least
+}
+
+// What these instructions cost, less each one that no sequence that's left depends on.
+fn User.cost_of_needed(self, rest: [Instruction<Step>]) -> Int {
+  // Each state is the positions of the instructions that went into it.
+  var live = List<Int>(), slots = Map<Size, List<Int>>(), needed = Set<Int>()
+  for at, instruction in rest {
+    match instruction {
+      :restart => live = [at]
+      :run(_) => live.push(at)
+      :save(slot) => slots[slot] = live + [at]
+      :restore(slot) => live = if slots.get(slot) is some(saved) { saved + [at] } else { [at] }
+      :finish(index) => if not @blocked.has(index) { needed.extend(live) }
+    }
+  }
+
+  needed.keys().sum(at => @price(rest[at]))
 }
 
 fn User.price(self, instruction: Instruction<Step>) -> Int {
