@@ -137,5 +137,12 @@ fn block<Step: Key + Copy + Owned>(
 }
 
 fn opens_with<Step: Key + Copy + Owned>(sequence: [Step], steps: [Step]) -> Bool {
-  steps.size <= sequence.size and sequence[..steps.size] == steps
+  if steps.size > sequence.size { return false }
+
+  // This goes backward, since two states of a walk usually differ only in their later steps.
+  for at in reverse 0..steps.size {
+    if steps[at] != sequence[at] { return false }
+  }
+
+  true
 }

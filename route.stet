@@ -8,31 +8,37 @@ part of snapwalk
 // The state after the first `length` steps of a sequence.
 data Opening { sequence: Size, length: Size }
 
-type Stop = save(Size, Opening) | finish(Size)
+// Where to get to, and the slot to save in there. With no slot, the sequence is finished there.
+data Stop { opening: Opening, slot: Size? }
 
-// What a plan is judged by. A later field only settles a tie in the earlier ones.
-data Score { cost: Cost, runs: Size, saves: Size }
-Score is Ordered
+// How to get to a stop: from a state that has some of its steps applied, by running the others.
+data Leg { start: Start, applied: Size, stop: Stop }
+type Start = from_live | from_restart | from_slot(Size)
 
-// Follows a few routes, and returns the best plan. Each route is there for one of the limits on
-// cost, since following it costs no more than the plan that it's taken from.
+// Follows three routes, and returns the best plan. Each is there for one of the limits on cost,
+// since following a route costs no more than the plan that it's taken from, if that still works.
 fn Walk.plan_rest(self, old_rest: [Instruction<Step>]) -> Plan<Step> {
   everyone: List<Size> = List.filled_by(@sequences.size, i => i)
   left = everyone.filter(index => @is_left[index])
-  var best = plan_afresh(left, @sequences, @slots, @costs, @run_cost)
+  afresh = plan_afresh(left, @sequences, @slots, @costs, @run_cost)
+  one_by_one = left.map(index => Stop { opening: @end_of(index), slot: none })
 
-  // The old plan's route is last, so that it wins a tie.
-  one_by_one = left.map(index => Stop.finish(index))
-  for route in [one_by_one, @route_of(best.instructions), @route_of(old_rest)] {
-    instructions = @follow(route)
-    cost = check.cost_within(best.cost, instructions, @costs, @run_cost) else continue
-    if score(cost, instructions) <= score(best.cost, best.instructions) {
-      slots_used = count_named_slots(instructions)
-      best = Plan { instructions, cost, separate_cost: best.separate_cost, slots_used }
+  // The old plan's route is first, so that it wins a tie.
+  var best = @follow(@route_of(old_rest)), best_score = @score(best)
+  for route in [@route_of(afresh.instructions), one_by_one] {
+    legs = @follow(route)
+    score = @score(legs)
+    if score < best_score {
+      best = legs
+      best_score = score
     }
   }
 
-  best
+  // The plan made afresh is there to be had, so the limit that it sets doesn't rest on the routes.
+  instructions = @write(best)
+  cost = check.cost_within(afresh.cost, instructions, @costs, @run_cost) else return afresh
+  slots_used = count_named_slots(instructions)
+  Plan { instructions, cost, separate_cost: afresh.separate_cost, slots_used }
 }
 
 // Plans some of the sequences as if there were no others, but under their own numbers.
@@ -63,13 +69,13 @@ fn Walk.route_of(self, instructions: [Instruction<Step>]) -> List<Stop> {
       :restart => live = none
       :run(_) => if edit live is some(opening) { opening.length -= 1 }
       :save(slot) => if slots.swap_remove(slot) is some(opening) {
-        route.push(:save(slot, opening))
+        route.push(Stop { opening, slot })
         live = copy opening
       }
       :restore(slot) => if live.take() is some(opening) { slots[slot] = opening }
       :finish(sequence) => if @is_left[sequence] {
-        route.push(:finish(sequence))
-        live = Opening { sequence, length: @sequences[sequence].size }
+        route.push(Stop { opening: @end_of(sequence), slot: none })
+        live = @end_of(sequence)
       }
     }
   }
@@ -78,62 +84,53 @@ fn Walk.route_of(self, instructions: [Instruction<Step>]) -> List<Stop> {
   route
 }
 
-// Writes the instructions for a route, and gets to each stop in the cheapest way.
-fn Walk.follow(self, route: [Stop]) -> List<Instruction<Step>> {
-  // These are slices, since copying a state at each stop would take longer than all the rest.
+fn Walk.end_of(self, sequence: Size) -> Opening {
+  Opening { sequence, length: @sequences[sequence].size }
+}
+
+fn Walk.steps_to(self, stop: Stop) -> [Step] {
+  @sequences[stop.opening.sequence][..stop.opening.length]
+}
+
+// Finds the cheapest way to each stop in turn, and skips a save whose slot already has its state.
+// No steps are copied here, since that would take longer than the rest of a report.
+fn Walk.follow(self, route: [Stop]) -> List<Leg> {
   var live: [Step]? = none, slots = Map<Size, [Step]>()
   if @states.live is some(steps) { live = steps[..] }
   for slot, steps in @states.slots { slots[slot] = steps[..] }
 
-  var out = List<Instruction<Step>>()
+  var legs = List<Leg>()
   for stop in route {
-    match stop {
-      :save(slot, opening) => {
-        target = @sequences[opening.sequence][..opening.length]
-        if slots.get(slot) == target { continue }
-        @go_to(target, live, slots, edit out)
-        out.push(:save(slot))
-        live = target
-        slots[slot] = target
-      }
-      :finish(sequence) => {
-        target = @sequences[sequence][..]
-        @go_to(target, live, slots, edit out)
-        out.push(:finish(sequence))
-        live = target
-      }
-    }
+    target = @steps_to(stop)
+    if stop.slot is some(slot) and slots.get(slot) == target { continue }
+
+    legs.push(@cheapest_leg(stop, live, slots))
+    live = target
+    if stop.slot is some(slot) { slots[slot] = target }
   }
 
-  out
+  legs
 }
 
-// Writes the instructions that leave exactly these steps applied to the live state.
-fn Walk.go_to(
-  self,
-  target: [Step],
-  live: [Step]?,
-  slots: Map<Size, [Step]>,
-  edit out: List<Instruction<Step>>,
-) {
-  // The live state beats a restart, and a snapshot has to beat the better of those.
-  var way_back: Instruction<Step>? = :restart, price = @costs.restart, applied = 0
-  if live is some(steps) and opens_with(target, steps) {
-    way_back = none
-    price = 0
-    applied = steps.size
+fn Walk.cheapest_leg(self, stop: Stop, live: [Step]?, slots: Map<Size, [Step]>) -> Leg {
+  target = @steps_to(stop)
+  without_snapshot = if live is some(steps) and opens_with(target, steps) {
+    Leg { start: :from_live, applied: steps.size, stop }
+  } else {
+    Leg { start: :from_restart, applied: 0, stop }
   }
 
-  if latest_snapshot(target, slots) is some((slot, length)) and length >= applied {
-    spared = price + target[applied..length].sum(step => @run_cost(step))
-    if @costs.restore < spared or (@costs.restore == spared and length > applied) {
-      way_back = :restore(slot)
-      applied = length
-    }
-  }
+  Leg { start, applied, .. } = without_snapshot
+  (slot, length) = latest_snapshot(target, slots) else return without_snapshot
+  if length < applied { return without_snapshot }
 
-  if way_back is some(instruction) { out.push(instruction) }
-  for step in target[applied..] { out.push(:run(step)) }
+  // A restore that only breaks even is taken if it spares a step.
+  spared = @cost_of_start(start) + @cost_of_runs(target[applied..length])
+  if @costs.restore < spared or (@costs.restore == spared and length > applied) {
+    Leg { start: :from_slot(slot), applied: length, stop }
+  } else {
+    without_snapshot
+  }
 }
 
 // Returns the slot that's furthest along the way to a state, and how many steps it has applied.
@@ -141,18 +138,53 @@ fn latest_snapshot<Step: Key + Copy + Owned>(
   target: [Step],
   slots: Map<Size, [Step]>,
 ) -> (Size, Size)? {
-  var latest: (Size, Size)? = none
-  for slot, steps in slots {
-    if latest is some((_, length)) and length >= steps.size { continue }
-    if opens_with(target, steps) { latest = (slot, steps.size) }
-  }
-
-  latest
+  // Testing a snapshot that's on the way reads all of its steps, so this does that only once.
+  var snapshots = slots.entry_list()
+  snapshots.sort_by(snapshot => -snapshot.value.size)
+  latest = try snapshots.first_where(snapshot => opens_with(target, snapshot.value))
+  (latest.key, latest.value.size)
 }
 
-fn score<Step: Owned>(cost: Cost, instructions: [Instruction<Step>]) -> Score {
-  runs = instructions.count(instruction => instruction is :run(_))
-  Score { cost, runs, saves: instructions.count(instruction => instruction is :save(_)) }
+fn Walk.cost_of_start(self, start: Start) -> Cost {
+  match start {
+    :from_live => 0
+    :from_restart => @costs.restart
+    :from_slot(_) => @costs.restore
+  }
+}
+
+fn Walk.cost_of_runs(self, steps: [Step]) -> i128 { steps.sum(step => i128(@run_cost(step))) }
+
+// Returns the cost, the steps that are run and the saves. Each settles a tie in those before it.
+fn Walk.score(self, legs: [Leg]) -> (i128, i128, i128) {
+  var cost: i128 = 0, runs: i128 = 0, saves: i128 = 0
+  for leg in legs {
+    steps = @steps_to(leg.stop)[leg.applied..]
+    cost += @cost_of_start(leg.start) + @cost_of_runs(steps)
+    runs += steps.size
+    if leg.stop.slot is not none {
+      cost += @costs.save
+      saves += 1
+    }
+  }
+
+  (cost, runs, saves)
+}
+
+fn Walk.write(self, legs: [Leg]) -> List<Instruction<Step>> {
+  var out = List<Instruction<Step>>()
+  for Leg { start, applied, stop } in legs {
+    match start {
+      :from_live => {}
+      :from_restart => out.push(:restart)
+      :from_slot(slot) => out.push(:restore(slot))
+    }
+
+    for step in @steps_to(stop)[applied..] { out.push(:run(step)) }
+    out.push(if stop.slot is some(slot) { :save(slot) } else { :finish(stop.opening.sequence) })
+  }
+
+  out
 }
 
 // Unlike a first plan, these may restore a slot that they never save in.

@@ -1,6 +1,7 @@
 // Plans large trees of several shapes, each with few slots and with plenty. Planning checks its own
 // answer, so this looks at the rest: that it ends, and that plenty of slots run each step once.
-import snapwalk { Costs }
+// It then reports on a walk of each, and times the answers against the first planning.
+import snapwalk { Cost, Costs, Report, Walk }
 
 // Every sequence of so many choices between two steps.
 fn bushy(height: Size) -> List<List<Int>> {
@@ -26,6 +27,42 @@ fn try_shape(name: Str, sequences: [List<Int>], steps_in_tree: Int) {
   if tight.saving() == 0 { panic("{name}: one slot saved nothing") }
 
   Console.print("{name}: {middle - start} with one slot, {end - middle} with {roomy.slots_used}")
+  try_reports(name, sequences, 3)
+}
+
+fn ten(_step: Int) -> Cost { 10 }
+
+// Each report comes a little way into its plan. They take turns to fail a step, lose the live
+// state, and lose everything.
+fn try_reports(name: Str, sequences: [List<Int>], count: Size) {
+  start = Clock.monotonic()
+  var walk = Walk.new(sequences, 2, Costs { save: 50, restore: 5 }, ten)
+  planning = Clock.monotonic() - start
+
+  var times = List<Duration>()
+  for turn in 0..count {
+    // The step before a `finish` is the last of its sequence, so its failure blocks few.
+    first_end = walk.plan.instructions.find_where(instruction => instruction is :finish(_))
+      else panic("{name}: nothing is left after {turn} reports")
+    report = Report {
+      completed: max(first_end - 1, 0),
+      step_failed: turn % 3 == 0,
+      lost_live: true,
+      lost_slots: if turn % 3 == 2 { [0, 1] } else { [] },
+    }
+
+    before = Clock.monotonic()
+    _ = walk.report(report)
+    times.push(Clock.monotonic() - before)
+  }
+
+  // A busy machine can hold up any one of them, so this goes by the middle of the last three.
+  answering = times.last_items(3).sorted()[1]
+  if answering > planning * 8 {
+    panic("{name}: {answering} for a report, and {planning} to plan")
+  }
+
+  Console.print("{name}: {planning} to plan, and {answering} for the last of {count} reports")
 }
 
 fn main() {
@@ -33,4 +70,5 @@ fn main() {
   try_shape("deep", deep(2_000), 4 * 2_000)
   try_shape("wide", wide(500_000), 500_001)
   try_shape("long", long(2_000_000), 2_000_002)
+  try_reports("many", bushy(11), 1_000)
 }
