@@ -3,7 +3,8 @@
 Test scenarios and experiments often share their opening steps, but a step can't be undone and saved
 states are large. Give snapwalk your sequences of steps, what things cost and how many snapshots you
 have room for. It merges the sequences into a tree, and tells you where to run, save, restore and
-restart. It only plans: you keep the states and carry out the steps.
+restart. It only plans: you keep the states and carry out the steps. If a step fails or a state is
+lost, you can report that and get a plan for the rest.
 
 Add it to your project with `stet add PATH_TO_THIS_FOLDER local/snapwalk`.
 
@@ -34,7 +35,7 @@ It prints these instructions, one on each line, and then `costs 112, and saves 1
 
 | Instruction | What you do |
 |-|-|
-| `restart` | Replace the live state with a fresh one. A plan starts with this. |
+| `restart` | Replace the live state with a fresh one. A first plan starts with this. |
 | `run(step)` | Apply the step to the live state. |
 | `save(slot)` | Copy the live state into the slot, in place of what it held. Slots are numbered from 0, and are below `plan.slots_used`. |
 | `restore(slot)` | Replace the live state with a copy of the slot, which may be restored again. |
@@ -52,6 +53,102 @@ demo/main.stet is a program that carries out a plan.
 - The live state doesn't take a slot. Any number of slots works, even 0, and log2 of the number of
   sequences, rounded down, is always enough. A plan uses no more than that.
 
+## Going on when something goes wrong
+Start a `Walk` in place of calling `plan`. Its first plan is the same. Carry that out until it ends or
+something goes wrong, report what happened, and then carry out the new plan. The walk is over when the
+plan is empty.
+
+```stet
+import local/snapwalk { Cost, Costs, Plan, Report, Walk }
+
+// This stands for your real system. Here a state is just the steps that have been applied to it.
+data Machine { live: List<Text> = [], slots: Map<Size, List<Text>> = Map() }
+
+// Stops at the first thing that goes wrong. Browsing is broken, and deletes the snapshot too.
+fn Machine.carry_out(edit self, plan: Plan<Text>) -> Report {
+  for completed, instruction in plan.instructions {
+    match instruction {
+      :restart => @live = []
+      :run(step) => {
+        if step == "browse" {
+          @slots.clear()
+          return Report { completed, step_failed: true, lost_slots: [0] }
+        }
+
+        @live.push(step)
+      }
+      :save(slot) => @slots[slot] = @live
+      :restore(slot) => @live = @slots[slot]
+      :finish(index) => Console.print("finished {index}: {@live.join(", ")}")
+    }
+  }
+
+  Report { completed: plan.instructions.size }
+}
+
+fn duration(step: Text) -> Cost { if step == "boot" { 60 } else { 10 } }
+
+fn main() {
+  sequences: List<List<Text>> = [
+    ["boot", "log in", "buy"],
+    ["boot", "log in", "log out"],
+    ["boot", "browse"],
+  ]
+
+  var walk = Walk.new(sequences, 1, Costs { save: 4, restore: 2 }, duration)
+  var machine = Machine {}
+  while not walk.plan.instructions.is_empty() {
+    Console.print("the plan costs {walk.plan.cost}, and saves {walk.plan.saving()}")
+    report = machine.carry_out(walk.plan)
+    if walk.report(report) is some(blocked) {
+      Console.print("blocked {blocked.sequences} at position {blocked.position}")
+    }
+  }
+}
+```
+
+It prints:
+
+```text
+the plan costs 112, and saves 118
+blocked [2] at position 1
+the plan costs 96, and saves 64
+finished 0: boot, log in, buy
+finished 1: boot, log in, log out
+```
+
+| In a `Report` | What it says |
+|-|-|
+| `completed` | How many of the latest plan's instructions you completed, counting each `finish`. |
+| `step_failed` | The next instruction ran a step, and it failed. That spoils the live state. |
+| `lost_live`, `lost_slots` | The states that you no longer have. Losing an empty slot is harmless. |
+
+- A sequence is *left* until it's finished or blocked. A failed step blocks each one left that has
+  that step after the same earlier steps. `report` returns those in rising order, with the step's
+  position in them, counted from 0. It returns none if no step failed.
+- To retry a flaky step, report the live state as lost, and not the step as failed. After a bad save,
+  report its slot as lost. After a bad restore, report the live state, and the slot if it's at fault.
+- The new plan finishes the sequences that are left, under their original numbers. It starts from what
+  you still have, so it needn't begin with a restart. Its `cost` is that of its own instructions, and
+  its saving is against separate runs of what's left.
+- Keep each snapshot until a plan replaces it, since a later plan may restore one that this plan
+  doesn't name. `slots_used` covers the slots that one plan names, so it can rise or fall.
+- `report` fails with a `Refusal` if you count more instructions than the plan has, say that a step
+  failed where the next instruction isn't a run, or name a slot beyond those that you allowed. That
+  changes nothing, so you can report again.
+- A walk keeps its `run_cost`, which therefore can't be a closure. Pass a named function, or a call
+  with `_` for the step, such as `look_up(_, prices)`.
+- The same reports always give the same plans. To get a walk back after your own program has crashed,
+  start it again and repeat them.
+
+Going on costs at most each of these:
+- planning the sequences that are left afresh;
+- running each on its own, from its best held snapshot or a restart;
+- if you listed no lost state, the rest of the old plan, less what no sequence that's left depends on.
+
+With log2 slots and free snapshots, if steps fail but you list no lost state, no step in the tree is
+run twice in the whole walk.
+
 ## How good the plans are
 The planner weighs saving at each fork against replaying from an earlier snapshot or a restart. It
 walks a fork's hungriest branch last, so that it can reuse the fork's slot. It completes one branch
@@ -68,11 +165,20 @@ Random trees make the planner look better. On those in the tests, which have at 
 a search of all possible plans finds nothing cheaper when saving is free or there are enough slots,
 and nothing more than 2% cheaper otherwise.
 
+After a report, it takes the order and the saves of each of the three plans above, gets from one save
+or finish to the next in the cheapest way that your states allow, and keeps the best. It searches no
+further, so after a loss it can replace a snapshot that another order would have used. Rarely, it
+saves one that it never restores.
+
 Time and memory grow with the total length of the sequences, at worst times the useful slots. 131,072
 sequences of 17 steps, or 4,000 of about 1,000 steps, took under a second and 350 MB on one machine.
 The worst is a long run with a fork or an end after every step, where each slot that you allow, up to
 log2 of the sequences, can take 32 bytes for each step in the input. One such tree, with 4,256
 sequences of about 2,100 steps, took 7 seconds and 2.3 GB with 8 slots, and 550 MB with one.
+
+A walk also keeps its own copy of the sequences, and a report makes another of those that are left.
+On large trees of ten shapes, a report took up to about four times as long as the first planning, and
+usually one or two. Earlier reports don't slow it down.
 
 ## What's proved, checked and tested
 **Proved,** of the planner itself, for any sequences, slots and costs:
