@@ -17,14 +17,14 @@ type Start = from_live | from_restart | from_slot(Size)
 
 // Follows three routes, and returns the best plan. Each is there for one of the limits on cost,
 // since following a route costs no more than the plan that it's taken from, if that still works.
-fn Walk.plan_rest(self, old_rest: [Instruction<Step>]) -> Plan<Step> {
+fn Progress.plan_rest(self, old_plan: [Instruction<Step>], completed: Size) -> Plan<Step> {
   everyone: List<Size> = List.filled_by(@sequences.size, i => i)
   left = everyone.filter(index => @is_left[index])
   afresh = plan_afresh(left, @sequences, @slots, @costs, @run_cost)
   one_by_one = left.map(index => Stop { opening: @end_of(index), slot: none })
 
   // The old plan's route is first, so that it wins a tie.
-  var best = @follow(@route_of(old_rest)), best_score = @score(best)
+  var best = @follow(@route_of(old_plan[completed..])), best_score = @score(best)
   for route in [@route_of(afresh.instructions), one_by_one] {
     legs = @follow(route)
     score = @score(legs)
@@ -61,7 +61,7 @@ fn plan_afresh<Step: Key + Copy + Owned>(
 }
 
 // Returns the stops that these instructions make for the sequences that are left.
-fn Walk.route_of(self, instructions: [Instruction<Step>]) -> List<Stop> {
+fn Progress.route_of(self, instructions: [Instruction<Step>]) -> List<Stop> {
   // This goes backward, and keeps each state that a later stop depends on.
   var live: Opening? = none, slots = Map<Size, Opening>(), route = List<Stop>()
   for instruction in reverse instructions {
@@ -84,17 +84,17 @@ fn Walk.route_of(self, instructions: [Instruction<Step>]) -> List<Stop> {
   route
 }
 
-fn Walk.end_of(self, sequence: Size) -> Opening {
+fn Progress.end_of(self, sequence: Size) -> Opening {
   Opening { sequence, length: @sequences[sequence].size }
 }
 
-fn Walk.steps_to(self, stop: Stop) -> [Step] {
+fn Progress.steps_to(self, stop: Stop) -> [Step] {
   @sequences[stop.opening.sequence][..stop.opening.length]
 }
 
 // Finds the cheapest way to each stop in turn, and skips a save whose slot already has its state.
 // No steps are copied here, since that would take longer than the rest of a report.
-fn Walk.follow(self, route: [Stop]) -> List<Leg> {
+fn Progress.follow(self, route: [Stop]) -> List<Leg> {
   var live: [Step]? = none, slots = Map<Size, [Step]>()
   if @states.live is some(steps) { live = steps[..] }
   for slot, steps in @states.slots { slots[slot] = steps[..] }
@@ -112,7 +112,7 @@ fn Walk.follow(self, route: [Stop]) -> List<Leg> {
   legs
 }
 
-fn Walk.cheapest_leg(self, stop: Stop, live: [Step]?, slots: Map<Size, [Step]>) -> Leg {
+fn Progress.cheapest_leg(self, stop: Stop, live: [Step]?, slots: Map<Size, [Step]>) -> Leg {
   target = @steps_to(stop)
   without_snapshot = if live is some(steps) and opens_with(target, steps) {
     Leg { start: :from_live, applied: steps.size, stop }
@@ -145,7 +145,7 @@ fn latest_snapshot<Step: Key + Copy + Owned>(
   (latest.key, latest.value.size)
 }
 
-fn Walk.cost_of_start(self, start: Start) -> Cost {
+fn Progress.cost_of_start(self, start: Start) -> Cost {
   match start {
     :from_live => 0
     :from_restart => @costs.restart
@@ -153,10 +153,10 @@ fn Walk.cost_of_start(self, start: Start) -> Cost {
   }
 }
 
-fn Walk.cost_of_runs(self, steps: [Step]) -> i128 { steps.sum(step => i128(@run_cost(step))) }
+fn Progress.cost_of_runs(self, steps: [Step]) -> i128 { steps.sum(step => i128(@run_cost(step))) }
 
 // Returns the cost, the steps that are run and the saves. Each settles a tie in those before it.
-fn Walk.score(self, legs: [Leg]) -> (i128, i128, i128) {
+fn Progress.score(self, legs: [Leg]) -> (i128, i128, i128) {
   var cost: i128 = 0, runs: i128 = 0, saves: i128 = 0
   for leg in legs {
     steps = @steps_to(leg.stop)[leg.applied..]
@@ -171,7 +171,7 @@ fn Walk.score(self, legs: [Leg]) -> (i128, i128, i128) {
   (cost, runs, saves)
 }
 
-fn Walk.write(self, legs: [Leg]) -> List<Instruction<Step>> {
+fn Progress.write(self, legs: [Leg]) -> List<Instruction<Step>> {
   var out = List<Instruction<Step>>()
   for Leg { start, applied, stop } in legs {
     match start {
