@@ -1,6 +1,6 @@
 // Says what a list of instructions does and costs, for the claims to use. None of this is compiled.
 
-import ./snapwalk { Cost, Costs, Instruction }
+import ./snapwalk { Blocked, Cost, Costs, Instruction, Report }
 
 pub type Place = live | slot(Size)
 
@@ -118,4 +118,150 @@ pub spec fn log2(number: Int) -> Int {
   claim result >= 0
 
   if number <= 1 { 0 } else { 1 + log2(number / 2) }
+}
+
+// The rest is for a walk of several plans. Its `past` has a round for each report so far.
+
+// The instructions that were completed, the states that were then spoiled or lost, and the
+// sequences that were reported blocked.
+pub spec data Round<Step: Owned> {
+  done: List<Instruction<Step>>,
+  lost_live: Bool,
+  lost_slots: List<Size>,
+  blocked: List<Size>,
+}
+
+pub spec fn round_of<Step: Owned + Copy>(
+  report: Report,
+  instructions: [Instruction<Step>],
+  answer: Blocked?,
+) -> Round<Step> {
+  Round {
+    done: instructions[..min(report.completed, instructions.size)],
+    lost_live: report.step_failed or report.lost_live,
+    lost_slots: report.lost_slots,
+    blocked: if answer is some(blocked) { blocked.sequences } else { [] },
+  }
+}
+
+// The same as `steps_in`, for instructions that follow these rounds.
+pub spec fn steps_after<Step: Owned + Copy>(
+  place: Place,
+  past: [Round<Step>],
+  done: [Instruction<Step>],
+) -> [Step]? {
+  decreases (past.size, done.size)
+
+  if done.is_empty() {
+    round = past.last() else return none
+    is_lost = if place is :slot(slot) { round.lost_slots.has(slot) } else { round.lost_live }
+    return if is_lost { none } else { steps_after(place, past[..past.size - 1], round.done) }
+  }
+
+  before = done[..done.size - 1]
+  match done[done.size - 1] {
+    :restart if place == :live => some([])
+    :run(step) if place == :live => (try steps_after(:live, past, before)) + [step]
+    :restore(slot) if place == :live => steps_after(:slot(slot), past, before)
+    :save(slot) if place == :slot(slot) => steps_after(:live, past, before)
+    else => steps_after(place, past, before)
+  }
+}
+
+// How often a sequence has been finished or reported blocked.
+pub spec fn times_settled<Step: Owned>(sequence: Int, past: [Round<Step>]) -> Int {
+  past.sum(round => {
+    times_finished(sequence, round.done) + round.blocked.count(index => index == sequence)
+  })
+}
+
+// Whether the user has the state that an instruction needs, a step is run where a sequence that
+// these rounds left has it, and a `finish` tells the truth.
+pub spec fn may_come_after<Step: Owned + Copy + Equal>(
+  next: Instruction<Step>,
+  past: [Round<Step>],
+  done: [Instruction<Step>],
+  sequences: [List<Step>],
+) -> Bool {
+  live = steps_after(:live, past, done)
+  match next {
+    :restart => true
+    :run(step) => live is some(steps) and any index in 0..sequences.size {
+      times_settled(index, past) == 0 and (steps + [step]).is_prefix_of(sequences[index])
+    }
+    :save(_) => live is not none
+    :restore(slot) => steps_after(:slot(slot), past, done) is not none
+    :finish(index) => index < sequences.size and live is some(steps) and steps == sequences[index]
+  }
+}
+
+pub spec fn can_carry_out<Step: Owned + Copy + Equal>(
+  instructions: [Instruction<Step>],
+  past: [Round<Step>],
+  sequences: [List<Step>],
+) -> Bool {
+  opaque
+
+  claim if instructions.is_empty() { result }
+
+  every at in 0..instructions.size {
+    may_come_after(instructions[at], past, instructions[..at], sequences)
+  }
+}
+
+pub spec fn names_slots_below<Step: Owned>(limit: Int, instructions: [Instruction<Step>]) -> Bool {
+  every instruction in instructions {
+    if instruction is :save(slot) | :restore(slot) { slot < limit }
+  }
+}
+
+// Whether, once these instructions are done too, each sequence is finished or blocked just once.
+pub spec fn settles_each_once<Step: Owned>(
+  instructions: [Instruction<Step>],
+  past: [Round<Step>],
+  count: Int,
+) -> Bool {
+  every index in 0..count {
+    times_settled(index, past) + times_finished(index, instructions) == 1
+  }
+}
+
+// Whether a report on these instructions blocks just the sequences that the answer says.
+pub spec fn is_answer<Step: Owned + Copy + Equal>(
+  answer: Blocked?,
+  report: Report,
+  instructions: [Instruction<Step>],
+  past: [Round<Step>],
+  sequences: [List<Step>],
+) -> Bool {
+  if not report.step_failed { return answer is none }
+  blocked = answer else return false
+  some(:run(step)) = instructions.get(report.completed) else return false
+  done = instructions[..report.completed]
+  earlier = steps_after(:live, past, done) else return false
+
+  blocked.position == earlier.size
+    and is_rising(blocked.sequences)
+    and (every index in blocked.sequences { index < sequences.size })
+    and every index in 0..sequences.size {
+      is_left = times_settled(index, past) + times_finished(index, done) == 0
+      blocked.sequences.count(each => each == index)
+        == Int(is_left and (earlier + [step]).is_prefix_of(sequences[index]))
+    }
+}
+
+pub spec fn is_rising(indexes: [Size]) -> Bool {
+  every at in 1..indexes.size { indexes[at - 1] < indexes[at] }
+}
+
+// The sequences that are neither finished nor blocked, in their order.
+pub spec fn sequences_left<Step: Owned + Copy>(
+  sequences: [List<Step>],
+  past: [Round<Step>],
+) -> [List<Step>] {
+  decreases sequences.size
+
+  last = sequences.last() else return []
+  earlier = sequences_left(sequences[..sequences.size - 1], past)
+  if times_settled(sequences.size - 1, past) == 0 { earlier + [last] } else { earlier }
 }

@@ -12,7 +12,13 @@ type Progress<Step: Key + Copy + Owned> {
   run_cost: fn(Step) -> Cost,
   is_left: List<Bool>,
   states: States<Step>,
+
+  // All that has happened. It's only there for the claims, and takes no memory.
+  past: ProofOnly<List<meaning.Round<Step>>>,
 }
+  claim is_plannable(@sequences, @costs, @run_cost)
+  claim @is_left.size == @sequences.size and are_left_after(@is_left, @past, [])
+  claim @states.are_after(@past, []) and @states.fit_in(min(@slots, meaning.log2(@sequences.size)))
 
 fn Progress.new(
   take sequences: List<List<Step>>,
@@ -20,25 +26,51 @@ fn Progress.new(
   costs: Costs,
   take run_cost: fn(Step) -> Cost,
 ) -> Progress<Step> {
+  proved require is_plannable(sequences, costs, run_cost)
+
   is_left = List.filled(sequences.size, true)
   states = States<Step> { live: none, slots: Map() }
-  Progress { sequences, slots, costs, run_cost, is_left, states }
+  Progress { sequences, slots, costs, run_cost, is_left, states, past: proof_only([]) }
 }
 
 // Takes in a report on a plan's instructions, and returns what it blocks.
 fn Progress.record(edit self, report: Report, instructions: [Instruction<Step>]) -> Blocked? {
-  play(instructions[..report.completed], edit @states, edit @is_left)
+  proved require @is_finished_by(instructions), report.completed <= instructions.size
+  proved require if report.step_failed { instructions.get(report.completed) is some(:run(_)) }
+  claim never panics
+  claim terminates
+  claim identical(self, Progress { ..old self, is_left: @is_left, states: @states, past: @past })
+  claim @past == old @past + [meaning.round_of(report, instructions, result)]
+  claim meaning.is_answer(result, report, instructions, old @past, @sequences)
+
+  done = instructions[..report.completed]
+  spec limit = @slot_limit()
+  proof plays_opening(report.completed, instructions, @past, @sequences)
+  play(done, edit @states, edit @is_left, @past, proof_only(@sequences), proof_only(limit))
+  spec was_left = @is_left
+  spec had = @states
 
   var blocked: Blocked? = none
   if report.step_failed {
+    proof may_come_at(report.completed, instructions, @past, @sequences)
     :run(step) = instructions[report.completed] else panic("a step failed outside a run")
     earlier = @states.live else panic("a step was run with no live state")
     blocked = block(earlier + [step], @sequences, edit @is_left)
   }
 
   if report.step_failed or report.lost_live { @states.live = none }
-  for slot in report.lost_slots { _ = @states.slots.swap_remove(slot) }
+  for at, slot in report.lost_slots {
+    invariant every other: Size {
+      @states.slots.get(other)
+        == if report.lost_slots[..at].has(other) { none } else { had.slots.get(other) }
+    }
 
+    _ = @states.slots.swap_remove(slot)
+  }
+
+  spec earlier_rounds = @past
+  @past = proof_only(@past + [meaning.round_of(report, instructions, blocked)])
+  proof starts_next_round(earlier_rounds, meaning.round_of(report, instructions, blocked), @past)
   blocked
 }
 
@@ -47,8 +79,32 @@ fn play<Step: Key + Copy + Owned>(
   instructions: [Instruction<Step>],
   edit states: States<Step>,
   edit is_left: List<Bool>,
+  past: ProofOnly<List<meaning.Round<Step>>>,
+  sequences: ProofOnly<List<List<Step>>>,
+  limit: ProofOnly<Int>,
 ) {
-  for instruction in instructions {
+  proved require states.are_after(past, []), states.fit_in(limit), is_left.size == sequences.size
+  proved require meaning.can_carry_out(instructions, past, sequences)
+  proved require meaning.names_slots_below(limit, instructions)
+  claim never panics
+  claim states.are_after(past, instructions) and states.fit_in(limit)
+  claim is_left.size == sequences.size and every index in 0..is_left.size {
+    is_left[index] == ((old is_left)[index] and meaning.times_finished(index, instructions) == 0)
+  }
+
+  for at, instruction in instructions {
+    invariant states.live == meaning.steps_after(:live, past, instructions[..at])
+    invariant every slot: Size {
+      states.slots.get(slot) == meaning.steps_after(:slot(slot), past, instructions[..at])
+    }
+
+    invariant states.fit_in(limit)
+    invariant is_left.size == sequences.size and every index in 0..is_left.size {
+      is_left[index]
+        == ((old is_left)[index] and meaning.times_finished(index, instructions[..at]) == 0)
+    }
+
+    proof may_come_at(at, instructions, past, sequences)
     match instruction {
       :restart => states.live = List<Step>()
       :run(step) => {
@@ -68,8 +124,25 @@ fn block<Step: Key + Copy + Owned>(
   sequences: [List<Step>],
   edit is_left: List<Bool>,
 ) -> Blocked {
+  proved require steps.size > 0, is_left.size == sequences.size
+  claim never panics
+  claim result.position == steps.size - 1 and meaning.is_rising(result.sequences)
+  claim every index in result.sequences { index < sequences.size }
+  claim is_left.size == sequences.size and every index in 0..sequences.size {
+    is_blocked = (old is_left)[index] and steps.is_prefix_of(sequences[index])
+    result.sequences.count(each => each == index) == Int(is_blocked)
+      and is_left[index] == ((old is_left)[index] and not is_blocked)
+  }
+
   var blocked = List<Size>()
   for index, sequence in sequences {
+    invariant meaning.is_rising(blocked) and every each in blocked { each < index }
+    invariant is_left.size == sequences.size and every i in 0..sequences.size {
+      is_blocked = i < index and (old is_left)[i] and steps.is_prefix_of(sequences[i])
+      blocked.count(each => each == i) == Int(is_blocked)
+        and is_left[i] == ((old is_left)[i] and not is_blocked)
+    }
+
     if is_left[index] and opens_with(sequence, steps) {
       is_left[index] = false
       blocked.push(index)
@@ -80,6 +153,9 @@ fn block<Step: Key + Copy + Owned>(
 }
 
 fn opens_with<Step: Key + Copy + Owned>(sequence: [Step], steps: [Step]) -> Bool {
+  claim never panics
+  claim result == steps.is_prefix_of(sequence)
+
   if steps.size > sequence.size { return false }
 
   // This goes backward, since two states of a walk usually differ only in their later steps.

@@ -1,0 +1,99 @@
+// Says how a walk's account of its states and sequences matches what the user has really done.
+
+part of snapwalk
+
+// Whether `plan` can take these sequences, and so any part of them.
+spec fn is_plannable<Step: Key + Copy + Owned>(
+  sequences: [List<Step>],
+  costs: Costs,
+  run_cost: pure fn(Step) -> Cost uses nothing,
+) -> Bool {
+  sequences.size <= max_sequences
+    and sequences.sum(sequence => sequence.size) <= max_steps
+    and meaning.separate_cost(sequences, costs, run_cost) <= Int.max_value()
+}
+
+spec fn Progress.slot_limit(self) -> Int { min(@slots, meaning.log2(@sequences.size)) }
+
+spec fn States.are_after<Step: Key + Copy + Owned>(
+  self,
+  past: [meaning.Round<Step>],
+  done: [Instruction<Step>],
+) -> Bool {
+  @live == meaning.steps_after(:live, past, done) and every slot: Size {
+    @slots.get(slot) == meaning.steps_after(:slot(slot), past, done)
+  }
+}
+
+spec fn States.fit_in(self, limit: Int) -> Bool {
+  every slot: Size {
+    if @slots.has(slot) { slot < limit }
+  }
+}
+
+spec fn are_left_after<Step: Key + Copy + Owned>(
+  is_left: [Bool],
+  past: [meaning.Round<Step>],
+  done: [Instruction<Step>],
+) -> Bool {
+  every index in 0..is_left.size {
+    meaning.times_settled(index, past) + meaning.times_finished(index, done)
+      == Int(not is_left[index])
+  }
+}
+
+// Whether these instructions are a plan for the rest of the walk.
+spec fn Progress.is_finished_by(self, instructions: [Instruction<Step>]) -> Bool {
+  meaning.can_carry_out(instructions, @past, @sequences)
+    and meaning.names_slots_below(@slot_limit(), instructions)
+    and meaning.settles_each_once(instructions, @past, @sequences.size)
+}
+
+proof fn may_come_at<Step: Key + Copy + Owned>(
+  at: Int,
+  instructions: [Instruction<Step>],
+  past: [meaning.Round<Step>],
+  sequences: [List<Step>],
+) {
+  require 0 <= at < instructions.size, meaning.can_carry_out(instructions, past, sequences)
+  claim meaning.may_come_after(instructions[at], past, instructions[..at], sequences)
+}
+
+proof fn starts_next_round<Step: Key + Copy + Owned>(
+  past: [meaning.Round<Step>],
+  round: meaning.Round<Step>,
+  next: [meaning.Round<Step>],
+) {
+  require next == past + [round]
+  claim meaning.steps_after(:live, next, [])
+    == if round.lost_live { none } else { meaning.steps_after(:live, past, round.done) }
+  claim every slot: Size {
+    meaning.steps_after(:slot(slot), next, [])
+      == if round.lost_slots.has(slot) {
+        none
+      } else {
+        meaning.steps_after(:slot(slot), past, round.done)
+      }
+  }
+
+  claim every index: Int {
+    meaning.times_settled(index, next)
+      == meaning.times_settled(index, past)
+        + meaning.times_finished(index, round.done)
+        + round.blocked.count(each => each == index)
+  }
+}
+
+proof fn plays_opening<Step: Key + Copy + Owned>(
+  count: Int,
+  instructions: [Instruction<Step>],
+  past: [meaning.Round<Step>],
+  sequences: [List<Step>],
+) {
+  require 0 <= count <= instructions.size, meaning.can_carry_out(instructions, past, sequences)
+  claim meaning.can_carry_out(instructions[..count], past, sequences)
+  claim every index: Int {
+    meaning.times_finished(index, instructions[..count])
+      <= meaning.times_finished(index, instructions)
+  }
+}
