@@ -89,22 +89,39 @@ fn Progress.end_of(self, sequence: Size) -> Opening {
 }
 
 fn Progress.steps_to(self, stop: Stop) -> [Step] {
+  proved require @has_opening(stop.opening)
+  claim never panics
+  claim result == @target(stop)
+
   @sequences[stop.opening.sequence][..stop.opening.length]
 }
 
 // Finds the cheapest way to each stop in turn, and skips a save whose slot already has its state.
 // No steps are copied here, since that would take longer than the rest of a report.
 fn Progress.follow(self, route: [Stop]) -> List<Leg> {
+  proved require @is_route(route)
+  claim never panics
+  claim terminates
+  claim @is_finished_along(result)
+
   var live: [Step]? = none, slots = Map<Size, [Step]>()
   if @states.live is some(steps) { live = steps[..] }
   for slot, steps in @states.slots { slots[slot] = steps[..] }
 
   var legs = List<Leg>()
-  for stop in route {
+  prove every slot: Size { slots.get(slot) == @states.slots.get(slot) }
+  for at, stop in route {
+    invariant @can_take(legs) and @are_at(legs, live, slots)
+    invariant every index in 0..@sequences.size {
+      legs.count(leg => leg.stop.finishes(index)) == route[..at].count(each => each.finishes(index))
+    }
+
     target = @steps_to(stop)
     if stop.slot is some(slot) and slots.get(slot) == target { continue }
 
-    legs.push(@cheapest_leg(stop, live, slots))
+    leg = @cheapest_leg(stop, live, slots)
+    proof @takes_one_more(legs, leg)
+    legs.push(leg)
     live = target
     if stop.slot is some(slot) { slots[slot] = target }
   }
@@ -113,6 +130,16 @@ fn Progress.follow(self, route: [Stop]) -> List<Leg> {
 }
 
 fn Progress.cheapest_leg(self, stop: Stop, live: [Step]?, slots: Map<Size, [Step]>) -> Leg {
+  proved require @is_stop(stop)
+  claim never panics
+  claim terminates
+  claim result.stop == stop and result.applied <= stop.opening.length
+  claim match result.start {
+    :from_live => live is some(steps) and steps == @target(stop)[..result.applied]
+    :from_restart => result.applied == 0
+    :from_slot(slot) => slots.get(slot) is some(steps) and steps == @target(stop)[..result.applied]
+  }
+
   target = @steps_to(stop)
   without_snapshot = if live is some(steps) and opens_with(target, steps) {
     Leg { start: :from_live, applied: steps.size, stop }
@@ -124,8 +151,10 @@ fn Progress.cheapest_leg(self, stop: Stop, live: [Step]?, slots: Map<Size, [Step
   (slot, length) = latest_snapshot(target, slots) else return without_snapshot
   if length < applied { return without_snapshot }
 
+  proof @steps_fit(stop, applied, length)
+
   // A restore that only breaks even is taken if it spares a step.
-  spared = @cost_of_start(start) + @cost_of_runs(target[applied..length])
+  spared = i128(@cost_of_start(start)) + @cost_of_runs(target[applied..length])
   if @costs.restore < spared or (@costs.restore == spared and length > applied) {
     Leg { start: :from_slot(slot), applied: length, stop }
   } else {
@@ -138,6 +167,12 @@ fn latest_snapshot<Step: Key + Copy + Owned>(
   target: [Step],
   slots: Map<Size, [Step]>,
 ) -> (Size, Size)? {
+  claim never panics
+  claim terminates
+  claim if result is some((slot, length)) {
+    slots.get(slot) is some(steps) and steps.size == length and steps.is_prefix_of(target)
+  }
+
   // Testing a snapshot that's on the way reads all of its steps, so this does that only once.
   var snapshots = slots.entry_list()
   snapshots.sort_by(snapshot => -snapshot.value.size)
@@ -153,14 +188,27 @@ fn Progress.cost_of_start(self, start: Start) -> Cost {
   }
 }
 
-fn Progress.cost_of_runs(self, steps: [Step]) -> i128 { steps.sum(step => i128(@run_cost(step))) }
+fn Progress.cost_of_runs(self, steps: [Step]) -> Cost {
+  proved require steps.sum(step => @run_cost(step)) <= Int.max_value()
+  claim never panics
+  claim result == steps.sum(step => @run_cost(step))
+
+  steps.sum(step => @run_cost(step))
+}
 
 // Returns the cost, the steps that are run and the saves. Each settles a tie in those before it.
 fn Progress.score(self, legs: [Leg]) -> (i128, i128, i128) {
+  proved require @can_take(legs)
+  claim never panics
+
   var cost: i128 = 0, runs: i128 = 0, saves: i128 = 0
-  for leg in legs {
+  for at, leg in legs {
+    invariant 0 <= cost <= at * (1 << 65) and 0 <= runs <= at * (1 << 56) and 0 <= saves <= at
+
+    proof @may_take_at(at, legs)
+    proof @steps_fit(leg.stop, leg.applied, leg.stop.opening.length)
     steps = @steps_to(leg.stop)[leg.applied..]
-    cost += @cost_of_start(leg.start) + @cost_of_runs(steps)
+    cost += i128(@cost_of_start(leg.start)) + @cost_of_runs(steps)
     runs += steps.size
     if leg.stop.slot is not none {
       cost += @costs.save
@@ -172,18 +220,44 @@ fn Progress.score(self, legs: [Leg]) -> (i128, i128, i128) {
 }
 
 fn Progress.write(self, legs: [Leg]) -> List<Instruction<Step>> {
+  proved require @is_finished_along(legs)
+  claim never panics
+  claim @is_finished_by(result)
+
   var out = List<Instruction<Step>>()
-  for Leg { start, applied, stop } in legs {
-    match start {
+  for done, leg in legs {
+    invariant @has_written(out, legs[..done], @steps_at(:live, legs[..done]))
+
+    spec before = out
+    proof @may_take_at(done, legs)
+    match leg.start {
       :from_live => {}
       :from_restart => out.push(:restart)
       :from_slot(slot) => out.push(:restore(slot))
     }
 
-    for step in @steps_to(stop)[applied..] { out.push(:run(step)) }
-    out.push(if stop.slot is some(slot) { :save(slot) } else { :finish(stop.opening.sequence) })
+    proof @writes_start(before, out, legs[..done], leg)
+    steps = @steps_to(leg.stop)
+    for at in leg.applied..steps.size {
+      invariant @has_written(out, legs[..done], @target(leg.stop)[..at])
+
+      proof @writes_run(out, legs[..done], leg.stop, at)
+      out.push(:run(steps[at]))
+    }
+
+    Stop { opening, slot } = leg.stop
+    last: Instruction<Step> = if slot is some(number) {
+      :save(number)
+    } else {
+      :finish(opening.sequence)
+    }
+
+    proof @writes_stop(out, last, legs[..done], leg)
+    prove legs[..done] + [leg] == legs[..done + 1]
+    out.push(last)
   }
 
+  proof unfold @has_written(out, legs, @steps_at(:live, legs))
   out
 }
 

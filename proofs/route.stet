@@ -1,0 +1,186 @@
+// Proves that any route gives a plan for the rest of a walk, whatever the user still has.
+
+part of snapwalk
+
+spec fn Progress.has_opening(self, opening: Opening) -> Bool {
+  opening.sequence < @sequences.size
+    and @is_left[opening.sequence]
+    and opening.length <= @sequences[opening.sequence].size
+}
+
+spec fn Progress.is_stop(self, stop: Stop) -> Bool {
+  @has_opening(stop.opening)
+    and if stop.slot is some(slot) {
+      slot < @slot_limit()
+    } else {
+      stop.opening.length == @sequences[stop.opening.sequence].size
+    }
+}
+
+spec fn Progress.target(self, stop: Stop) -> [Step] {
+  Opening { sequence, length } = stop.opening
+  if sequence < @sequences.size and length <= @sequences[sequence].size {
+    @sequences[sequence][..length]
+  } else {
+    []
+  }
+}
+
+spec fn Stop.finishes(self, index: Int) -> Bool { @slot is none and @opening.sequence == index }
+
+// Whether these stops finish each sequence that's left once, and are all on the way to one.
+spec fn Progress.is_route(self, route: [Stop]) -> Bool {
+  (every stop in route { @is_stop(stop) }) and every index in 0..@sequences.size {
+    route.count(stop => stop.finishes(index)) == Int(@is_left[index])
+  }
+}
+
+// The steps that have been applied to the state in a place, after these legs.
+spec fn Progress.steps_at(self, place: meaning.Place, legs: [Leg]) -> [Step]? {
+  decreases legs.size
+
+  last = legs.last() else return meaning.steps_after(place, @past, [])
+  if place is :slot(slot) and last.stop.slot != slot {
+    @steps_at(place, legs[..legs.size - 1])
+  } else {
+    @target(last.stop)
+  }
+}
+
+spec fn Progress.are_at(self, legs: [Leg], live: [Step]?, slots: Map<Size, [Step]>) -> Bool {
+  live == @steps_at(:live, legs) and every slot: Size {
+    slots.get(slot) == @steps_at(:slot(slot), legs) and if slots.has(slot) { slot < @slot_limit() }
+  }
+}
+
+// Whether a leg starts from a state that's there after the earlier ones, and is on its way.
+spec fn Progress.may_take(self, leg: Leg, earlier: [Leg]) -> Bool {
+  @is_stop(leg.stop) and leg.applied <= leg.stop.opening.length and match leg.start {
+    :from_live =>
+      @steps_at(:live, earlier) is some(steps) and steps == @target(leg.stop)[..leg.applied]
+    :from_restart => leg.applied == 0
+    :from_slot(slot) => slot < @slot_limit()
+      and @steps_at(:slot(slot), earlier) is some(steps)
+      and steps == @target(leg.stop)[..leg.applied]
+  }
+}
+
+spec fn Progress.can_take(self, legs: [Leg]) -> Bool {
+  opaque
+
+  claim if legs.is_empty() { result }
+
+  every at in 0..legs.size { @may_take(legs[at], legs[..at]) }
+}
+
+spec fn Progress.is_finished_along(self, legs: [Leg]) -> Bool {
+  @can_take(legs) and every index in 0..@sequences.size {
+    legs.count(leg => leg.stop.finishes(index)) == Int(@is_left[index])
+  }
+}
+
+proof fn Progress.takes_one_more(self, legs: [Leg], leg: Leg) {
+  require @can_take(legs), @may_take(leg, legs)
+  claim @can_take(legs + [leg])
+}
+
+proof fn Progress.may_take_at(self, at: Int, legs: [Leg]) {
+  require 0 <= at < legs.size, @can_take(legs)
+  claim @may_take(legs[at], legs[..at])
+}
+
+proof fn Progress.steps_fit(self, stop: Stop, first: Int, last: Int) {
+  require @is_stop(stop), 0 <= first <= last <= stop.opening.length
+  claim @target(stop)[first..last].sum(step => @run_cost(step)) <= Int.max_value()
+
+  sequence = @sequences[stop.opening.sequence]
+  has_term(
+    @sequences,
+    stop.opening.sequence,
+    each => @costs.restart + each.sum(step => @run_cost(step)),
+  )
+  prove sequence.sum(step => @run_cost(step)) <= Int.max_value()
+  prove sequence[first..last].sum(step => @run_cost(step)) <= sequence.sum(step => @run_cost(step))
+}
+
+// Writing out the legs.
+
+proof fn carries_out_one_more<Step: Key + Copy + Owned>(
+  before: [Instruction<Step>],
+  after: [Instruction<Step>],
+  past: [meaning.Round<Step>],
+  sequences: [List<Step>],
+) {
+  require after.size == before.size + 1, after[..before.size] == before
+  require meaning.can_carry_out(before, past, sequences)
+  require meaning.may_come_after(after[before.size], past, before, sequences)
+  claim meaning.can_carry_out(after, past, sequences)
+}
+
+// Whether these instructions do the first legs, and then part of the next, which leaves this state.
+spec fn Progress.has_written(self, out: [Instruction<Step>], legs: [Leg], live: [Step]?) -> Bool {
+  opaque
+  meaning.can_carry_out(out, @past, @sequences)
+    and meaning.names_slots_below(@slot_limit(), out)
+    and meaning.steps_after(:live, @past, out) == live
+    and (every slot: Size {
+      meaning.steps_after(:slot(slot), @past, out) == @steps_at(:slot(slot), legs)
+    })
+    and every index in 0..@sequences.size {
+      meaning.times_finished(index, out) == legs.count(leg => leg.stop.finishes(index))
+    }
+}
+
+proof fn Progress.writes_start(
+  self,
+  before: [Instruction<Step>],
+  after: [Instruction<Step>],
+  legs: [Leg],
+  leg: Leg,
+) {
+  require @may_take(leg, legs), @has_written(before, legs, @steps_at(:live, legs))
+  require match leg.start {
+    :from_live => after == before
+    :from_restart => after == before + [:restart]
+    :from_slot(slot) => after == before + [:restore(slot)]
+  }
+
+  claim @has_written(after, legs, @target(leg.stop)[..leg.applied])
+
+  unfold @has_written(before, legs, @steps_at(:live, legs))
+  if leg.start is not :from_live { carries_out_one_more(before, after, @past, @sequences) }
+}
+
+proof fn Progress.writes_run(self, before: [Instruction<Step>], legs: [Leg], stop: Stop, at: Int) {
+  target = @target(stop)
+
+  require @is_stop(stop), 0 <= at < target.size, @has_written(before, legs, target[..at])
+
+  claim @has_written(before + [:run(target[at])], legs, target[..at + 1])
+
+  unfold @has_written(before, legs, target[..at])
+  prove target[..at] + [target[at]] == target[..at + 1]
+  prove meaning.times_settled(stop.opening.sequence, @past) == 0
+  prove target[..at + 1].is_prefix_of(@sequences[stop.opening.sequence])
+  carries_out_one_more(before, before + [:run(target[at])], @past, @sequences)
+}
+
+proof fn Progress.writes_stop(
+  self,
+  before: [Instruction<Step>],
+  last: Instruction<Step>,
+  legs: [Leg],
+  leg: Leg,
+) {
+  require @is_stop(leg.stop), @has_written(before, legs, @target(leg.stop))
+  require if leg.stop.slot is some(slot) {
+    last == :save(slot)
+  } else {
+    last == :finish(leg.stop.opening.sequence)
+  }
+
+  claim @has_written(before + [last], legs + [leg], @steps_at(:live, legs + [leg]))
+
+  unfold @has_written(before, legs, @target(leg.stop))
+  carries_out_one_more(before, before + [last], @past, @sequences)
+}
