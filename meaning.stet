@@ -260,6 +260,7 @@ pub spec fn sequences_left<Step: Owned + Copy>(
   past: [Round<Step>],
 ) -> [List<Step>] {
   decreases sequences.size
+  claim result.size <= sequences.size
 
   last = sequences.last() else return []
   earlier = sequences_left(sequences[..sequences.size - 1], past)

@@ -16,7 +16,6 @@ type Progress<Step: Key + Copy + Owned> {
   // All that has happened. It's only there for the claims, and takes no memory.
   past: ProofOnly<List<meaning.Round<Step>>>,
 }
-  claim is_plannable(@sequences, @costs, @run_cost)
   claim @is_left.size == @sequences.size and are_left_after(@is_left, @past, [])
   claim @states.are_after(@past, []) and @states.fit_in(min(@slots, meaning.log2(@sequences.size)))
 
@@ -26,11 +25,33 @@ fn Progress.new(
   costs: Costs,
   take run_cost: fn(Step) -> Cost,
 ) -> Progress<Step> {
-  proved require is_plannable(sequences, costs, run_cost)
-
   is_left = List.filled(sequences.size, true)
   states = States<Step> { live: none, slots: Map() }
   Progress { sequences, slots, costs, run_cost, is_left, states, past: proof_only([]) }
+}
+
+// Returns the numbers of the sequences that are left, in rising order.
+fn Progress.left(self) -> List<Size> {
+  claim never panics
+  claim @is_listing(result)
+
+  var left = List<Size>()
+  for index, is_left in @is_left {
+    invariant every each in left { each < index and @is_left[each] }
+    invariant every j in 0..left.size {
+      every i in 0..j { left[i] < left[j] }
+    }
+
+    invariant every i in 0..@sequences.size {
+      left.count(each => each == i) == Int(i < index and @is_left[i])
+    }
+
+    invariant @are_chosen(left, meaning.sequences_left(@sequences[..index], @past))
+
+    if is_left { left.push(index) }
+  }
+
+  left
 }
 
 // Takes in a report on a plan's instructions, and returns what it blocks.
@@ -46,7 +67,7 @@ fn Progress.record(edit self, report: Report, instructions: [Instruction<Step>])
   done = instructions[..report.completed]
   spec limit = @slot_limit()
   proof plays_opening(report.completed, instructions, @past, @sequences)
-  play(done, edit @states, edit @is_left, @past, proof_only(@sequences), proof_only(limit))
+  play(done, edit @states, edit @is_left, @past, @sequences, proof_only(limit))
   spec was_left = @is_left
   spec had = @states
 
@@ -74,21 +95,22 @@ fn Progress.record(edit self, report: Report, instructions: [Instruction<Step>])
   blocked
 }
 
-// Works out what the user has, and has finished, after these instructions.
+// Works out what the user has, and has finished, after these instructions. The last three
+// parameters are only there for the claims.
 fn play<Step: Key + Copy + Owned>(
   instructions: [Instruction<Step>],
   edit states: States<Step>,
   edit is_left: List<Bool>,
   past: ProofOnly<List<meaning.Round<Step>>>,
-  sequences: ProofOnly<List<List<Step>>>,
+  _sequences: [List<Step>],
   limit: ProofOnly<Int>,
 ) {
-  proved require states.are_after(past, []), states.fit_in(limit), is_left.size == sequences.size
-  proved require meaning.can_carry_out(instructions, past, sequences)
+  proved require states.are_after(past, []), states.fit_in(limit), is_left.size == _sequences.size
+  proved require meaning.can_carry_out(instructions, past, _sequences)
   proved require meaning.names_slots_below(limit, instructions)
   claim never panics
   claim states.are_after(past, instructions) and states.fit_in(limit)
-  claim is_left.size == sequences.size and every index in 0..is_left.size {
+  claim is_left.size == _sequences.size and every index in 0..is_left.size {
     is_left[index] == ((old is_left)[index] and meaning.times_finished(index, instructions) == 0)
   }
 
@@ -99,12 +121,12 @@ fn play<Step: Key + Copy + Owned>(
     }
 
     invariant states.fit_in(limit)
-    invariant is_left.size == sequences.size and every index in 0..is_left.size {
+    invariant is_left.size == _sequences.size and every index in 0..is_left.size {
       is_left[index]
         == ((old is_left)[index] and meaning.times_finished(index, instructions[..at]) == 0)
     }
 
-    proof may_come_at(at, instructions, past, sequences)
+    proof may_come_at(at, instructions, past, _sequences)
     match instruction {
       :restart => states.live = List<Step>()
       :run(step) => {

@@ -41,6 +41,27 @@ pub type Walk<Step: Key + Copy + Owned> {
   // How things stood at the start of that plan.
   progress: Progress<Step>,
 }
+  claim @progress.is_plannable()
+
+  // The user has every state that the plan needs, a `finish` tells the truth, and a step is only
+  // run where a sequence that's left has it.
+  claim meaning.can_carry_out(@plan.instructions, @progress.past, @progress.sequences)
+
+  // With the plan and all that came before it, each sequence is finished or blocked just once.
+  claim meaning.settles_each_once(@plan.instructions, @progress.past, @progress.sequences.size)
+
+  // Every plan of a walk draws on the same few slots.
+  claim meaning.names_slots_below(@plan.slots_used, @plan.instructions)
+    and @plan.slots_used <= min(@progress.slots, meaning.log2(@progress.sequences.size))
+
+  claim @plan.cost == meaning.total_cost(@plan.instructions, @progress.costs, @progress.run_cost)
+  claim @plan.cost
+    <= @plan.separate_cost
+    == meaning.separate_cost(
+      meaning.sequences_left(@progress.sequences, @progress.past),
+      @progress.costs,
+      @progress.run_cost,
+    )
 
 // Starts a walk, with the plan that `plan` gives. `run_cost` is kept, so it's a named function, or
 // a call such as `look_up(_, prices)`, and not a closure.
@@ -50,17 +71,71 @@ pub fn Walk.new(
   costs: Costs,
   take run_cost: fn(Step) -> Cost,
 ) -> Walk<Step> fails CostOverflow {
+  claim never panics except [refuse_size]
+  claim before refuse_size() {
+    sequences.size > 1 << 31 or sequences.sum(sequence => sequence.size) >= 1 << 40
+  }
+
+  claim terminates
+  claim fails == (meaning.separate_cost(sequences, costs, run_cost) > Int.max_value())
+  claim if succeeds {
+    identical(
+      (
+        result.progress.sequences,
+        result.progress.slots,
+        result.progress.costs,
+        result.progress.run_cost,
+      ),
+      (sequences, slots, costs, run_cost),
+    ) and result.progress.past.is_empty()
+  }
+
   first = plan(sequences, slots, costs, run_cost)
-  Walk { plan: first, progress: Progress.new(sequences, slots, costs, run_cost) }
+  progress = Progress.new(sequences, slots, costs, run_cost)
+  proof progress.starts_with(first)
+  Walk { plan: first, progress }
 }
 
 // Replaces the plan with one for the sequences that are left. If a step failed, this returns what
 // it blocks. A report that's refused changes nothing.
 pub fn Walk.report(edit self, report: Report) -> Blocked? fails Refusal {
+  spec before = old @progress
+  spec old_plan = old @plan.instructions
+  claim never panics
+  claim terminates
+  claim fails
+    == (report.completed > old_plan.size
+      or (report.step_failed and old_plan.get(report.completed) is not some(:run(_)))
+      or any slot in report.lost_slots { slot >= before.slots })
+
+  claim if fails { identical(self, old self) }
+  claim identical(@progress, Progress {
+    ..before,
+    is_left: @progress.is_left,
+    states: @progress.states,
+    past: @progress.past,
+  })
+
+  // The claims on Walk go by this record of what has happened.
+  claim if succeeds {
+    @progress.past == before.past + [meaning.round_of(report, old_plan, result)]
+  }
+
+  claim if succeeds {
+    meaning.is_answer(result, report, old_plan, before.past, before.sequences)
+  }
+
+  // Going on never costs more than planning what's left afresh.
+  claim if succeeds {
+    @plan.cost
+      <= @progress.first_plan(meaning.sequences_left(@progress.sequences, @progress.past)).cost
+  }
+
   instructions = @plan.instructions
   if refusal(report, instructions, @progress.slots) is some(reason) { fail reason }
 
   blocked = @progress.record(report, instructions)
+  proof @progress.leaves_rest(before.past, instructions, report.completed)
   @plan = @progress.plan_rest(instructions, report.completed)
   blocked
 }

@@ -18,14 +18,28 @@ type Start = from_live | from_restart | from_slot(Size)
 // Follows three routes, and returns the best plan. Each is there for one of the limits on cost,
 // since following a route costs no more than the plan that it's taken from, if that still works.
 fn Progress.plan_rest(self, old_plan: [Instruction<Step>], completed: Size) -> Plan<Step> {
-  everyone: List<Size> = List.filled_by(@sequences.size, i => i)
-  left = everyone.filter(index => @is_left[index])
-  afresh = plan_afresh(left, @sequences, @slots, @costs, @run_cost)
+  spec earlier = @past[..@past.size - 1]
+  proved require @is_plannable(), @past.size > 0, completed <= old_plan.size
+  proved require meaning.can_carry_out(old_plan, earlier, @sequences)
+  proved require meaning.names_slots_below(@slot_limit(), old_plan)
+  proved require @finishes_left(old_plan[completed..])
+  claim never panics
+  claim terminates
+  claim @is_plan_for_rest(result)
+  claim result.cost <= @first_plan(meaning.sequences_left(@sequences, @past)).cost
+
+  left = @left()
+  afresh = @plan_afresh(left)
   one_by_one = left.map(index => Stop { opening: @end_of(index), slot: none })
+  prove every index in 0..@sequences.size {
+    one_by_one.count(stop => stop.finishes(index)) == left.count(each => each == index)
+  }
 
   // The old plan's route is first, so that it wins a tie.
-  var best = @follow(@route_of(old_plan[completed..])), best_score = @score(best)
-  for route in [@route_of(afresh.instructions), one_by_one] {
+  var best = @follow(@route_of(old_plan, completed, proof_only(earlier))), best_score = @score(best)
+  for route in [@route_of(afresh.instructions, 0, @past), one_by_one] {
+    invariant @is_finished_along(best)
+
     legs = @follow(route)
     score = @score(legs)
     if score < best_score {
@@ -41,31 +55,81 @@ fn Progress.plan_rest(self, old_plan: [Instruction<Step>], completed: Size) -> P
   Plan { instructions, cost, separate_cost: afresh.separate_cost, slots_used }
 }
 
-// Plans some of the sequences as if there were no others, but under their own numbers.
-fn plan_afresh<Step: Key + Copy + Owned>(
-  left: [Size],
-  sequences: [List<Step>],
-  slots: Size,
-  costs: Costs,
-  run_cost: pure fn(Step) -> Cost uses nothing,
-) -> Plan<Step> {
-  var afresh = plan(left.map(index => sequences[index]), slots, costs, run_cost) catch _ {
+// Plans the sequences that are left as if there were no others, but under their own numbers.
+fn Progress.plan_afresh(self, left: [Size]) -> Plan<Step> {
+  proved require @is_plannable(), @is_listing(left)
+  claim never panics
+  claim terminates
+  claim @is_plan_for_rest(result)
+  claim result.cost == @first_plan(meaning.sequences_left(@sequences, @past)).cost
+
+  chosen = left.map(index => @sequences[index])
+  prove chosen == meaning.sequences_left(@sequences, @past)
+  proof fewer_cost_less(@sequences, @past, @costs, @run_cost)
+  var afresh = @first_plan(chosen) catch _ {
     panic("some of the sequences cost more than all of them")
   }
 
-  for edit instruction in afresh.instructions {
+  spec first = afresh.instructions
+  prove every at in 0..first.size {
+    meaning.may_follow(first[at], first[..at], chosen, afresh.slots_used)
+  }
+
+  for at, edit instruction in afresh.instructions {
+    invariant afresh.instructions.size == first.size
+    invariant is_renumbered(first[..at], left, afresh.instructions[..at])
+    invariant every i in at..first.size { afresh.instructions[i] == first[i] }
+
     if instruction is :finish(place) { instruction = :finish(left[place]) }
+  }
+
+  proof {
+    @goes_on_afresh(first, left, chosen, afresh.instructions, afresh.slots_used)
+    costs_the_same(first, left, afresh.instructions, @costs, @run_cost)
+    log2_grows(chosen.size, @sequences.size)
   }
 
   afresh
 }
 
-// Returns the stops that these instructions make for the sequences that are left.
-fn Progress.route_of(self, instructions: [Instruction<Step>]) -> List<Stop> {
+// The claims call this too, since a proof can't tell that two calls of `plan` pass the same
+// function.
+fn Progress.first_plan(self, sequences: [List<Step>]) -> Plan<Step> fails CostOverflow {
+  plan(sequences, @slots, @costs, @run_cost)
+}
+
+// Returns the stops that a plan makes for the sequences that are left, from its instruction `first`
+// on. `past` is what came before that plan.
+fn Progress.route_of(
+  self,
+  instructions: [Instruction<Step>],
+  first: Size,
+  past: ProofOnly<List<meaning.Round<Step>>>,
+) -> List<Stop> {
+  proved require first <= instructions.size, meaning.can_carry_out(instructions, past, @sequences)
+  proved require meaning.names_slots_below(@slot_limit(), instructions)
+  proved require @finishes_left(instructions[first..])
+  claim never panics
+  claim @is_route(result)
+
   // This goes backward, and keeps each state that a later stop depends on.
   var live: Opening? = none, slots = Map<Size, Opening>(), route = List<Stop>()
-  for instruction in reverse instructions {
-    match instruction {
+  for at in reverse first..instructions.size {
+    invariant if live is some(opening) { @is_in_place(opening, :live, past, instructions[..at]) }
+    invariant every slot: Size {
+      if slots.get(slot) is some(opening) {
+        @is_in_place(opening, :slot(slot), past, instructions[..at])
+      }
+    }
+
+    invariant every stop in route { @is_stop(stop) }
+    invariant every index in 0..@sequences.size {
+      route.count(stop => stop.finishes(index))
+        == if @is_left[index] { meaning.times_finished(index, instructions[at..]) } else { 0 }
+    }
+
+    proof may_come_at(at, instructions, past, @sequences)
+    match instructions[at] {
       :restart => live = none
       :run(_) => if edit live is some(opening) { opening.length -= 1 }
       :save(slot) => if slots.swap_remove(slot) is some(opening) {
@@ -99,7 +163,7 @@ fn Progress.steps_to(self, stop: Stop) -> [Step] {
 // Finds the cheapest way to each stop in turn, and skips a save whose slot already has its state.
 // No steps are copied here, since that would take longer than the rest of a report.
 fn Progress.follow(self, route: [Stop]) -> List<Leg> {
-  proved require @is_route(route)
+  proved require @is_plannable(), @is_route(route)
   claim never panics
   claim terminates
   claim @is_finished_along(result)
@@ -130,7 +194,7 @@ fn Progress.follow(self, route: [Stop]) -> List<Leg> {
 }
 
 fn Progress.cheapest_leg(self, stop: Stop, live: [Step]?, slots: Map<Size, [Step]>) -> Leg {
-  proved require @is_stop(stop)
+  proved require @is_plannable(), @is_stop(stop)
   claim never panics
   claim terminates
   claim result.stop == stop and result.applied <= stop.opening.length
@@ -198,7 +262,7 @@ fn Progress.cost_of_runs(self, steps: [Step]) -> Cost {
 
 // Returns the cost, the steps that are run and the saves. Each settles a tie in those before it.
 fn Progress.score(self, legs: [Leg]) -> (i128, i128, i128) {
-  proved require @can_take(legs)
+  proved require @is_plannable(), @can_take(legs)
   claim never panics
 
   var cost: i128 = 0, runs: i128 = 0, saves: i128 = 0
@@ -263,6 +327,11 @@ fn Progress.write(self, legs: [Leg]) -> List<Instruction<Step>> {
 
 // Unlike a first plan, these may restore a slot that they never save in.
 fn count_named_slots<Step: Owned>(instructions: [Instruction<Step>]) -> Size {
+  proved require meaning.names_slots_below(1 << 56, instructions)
+  claim never panics
+  claim meaning.names_slots_below(result, instructions)
+  claim result == 0 or not meaning.names_slots_below(result - 1, instructions)
+
   var count: Size = 0
   for instruction in instructions {
     if instruction is :save(slot) | :restore(slot) { count = max(count, slot + 1) }

@@ -16,7 +16,7 @@ part tree, strategy, walk, reports, progress, route
 // Each of these builds on those before it.
 part proofs/tree, proofs/gains, proofs/strategy, proofs/shares, proofs/instructions, proofs/walk
 part proofs/cost, proofs/slots, proofs/ideal, proofs/once, proofs/strays
-part proofs/progress, proofs/route
+part proofs/progress, proofs/route, proofs/afresh
 
 // A cost, in whatever unit you like, such as milliseconds.
 pub type Cost = Int where it >= 0
@@ -80,6 +80,10 @@ pub fn plan<Step: Key + Copy + Owned>(
   claim never panics except [refuse_size]
   claim before refuse_size() {
     sequences.size > 1 << 31 or sequences.sum(sequence => sequence.size) >= 1 << 40
+  }
+
+  claim if succeeds {
+    sequences.size <= 1 << 31 and sequences.sum(sequence => sequence.size) < 1 << 40
   }
 
   claim terminates

@@ -3,14 +3,10 @@
 part of snapwalk
 
 // Whether `plan` can take these sequences, and so any part of them.
-spec fn is_plannable<Step: Key + Copy + Owned>(
-  sequences: [List<Step>],
-  costs: Costs,
-  run_cost: pure fn(Step) -> Cost uses nothing,
-) -> Bool {
-  sequences.size <= max_sequences
-    and sequences.sum(sequence => sequence.size) <= max_steps
-    and meaning.separate_cost(sequences, costs, run_cost) <= Int.max_value()
+spec fn Progress.is_plannable(self) -> Bool {
+  @sequences.size <= max_sequences
+    and @sequences.sum(sequence => sequence.size) <= max_steps
+    and meaning.separate_cost(@sequences, @costs, @run_cost) <= Int.max_value()
 }
 
 spec fn Progress.slot_limit(self) -> Int { min(@slots, meaning.log2(@sequences.size)) }
@@ -47,6 +43,16 @@ spec fn Progress.is_finished_by(self, instructions: [Instruction<Step>]) -> Bool
   meaning.can_carry_out(instructions, @past, @sequences)
     and meaning.names_slots_below(@slot_limit(), instructions)
     and meaning.settles_each_once(instructions, @past, @sequences.size)
+}
+
+// The same, and its figures are true.
+spec fn Progress.is_plan_for_rest(self, rest: Plan<Step>) -> Bool {
+  left = meaning.sequences_left(@sequences, @past)
+  @is_finished_by(rest.instructions)
+    and meaning.names_slots_below(rest.slots_used, rest.instructions)
+    and rest.slots_used <= @slot_limit()
+    and rest.cost == meaning.total_cost(rest.instructions, @costs, @run_cost)
+    and rest.cost <= rest.separate_cost == meaning.separate_cost(left, @costs, @run_cost)
 }
 
 proof fn may_come_at<Step: Key + Copy + Owned>(

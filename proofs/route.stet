@@ -35,6 +35,25 @@ spec fn Progress.is_route(self, route: [Stop]) -> Bool {
   }
 }
 
+spec fn Progress.finishes_left(self, instructions: [Instruction<Step>]) -> Bool {
+  every index in 0..@sequences.size {
+    if @is_left[index] { meaning.times_finished(index, instructions) == 1 }
+  }
+}
+
+// Whether an opening has as many steps as the state in this place, so that it can be traced back.
+spec fn Progress.is_in_place(
+  self,
+  opening: Opening,
+  place: meaning.Place,
+  past: [meaning.Round<Step>],
+  done: [Instruction<Step>],
+) -> Bool {
+  @has_opening(opening)
+    and meaning.steps_after(place, past, done) is some(steps)
+    and steps.size == opening.length
+}
+
 // The steps that have been applied to the state in a place, after these legs.
 spec fn Progress.steps_at(self, place: meaning.Place, legs: [Leg]) -> [Step]? {
   decreases legs.size
@@ -90,7 +109,7 @@ proof fn Progress.may_take_at(self, at: Int, legs: [Leg]) {
 }
 
 proof fn Progress.steps_fit(self, stop: Stop, first: Int, last: Int) {
-  require @is_stop(stop), 0 <= first <= last <= stop.opening.length
+  require @is_plannable(), @is_stop(stop), 0 <= first <= last <= stop.opening.length
   claim @target(stop)[first..last].sum(step => @run_cost(step)) <= Int.max_value()
 
   sequence = @sequences[stop.opening.sequence]
@@ -183,4 +202,20 @@ proof fn Progress.writes_stop(
 
   unfold @has_written(before, legs, @target(leg.stop))
   carries_out_one_more(before, before + [last], @past, @sequences)
+}
+
+// Any sequence that a report leaves is finished by the part of the old plan that wasn't completed.
+proof fn Progress.leaves_rest(
+  self,
+  earlier: [meaning.Round<Step>],
+  old_plan: [Instruction<Step>],
+  completed: Size,
+) {
+  require completed <= old_plan.size, meaning.settles_each_once(old_plan, earlier, @sequences.size)
+  require @past.size > 0,
+    @past[..@past.size - 1] == earlier,
+    @past[@past.size - 1].done == old_plan[..completed]
+  claim @finishes_left(old_plan[completed..])
+
+  starts_next_round(earlier, @past[@past.size - 1], @past)
 }

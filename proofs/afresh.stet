@@ -1,0 +1,234 @@
+// Proves that the sequences that are left can be planned afresh, and that a first plan for them is
+// a plan for the rest of the walk once it has their numbers.
+
+part of snapwalk
+
+// Whether these are the numbers of the sequences that are left.
+spec fn Progress.are_left(self, left: [Size]) -> Bool {
+  (every index in left { index < @sequences.size and @is_left[index] })
+    and (every j in 0..left.size {
+      every i in 0..j { left[i] < left[j] }
+    })
+    and every index in 0..@sequences.size {
+      left.count(each => each == index) == Int(@is_left[index])
+    }
+}
+
+spec fn Progress.are_chosen(self, left: [Size], chosen: [List<Step>]) -> Bool {
+  chosen.size == left.size
+    and every at, index in left { index < @sequences.size and chosen[at] == @sequences[index] }
+}
+
+spec fn Progress.is_listing(self, left: [Size]) -> Bool {
+  @are_left(left) and @are_chosen(left, meaning.sequences_left(@sequences, @past))
+}
+
+proof fn fewer_cost_less<Step: Key + Copy + Owned>(
+  sequences: [List<Step>],
+  past: [meaning.Round<Step>],
+  costs: Costs,
+  run_cost: pure fn(Step) -> Cost uses nothing,
+) {
+  left = meaning.sequences_left(sequences, past)
+
+  decreases sequences.size
+
+  claim left.sum(sequence => sequence.size) <= sequences.sum(sequence => sequence.size)
+  claim meaning.separate_cost(left, costs, run_cost)
+    <= meaning.separate_cost(sequences, costs, run_cost)
+
+  if sequences.size > 0 {
+    fewer_cost_less(sequences[..sequences.size - 1], past, costs, run_cost)
+  }
+}
+
+spec fn is_renumbered<Step: Key + Copy + Owned>(
+  first: [Instruction<Step>],
+  left: [Size],
+  renumbered: [Instruction<Step>],
+) -> Bool {
+  renumbered.size == first.size and every at, instruction in first {
+    if instruction is :finish(place) {
+      place < left.size and renumbered[at] == :finish(left[place])
+    } else {
+      renumbered[at] == instruction
+    }
+  }
+}
+
+// A first plan only uses the states that it makes, so it doesn't matter what came before it.
+proof fn makes_same_state<Step: Key + Copy + Owned>(
+  place: meaning.Place,
+  first: [Instruction<Step>],
+  left: [Size],
+  renumbered: [Instruction<Step>],
+  past: [meaning.Round<Step>],
+) {
+  require is_renumbered(first, left, renumbered), meaning.steps_in(place, first) is not none
+  decreases first.size
+  claim meaning.steps_after(place, past, renumbered) == meaning.steps_in(place, first)
+
+  last = first.size - 1
+  source: meaning.Place = match first[last] {
+    :restore(slot) if place == :live => :slot(slot)
+    :save(slot) if place == :slot(slot) => :live
+    else => place
+  }
+
+  if meaning.steps_in(source, first[..last]) is not none {
+    makes_same_state(source, first[..last], left, renumbered[..last], past)
+  }
+}
+
+proof fn was_saved<Step: Key + Copy + Owned>(slot: Size, done: [Instruction<Step>]) {
+  require meaning.steps_in(:slot(slot), done) is not none
+  decreases done.size
+  claim any at in 0..done.size { done[at] == :save(slot) }
+
+  if done[done.size - 1] != :save(slot) { was_saved(slot, done[..done.size - 1]) }
+}
+
+proof fn stays_in_tree_at<Step: Key + Copy + Owned>(
+  at: Int,
+  done: [Instruction<Step>],
+  sequences: [List<Step>],
+) {
+  require 0 <= at < done.size, meaning.stays_in_tree(done, sequences)
+  decreases done.size
+  claim meaning.stays_in_tree(done[..at + 1], sequences)
+
+  if at + 1 < done.size { stays_in_tree_at(at, done[..done.size - 1], sequences) }
+}
+
+proof fn Progress.may_come_renumbered(
+  self,
+  at: Int,
+  first: [Instruction<Step>],
+  left: [Size],
+  chosen: [List<Step>],
+  renumbered: [Instruction<Step>],
+  slots: Int,
+) {
+  require @are_left(left), @are_chosen(left, chosen), is_renumbered(first, left, renumbered)
+  require 0 <= at < first.size, meaning.may_follow(first[at], first[..at], chosen, slots)
+  require meaning.stays_in_tree(first, chosen)
+  claim meaning.may_come_after(renumbered[at], @past, renumbered[..at], @sequences)
+
+  prove is_renumbered(first[..at], left, renumbered[..at])
+
+  match first[at] {
+    :restart => {}
+    :restore(slot) => makes_same_state(:slot(slot), first[..at], left, renumbered[..at], @past)
+    :run(step) => {
+      makes_same_state(:live, first[..at], left, renumbered[..at], @past)
+      stays_in_tree_at(at, first, chosen)
+      steps = (meaning.steps_in(:live, first[..at]) else []) + [step]
+      prove meaning.steps_in(:live, first[..at + 1]) == some(steps)
+      prove any i in 0..chosen.size { steps.is_prefix_of(chosen[i]) }
+      prove every i in 0..chosen.size {
+        meaning.times_settled(left[i], @past) == 0 and chosen[i] == @sequences[left[i]]
+      }
+    }
+    else => makes_same_state(:live, first[..at], left, renumbered[..at], @past)
+  }
+}
+
+proof fn Progress.finishes_renumbered(
+  self,
+  first: [Instruction<Step>],
+  left: [Size],
+  renumbered: [Instruction<Step>],
+) {
+  require @are_left(left), is_renumbered(first, left, renumbered)
+  decreases first.size
+  claim every place, index in left {
+    meaning.times_finished(index, renumbered) == meaning.times_finished(place, first)
+  }
+
+  claim every index in 0..@sequences.size {
+    @is_left[index] or meaning.times_finished(index, renumbered) == 0
+  }
+
+  if first.size > 0 {
+    @finishes_renumbered(first[..first.size - 1], left, renumbered[..first.size - 1])
+  }
+}
+
+proof fn costs_the_same<Step: Key + Copy + Owned>(
+  first: [Instruction<Step>],
+  left: [Size],
+  renumbered: [Instruction<Step>],
+  costs: Costs,
+  run_cost: pure fn(Step) -> Cost uses nothing,
+) {
+  require is_renumbered(first, left, renumbered)
+  decreases first.size
+  claim meaning.total_cost(renumbered, costs, run_cost)
+    == meaning.total_cost(first, costs, run_cost)
+
+  if first.size > 0 {
+    costs_the_same(first[..first.size - 1], left, renumbered[..first.size - 1], costs, run_cost)
+  }
+}
+
+proof fn Progress.goes_on_afresh(
+  self,
+  first: [Instruction<Step>],
+  left: [Size],
+  chosen: [List<Step>],
+  renumbered: [Instruction<Step>],
+  slots: Int,
+) {
+  require @are_left(left), @are_chosen(left, chosen), is_renumbered(first, left, renumbered)
+  require meaning.walks(first, chosen, slots), meaning.stays_in_tree(first, chosen)
+  claim meaning.can_carry_out(renumbered, @past, @sequences)
+  claim meaning.names_slots_below(slots, renumbered)
+  claim meaning.settles_each_once(renumbered, @past, @sequences.size)
+
+  prove every at in 0..renumbered.size {
+    meaning.may_come_after(renumbered[at], @past, renumbered[..at], @sequences)
+  } by {
+    @may_come_renumbered(at, first, left, chosen, renumbered, slots)
+  }
+
+  prove every at in 0..first.size {
+    if first[at] is :restore(slot) { slot < slots }
+  } by {
+    if first[at] is :restore(slot) { was_saved(slot, first[..at]) }
+  }
+
+  @finishes_renumbered(first, left, renumbered)
+  prove every index in 0..@sequences.size {
+    if @is_left[index] {
+      any place in 0..left.size { left[place] == index }
+    }
+  }
+}
+
+proof fn all_are_left<Step: Key + Copy + Owned>(
+  sequences: [List<Step>],
+  past: [meaning.Round<Step>],
+) {
+  require past.is_empty()
+  decreases sequences.size
+  claim meaning.sequences_left(sequences, past) == sequences
+
+  if sequences.size > 0 { all_are_left(sequences[..sequences.size - 1], past) }
+}
+
+// A walk's first plan is made afresh too, and its numbers are already right.
+proof fn Progress.starts_with(self, first: Plan<Step>) {
+  require @past.is_empty(), meaning.stays_in_tree(first.instructions, @sequences)
+  require meaning.walks(first.instructions, @sequences, first.slots_used)
+  claim meaning.can_carry_out(first.instructions, @past, @sequences)
+  claim meaning.names_slots_below(first.slots_used, first.instructions)
+  claim meaning.settles_each_once(first.instructions, @past, @sequences.size)
+  claim meaning.sequences_left(@sequences, @past) == @sequences
+
+  all_are_left(@sequences, @past)
+  everyone: List<Size> = List.filled_by(@sequences.size, i => i)
+  prove every index in 0..@sequences.size { @is_left[index] }
+  prove @are_left(everyone)
+  prove is_renumbered(first.instructions, everyone, first.instructions)
+  @goes_on_afresh(first.instructions, everyone, @sequences, first.instructions, first.slots_used)
+}
