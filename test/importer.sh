@@ -1,6 +1,7 @@
 #!/bin/sh
-# Releases a user's program that relies on `plan`'s claims. That proves them again, for the user's
-# own type of step and without proofs/found/, so it can fail even when this package's proof passes.
+# Releases a user's program that relies on `plan`'s claims, and then one that relies on `Walk`'s. That
+# proves them again, for the user's own type of step and without proofs/found/, so it can fail even
+# when this package's proof passes.
 # To try another type, pass its declaration, as slow/step_types.sh does.
 set -eu
 
@@ -28,5 +29,26 @@ fn main() { Console.print("{schedule([], 1).saving()}") }
 END
 
 # A release searches longer than this, and a proof that needs that may be lost for the next type.
+stet prove
+stet release
+
+cat > src/main.stet <<END
+import local/snapwalk { Cost, Costs, Plan, Report, Walk }
+
+$step
+
+fn two(_step: Step) -> Cost { 2 }
+
+fn go_on(sequences: [List<Step>], slots: Size, report: Report) -> Plan<Step> {
+  claim if succeeds { result.slots_used <= slots and result.cost <= result.separate_cost }
+
+  var walk = Walk<Step>.new(sequences, slots, Costs { save: 1, restore: 1 }, two)
+  _ = walk.report(report)
+  walk.plan
+}
+
+fn main() { Console.print("{go_on([], 1, Report { completed: 0 }).saving()}") }
+END
+
 stet prove
 stet release
