@@ -76,7 +76,11 @@ pub fn User.report(edit self, report: Report) -> Blocked? {
   expect blocked == expected
   @judge_plan()
   if not report.lost_live and report.lost_slots.is_empty() {
-    expect @walk.plan.cost <= @cost_of_needed(instructions[report.completed..])
+    // The old plan wins a tie, so its sequences keep their order unless there's something to gain.
+    needed = @needed(instructions[report.completed..])
+    expect @score(@walk.plan.instructions) < @score(needed)
+      or (@score(@walk.plan.instructions) == @score(needed)
+        and finishes(@walk.plan.instructions) == finishes(needed))
   }
 
   blocked
@@ -97,9 +101,9 @@ fn User.judge_plan(self) {
   expect instructions.is_empty() == @left().is_empty()
 
   afresh = World { ..@world, sequences: @left().map(index => @world.sequences[index]) }.plan()
-  expect cost == instructions.sum(instruction => @price(instruction))
+  expect cost == @score(instructions).0
   expect separate_cost == afresh.separate_cost
-  expect cost <= afresh.cost
+  expect cost <= afresh.cost and @score(instructions) <= @score(afresh.instructions)
   expect cost <= @left().sum(index => @cost_alone(@world.sequences[index]))
 }
 
@@ -115,8 +119,8 @@ fn User.cost_alone(self, sequence: [Step]) -> Int {
   least
 }
 
-// What these instructions cost, less each one that no sequence that's left depends on.
-fn User.cost_of_needed(self, rest: [Instruction<Step>]) -> Int {
+// These instructions, less each one that no sequence that's left depends on.
+fn User.needed(self, rest: [Instruction<Step>]) -> List<Instruction<Step>> {
   // Each state is the positions of the instructions that went into it.
   var live = List<Int>(), slots = Map<Size, List<Int>>(), needed = Set<Int>()
   for at, instruction in rest {
@@ -125,11 +129,24 @@ fn User.cost_of_needed(self, rest: [Instruction<Step>]) -> Int {
       :run(_) => live.push(at)
       :save(slot) => slots[slot] = live + [at]
       :restore(slot) => live = if slots.get(slot) is some(saved) { saved + [at] } else { [at] }
-      :finish(index) => if not @blocked.has(index) { needed.extend(live) }
+      :finish(index) => if not @blocked.has(index) { needed.extend(live + [at]) }
     }
   }
 
-  needed.keys().sum(at => @price(rest[at]))
+  needed.keys().sorted().map(at => rest[at])
+}
+
+fn finishes(instructions: [Instruction<Step>]) -> List<Instruction<Step>> {
+  instructions.filter(instruction => instruction is :finish(_))
+}
+
+// The cost, the runs and the saves. Each settles a tie in those before it.
+fn User.score(self, instructions: [Instruction<Step>]) -> (Int, Int, Int) {
+  (
+    instructions.sum(instruction => @price(instruction)),
+    instructions.count(instruction => instruction is :run(_)),
+    instructions.count(instruction => instruction is :save(_)),
+  )
 }
 
 fn User.price(self, instruction: Instruction<Step>) -> Int {
