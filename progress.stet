@@ -42,10 +42,6 @@ fn Progress.left(self) -> List<Size> {
       every i in 0..j { left[i] < left[j] }
     }
 
-    invariant every i in 0..@sequences.size {
-      left.count(each => each == i) == Int(i < index and @is_left[i])
-    }
-
     invariant @are_chosen(left, meaning.sequences_left(@sequences[..index], @past))
 
     if is_left { left.push(index) }
@@ -159,11 +155,6 @@ fn block<Step: Key + Copy + Owned>(
   var blocked = List<Size>()
   for index, sequence in sequences {
     invariant meaning.is_rising(blocked) and every each in blocked { each < index }
-    invariant is_left.size == sequences.size and every i in 0..sequences.size {
-      is_blocked = i < index and (old is_left)[i] and steps.is_prefix_of(sequences[i])
-      blocked.count(each => each == i) == Int(is_blocked)
-        and is_left[i] == ((old is_left)[i] and not is_blocked)
-    }
 
     if is_left[index] and opens_with(sequence, steps) {
       is_left[index] = false

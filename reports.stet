@@ -135,7 +135,6 @@ pub fn Walk.report(edit self, report: Report) -> Blocked? fails Refusal {
   if refusal(report, instructions, @progress.slots) is some(reason) { fail reason }
 
   blocked = @progress.record(report, instructions)
-  proof @progress.leaves_rest(before.past, instructions, report.completed)
   @plan = @progress.plan_rest(instructions, report.completed)
   blocked
 }

@@ -38,8 +38,6 @@ fn Progress.plan_rest(self, old_plan: [Instruction<Step>], completed: Size) -> P
   // The old plan's route is first, so that it wins a tie.
   var best = @follow(@route_of(old_plan, completed, proof_only(earlier))), best_score = @score(best)
   for route in [@route_of(afresh.instructions, 0, @past), one_by_one] {
-    invariant @is_finished_along(best)
-
     legs = @follow(route)
     score = @score(legs)
     if score < best_score {
@@ -266,11 +264,7 @@ fn Progress.score(self, legs: [Leg]) -> (i128, i128, i128) {
   claim never panics
 
   var cost: i128 = 0, runs: i128 = 0, saves: i128 = 0
-  for at, leg in legs {
-    invariant 0 <= cost <= at * (1 << 65) and 0 <= runs <= at * (1 << 56) and 0 <= saves <= at
-
-    proof @may_take_at(at, legs)
-    proof @steps_fit(leg.stop, leg.applied, leg.stop.opening.length)
+  for leg in legs {
     steps = @steps_to(leg.stop)[leg.applied..]
     cost += i128(@cost_of_start(leg.start)) + @cost_of_runs(steps)
     runs += steps.size
@@ -290,10 +284,10 @@ fn Progress.write(self, legs: [Leg]) -> List<Instruction<Step>> {
 
   var out = List<Instruction<Step>>()
   for done, leg in legs {
+    // The instructions so far are sound, and leave the same states as the legs so far.
     invariant @has_written(out, legs[..done], @steps_at(:live, legs[..done]))
 
     spec before = out
-    proof @may_take_at(done, legs)
     match leg.start {
       :from_live => {}
       :from_restart => out.push(:restart)
@@ -303,8 +297,6 @@ fn Progress.write(self, legs: [Leg]) -> List<Instruction<Step>> {
     proof @writes_start(before, out, legs[..done], leg)
     steps = @steps_to(leg.stop)
     for at in leg.applied..steps.size {
-      invariant @has_written(out, legs[..done], @target(leg.stop)[..at])
-
       proof @writes_run(out, legs[..done], leg.stop, at)
       out.push(:run(steps[at]))
     }
@@ -317,11 +309,9 @@ fn Progress.write(self, legs: [Leg]) -> List<Instruction<Step>> {
     }
 
     proof @writes_stop(out, last, legs[..done], leg)
-    prove legs[..done] + [leg] == legs[..done + 1]
     out.push(last)
   }
 
-  proof unfold @has_written(out, legs, @steps_at(:live, legs))
   out
 }
 

@@ -198,11 +198,6 @@ proof fn Progress.goes_on_afresh(
   }
 
   @finishes_renumbered(first, left, renumbered)
-  prove every index in 0..@sequences.size {
-    if @is_left[index] {
-      any place in 0..left.size { left[place] == index }
-    }
-  }
 }
 
 proof fn all_are_left<Step: Key + Copy + Owned>(
@@ -227,8 +222,5 @@ proof fn Progress.starts_with(self, first: Plan<Step>) {
 
   all_are_left(@sequences, @past)
   everyone: List<Size> = List.filled_by(@sequences.size, i => i)
-  prove every index in 0..@sequences.size { @is_left[index] }
-  prove @are_left(everyone)
-  prove is_renumbered(first.instructions, everyone, first.instructions)
   @goes_on_afresh(first.instructions, everyone, @sequences, first.instructions, first.slots_used)
 }

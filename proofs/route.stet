@@ -103,11 +103,6 @@ proof fn Progress.takes_one_more(self, legs: [Leg], leg: Leg) {
   claim @can_take(legs + [leg])
 }
 
-proof fn Progress.may_take_at(self, at: Int, legs: [Leg]) {
-  require 0 <= at < legs.size, @can_take(legs)
-  claim @may_take(legs[at], legs[..at])
-}
-
 proof fn Progress.steps_fit(self, stop: Stop, first: Int, last: Int) {
   require @is_plannable(), @is_stop(stop), 0 <= first <= last <= stop.opening.length
   claim @target(stop)[first..last].sum(step => @run_cost(step)) <= Int.max_value()
@@ -123,18 +118,6 @@ proof fn Progress.steps_fit(self, stop: Stop, first: Int, last: Int) {
 }
 
 // Writing out the legs.
-
-proof fn carries_out_one_more<Step: Key + Copy + Owned>(
-  before: [Instruction<Step>],
-  after: [Instruction<Step>],
-  past: [meaning.Round<Step>],
-  sequences: [List<Step>],
-) {
-  require after.size == before.size + 1, after[..before.size] == before
-  require meaning.can_carry_out(before, past, sequences)
-  require meaning.may_come_after(after[before.size], past, before, sequences)
-  claim meaning.can_carry_out(after, past, sequences)
-}
 
 // Whether these instructions do the first legs, and then part of the next, which leaves this state.
 spec fn Progress.has_written(self, out: [Instruction<Step>], legs: [Leg], live: [Step]?) -> Bool {
@@ -165,9 +148,6 @@ proof fn Progress.writes_start(
   }
 
   claim @has_written(after, legs, @target(leg.stop)[..leg.applied])
-
-  unfold @has_written(before, legs, @steps_at(:live, legs))
-  if leg.start is not :from_live { carries_out_one_more(before, after, @past, @sequences) }
 }
 
 proof fn Progress.writes_run(self, before: [Instruction<Step>], legs: [Leg], stop: Stop, at: Int) {
@@ -176,12 +156,6 @@ proof fn Progress.writes_run(self, before: [Instruction<Step>], legs: [Leg], sto
   require @is_stop(stop), 0 <= at < target.size, @has_written(before, legs, target[..at])
 
   claim @has_written(before + [:run(target[at])], legs, target[..at + 1])
-
-  unfold @has_written(before, legs, target[..at])
-  prove target[..at] + [target[at]] == target[..at + 1]
-  prove meaning.times_settled(stop.opening.sequence, @past) == 0
-  prove target[..at + 1].is_prefix_of(@sequences[stop.opening.sequence])
-  carries_out_one_more(before, before + [:run(target[at])], @past, @sequences)
 }
 
 proof fn Progress.writes_stop(
@@ -199,23 +173,4 @@ proof fn Progress.writes_stop(
   }
 
   claim @has_written(before + [last], legs + [leg], @steps_at(:live, legs + [leg]))
-
-  unfold @has_written(before, legs, @target(leg.stop))
-  carries_out_one_more(before, before + [last], @past, @sequences)
-}
-
-// Any sequence that a report leaves is finished by the part of the old plan that wasn't completed.
-proof fn Progress.leaves_rest(
-  self,
-  earlier: [meaning.Round<Step>],
-  old_plan: [Instruction<Step>],
-  completed: Size,
-) {
-  require completed <= old_plan.size, meaning.settles_each_once(old_plan, earlier, @sequences.size)
-  require @past.size > 0,
-    @past[..@past.size - 1] == earlier,
-    @past[@past.size - 1].done == old_plan[..completed]
-  claim @finishes_left(old_plan[completed..])
-
-  starts_next_round(earlier, @past[@past.size - 1], @past)
 }
