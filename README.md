@@ -41,7 +41,7 @@ It prints these instructions, one on each line, and then `costs 112, and saves 1
 | `restore(slot)` | Replace the live state with a copy of the slot, which may be restored again. |
 | `finish(index)` | The live state is the end of `sequences[index]`. Look at it, but don't change it. |
 
-demo/main.stet is a program that carries out a plan.
+demo/main.stet is a program that carries out a plan, and then a walk in which a step fails.
 
 - A step is any type that can be a Map's key and owns its data, so use Text and not Str. Equal steps
   from equal states have to have the same effect, since they're shared. To keep two apart, give them
@@ -177,8 +177,9 @@ log2 of the sequences, can take 32 bytes for each step in the input. One such tr
 sequences of about 2,100 steps, took 7 seconds and 2.3 GB with 8 slots, and 550 MB with one.
 
 A walk also keeps its own copy of the sequences, and a report makes another of those that are left.
-On large trees of ten shapes, a report took up to about four times as long as the first planning, and
-usually one or two. Earlier reports don't slow it down.
+On large trees of ten shapes, a report usually took one to three times as long as the first planning,
+and at worst about five. Earlier reports don't slow it down. With two million sequences of 21 steps,
+starting a walk took 26 seconds and 4.7 GB, and a report took 28 seconds and raised that to 5.3 GB.
 
 ## What's proved, checked and tested
 **Proved,** of the planner itself, for any sequences, slots and costs:
@@ -193,25 +194,46 @@ usually one or two. Earlier reports don't slow it down.
 - `cost` is what the instructions add up to, and `separate_cost` is what restarting for each sequence
   and running all its steps would cost. `saving()` is the difference, and is never negative.
 
-The claims are on `plan` in snapwalk.stet, meaning.stet defines their terms, and proofs/ has the rest.
+**Proved of a walk,** for any reports, however many:
+- `Walk.new` ends, and fails or panics only as `plan` does. `report` ends and never panics. It refuses
+  exactly the three kinds of report above, and then changes nothing.
+- Counting the plan in hand, each sequence is either finished once, with exactly its own steps applied
+  in order, or reported blocked once, and never both.
+- A report blocks exactly the sequences that it should, in rising order, with the right position.
+- No plan uses a state that's spoiled, lost or was never made. A step is only run where a sequence
+  that was left at the start of that plan has it.
+- Every slot that a plan names is below its `slots_used`, which is no more than you allowed, or than
+  log2 of the number of sequences that the walk began with.
+- Going on costs no more than `plan` would for the sequences that are left.
+- `cost` is what the plan's own instructions add up to, and `separate_cost` is that of separate runs
+  of the sequences that are left, which is never less.
 
-**Where the proofs stop.** They're checked for steps that are Ints, Texts and one kind of record, with
-any `run_cost` (see proved.stet). Other types run the same code. If you put a claim on your own
-function that calls `plan`, your release proves what it relies on for your type, as test/importer.sh
-shows. slow/step_types.sh tries that for 14 types. The proofs suppose that `run_cost` returns and that
-memory doesn't run out, and say nothing of how long planning takes. `stet add` still lists panics,
-guards and loops, since it counts them without the claims. A `must` line would remove that notice, but
-your release would then be refused.
+The claims are on `plan` in snapwalk.stet, and on `Walk` in reports.stet. meaning.stet defines their
+terms, and proofs/ has the rest.
+
+**Where the proofs stop.** They're checked for steps that are Ints, Texts and one kind of record,
+with any `run_cost` (see proved.stet). Other types run the same code. If you put a claim on your own
+function that calls `plan` or `report`, your release proves what it relies on for your type, as
+test/importer.sh shows. slow/step_types.sh tries that for 14 types. The proofs suppose that
+`run_cost` returns and that memory doesn't run out, and say nothing of how long planning takes.
+`stet add` still lists panics, guards and loops, since it counts them without the claims. A `must`
+line would remove that notice, but your release would then be refused.
 
 **Checked on every call too,** whatever your type of step. `plan` plays its answer against your
 sequences, and would panic rather than return one that has a wrong end, uses a slot too many or
 costs more than separate runs. It doesn't check that each step runs once, or only where a sequence
-has it.
+has it. A plan that answers a report isn't played in that way, though its cost is compared with that of
+planning afresh.
 
 **Only tested,** on examples, generated trees and large ones:
 - How close a plan is to the cheapest. A plan that never saved would meet every proved rule, unless
   snapshots are free and there are enough slots.
 - Ties go to fewer steps and then fewer saves. That's among the plans that the planner weighs, so one
   that it misses may cost the same and run fewer steps.
-- Another slot never makes a plan dearer, and every snapshot that's saved is restored.
-- How an instruction is printed.
+- Another slot never makes a first plan dearer, and every snapshot that it saves is restored.
+- Going on costs no more than running each sequence from its best snapshot, or than what's needed of
+  the old plan. With enough free snapshots and nothing lost, no step is run twice. A walk that always
+  planned afresh would meet every proved rule.
+- A walk's first plan is the same as `plan`'s, and a plan is empty once nothing is left.
+- How long a report takes, and which reason a refusal gives.
+- How an instruction or a refusal is printed.
