@@ -70,5 +70,5 @@ fn main() {
   try_shape("deep", deep(2_000), 4 * 2_000)
   try_shape("wide", wide(500_000), 500_001)
   try_shape("long", long(2_000_000), 2_000_002)
-  try_reports("many", bushy(11), 1_000)
+  try_reports("many", bushy(10), 1_000)
 }

@@ -1,5 +1,4 @@
 // Walks in which things go wrong. A User tests each answer that it gets against the rules.
-import arrays
 import random
 import snapwalk { Blocked, Cost, CostOverflow, Costs, Report, Walk }
 import ./users { User }
@@ -316,7 +315,9 @@ test "the rules hold over long walks of bushy trees, with many ties" {
   )
 
   while not user.left().is_empty() {
-    loses_slots = arrays.map([0; 4], _ => not is_roomy and rng.below(8) == 0)
+    var loses_slots = [false; 4]
+    for edit is_lost in loses_slots { is_lost = not is_roomy and rng.below(8) == 0 }
+
     loses_live = not is_roomy and rng.below(5) == 0
     mishap = Mishap {
       at: u8(rng.below(12)),
