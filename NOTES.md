@@ -1,21 +1,27 @@
 # Notes
 
 ## Open questions about the spec
-None.
+- When I lower the number of slots, which snapshots do I keep? The ticket doesn't say. For now it's
+  those in the slots below the new number. The others are given up, even if they're more useful or a
+  lower slot is empty, and raising the number again doesn't bring them back.
 
 ## Rules that must always hold
 1. Over a whole walk, whatever I report, each sequence is either finished once, with exactly its own
    steps applied in order, or reported blocked once, and never both. A plan finishes every sequence
    that's left, and never runs a step in a state where none of those has it.
-2. Over a whole walk, I never hold more snapshots than I allowed, and am never told to use a state
-   that I don't have.
+   Changing the number of slots never blocks a sequence, or has one finished twice.
+2. Over a whole walk, I never hold more snapshots than I allow at the time, and am never told to use a
+   state that I don't have.
 3. A plan never costs more than running each of its sequences separately. Going on never costs more
-   than planning what's left afresh.
+   than planning what's left afresh, with the number of slots that I now allow.
 4. With enough slots and free snapshots, each step in the tree runs once, even a step that's free.
-   If steps fail but I list no lost state, none is run twice in the whole walk.
+   If steps fail but I list no lost state, and I've allowed enough slots throughout, none is run
+   twice in the whole walk.
 5. The cost and the saving that I'm told are what the plan's own instructions really add up to.
 6. Planning ends, with a plan or with `CostOverflow`, for any input within README.md's limits on size.
-   A report ends with a plan or a refusal, and a refusal changes nothing.
+   A report ends with a plan or a refusal, and a refusal changes nothing, not even the number of slots.
+7. A report that gives the number of slots that I already allow is answered just as one that gives
+   none.
 
 ## Other rules
 - A fifth instruction, `finish`, says that a sequence's end is reached. It's free, and leaves the
@@ -35,9 +41,13 @@ None.
 - A sequence is only finished once I've completed its `finish`.
 - States are lost after the instructions that I completed. Losing an empty slot, or listing one twice,
   is harmless.
+- A report may give any number of slots that I could have started with. That applies to the plan that
+  answers it, which can use added slots at once, and to all later plans and reports, until I give
+  another. The rest of that report, such as its lost slots, goes by the number that I allowed before.
 - Going on also costs no more than running each sequence that's left from its best held snapshot or a
-  restart. If I listed no lost state, it costs no more than what they need of the old plan.
-- Answering a report takes at most a few times as long as the first planning, however many came
-  before.
+  restart. If I listed no lost state and that report didn't lower the number of slots, it costs no
+  more than what they need of the old plan.
+- Answering a report takes at most a few times as long as the first planning would with the number of
+  slots that I now allow, however many came before.
 - A report with several faults is refused for the first of these: too many instructions, a failed
   step where the next instruction isn't a run, a slot that I didn't allow.
