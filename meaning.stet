@@ -122,17 +122,24 @@ pub spec fn log2(number: Int) -> Int {
 
 // The rest is for a walk of several plans. Its `past` has a round for each report so far.
 
-// The instructions that were completed, the states that were then spoiled or lost, and the
-// sequences that were reported blocked.
+// The instructions that were completed, the states that were then spoiled or lost, the sequences
+// that were reported blocked, and the number of slots that were allowed from then on.
 pub spec data Round<Step: Owned> {
   done: List<Instruction<Step>>,
   lost_live: Bool,
   lost_slots: List<Size>,
   blocked: List<Size>,
+  slots: Size,
+}
+
+// A snapshot in a slot that's no longer allowed is as good as lost.
+pub spec fn Round.loses(self, place: Place) -> Bool {
+  if place is :slot(slot) { @lost_slots.has(slot) or slot >= @slots } else { @lost_live }
 }
 
 pub spec fn round_of<Step: Owned + Copy>(
   report: Report,
+  slots: Size,
   instructions: [Instruction<Step>],
   answer: Blocked?,
 ) -> Round<Step> {
@@ -141,6 +148,7 @@ pub spec fn round_of<Step: Owned + Copy>(
     lost_live: report.step_failed or report.lost_live,
     lost_slots: report.lost_slots,
     blocked: if answer is some(blocked) { blocked.sequences } else { [] },
+    slots,
   }
 }
 
@@ -154,8 +162,8 @@ pub spec fn steps_after<Step: Owned + Copy>(
 
   if done.is_empty() {
     round = past.last() else return none
-    is_lost = if place is :slot(slot) { round.lost_slots.has(slot) } else { round.lost_live }
-    return if is_lost { none } else { steps_after(place, past[..past.size - 1], round.done) }
+    if round.loses(place) { return none }
+    return steps_after(place, past[..past.size - 1], round.done)
   }
 
   before = done[..done.size - 1]

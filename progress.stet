@@ -50,14 +50,27 @@ fn Progress.left(self) -> List<Size> {
   left
 }
 
-// Takes in a report on a plan's instructions, and returns what it blocks.
-fn Progress.record(edit self, report: Report, instructions: [Instruction<Step>]) -> Blocked? {
+// Takes in a report on a plan's instructions, and the slots that are allowed from then on. Returns
+// what the report blocks.
+fn Progress.record(
+  edit self,
+  report: Report,
+  slots: Size,
+  instructions: [Instruction<Step>],
+) -> Blocked? {
   proved require @is_finished_by(instructions), report.completed <= instructions.size
   proved require if report.step_failed { instructions.get(report.completed) is some(:run(_)) }
   claim never panics
   claim terminates
-  claim identical(self, Progress { ..old self, is_left: @is_left, states: @states, past: @past })
-  claim @past == old @past + [meaning.round_of(report, instructions, result)]
+  claim identical(self, Progress {
+    ..old self,
+    slots,
+    is_left: @is_left,
+    states: @states,
+    past: @past,
+  })
+
+  claim @past == old @past + [meaning.round_of(report, slots, instructions, result)]
   claim meaning.is_answer(result, report, instructions, old @past, @sequences)
 
   done = instructions[..report.completed]
@@ -85,9 +98,13 @@ fn Progress.record(edit self, report: Report, instructions: [Instruction<Step>])
     _ = @states.slots.swap_remove(slot)
   }
 
+  @slots = slots
+  @states.slots.retain((slot, _) => slot < slots)
+
   spec earlier_rounds = @past
-  @past = proof_only(@past + [meaning.round_of(report, instructions, blocked)])
-  proof starts_next_round(earlier_rounds, meaning.round_of(report, instructions, blocked), @past)
+  spec round = meaning.round_of(report, slots, instructions, blocked)
+  @past = proof_only(@past + [round])
+  proof starts_next_round(earlier_rounds, round, @past)
   blocked
 }
 

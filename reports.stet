@@ -98,8 +98,12 @@ pub fn Walk.new(
 
 // Replaces the plan with one for the sequences that are left. If a step failed, this returns what
 // it blocks. A report that's refused changes nothing.
-pub fn Walk.report(edit self, report: Report) -> Blocked? fails Refusal {
+//
+// Give `slots` to change the number that you allow, from the new plan on. Any snapshot in a slot
+// beyond those is given up for good. `report` is still read by the number that you allowed before.
+pub fn Walk.report(edit self, report: Report, slots: Size? = none) -> Blocked? fails Refusal {
   spec before = old @progress
+  spec allowed = slots else before.slots
   spec old_plan = old @plan.instructions
   claim never panics
   claim terminates
@@ -111,6 +115,7 @@ pub fn Walk.report(edit self, report: Report) -> Blocked? fails Refusal {
   claim if fails { identical(self, old self) }
   claim identical(@progress, Progress {
     ..before,
+    slots: if succeeds { allowed } else { before.slots },
     is_left: @progress.is_left,
     states: @progress.states,
     past: @progress.past,
@@ -118,14 +123,14 @@ pub fn Walk.report(edit self, report: Report) -> Blocked? fails Refusal {
 
   // The claims on Walk go by this record of what has happened.
   claim if succeeds {
-    @progress.past == before.past + [meaning.round_of(report, old_plan, result)]
+    @progress.past == before.past + [meaning.round_of(report, allowed, old_plan, result)]
   }
 
   claim if succeeds {
     meaning.is_answer(result, report, old_plan, before.past, before.sequences)
   }
 
-  // Going on never costs more than planning what's left afresh.
+  // Going on never costs more than planning what's left afresh, with the slots now allowed.
   claim if succeeds {
     @plan.cost
       <= @progress.first_plan(meaning.sequences_left(@progress.sequences, @progress.past)).cost
@@ -134,7 +139,7 @@ pub fn Walk.report(edit self, report: Report) -> Blocked? fails Refusal {
   instructions = @plan.instructions
   if refusal(report, instructions, @progress.slots) is some(reason) { fail reason }
 
-  blocked = @progress.record(report, instructions)
+  blocked = @progress.record(report, slots else @progress.slots, instructions)
   @plan = @progress.plan_rest(instructions, report.completed)
   blocked
 }

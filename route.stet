@@ -21,7 +21,7 @@ fn Progress.plan_rest(self, old_plan: [Instruction<Step>], completed: Size) -> P
   spec earlier = @past[..@past.size - 1]
   proved require @is_plannable(), @past.size > 0, completed <= old_plan.size
   proved require meaning.can_carry_out(old_plan, earlier, @sequences)
-  proved require meaning.names_slots_below(@slot_limit(), old_plan)
+  proved require meaning.names_slots_below(meaning.log2(@sequences.size), old_plan)
   proved require @finishes_left(old_plan[completed..])
   claim never panics
   claim terminates
@@ -97,7 +97,7 @@ fn Progress.first_plan(self, sequences: [List<Step>]) -> Plan<Step> fails CostOv
 }
 
 // Returns the stops that a plan makes for the sequences that are left, from its instruction `first`
-// on. `past` is what came before that plan.
+// on, less its saves in slots that are no longer allowed. `past` is what came before that plan.
 fn Progress.route_of(
   self,
   instructions: [Instruction<Step>],
@@ -105,7 +105,7 @@ fn Progress.route_of(
   past: ProofOnly<List<meaning.Round<Step>>>,
 ) -> List<Stop> {
   proved require first <= instructions.size, meaning.can_carry_out(instructions, past, @sequences)
-  proved require meaning.names_slots_below(@slot_limit(), instructions)
+  proved require meaning.names_slots_below(meaning.log2(@sequences.size), instructions)
   proved require @finishes_left(instructions[first..])
   claim never panics
   claim @is_route(result)
@@ -131,7 +131,7 @@ fn Progress.route_of(
       :restart => live = none
       :run(_) => if edit live is some(opening) { opening.length -= 1 }
       :save(slot) => if slots.swap_remove(slot) is some(opening) {
-        route.push(Stop { opening, slot })
+        if slot < @slots { route.push(Stop { opening, slot }) }
         live = copy opening
       }
       :restore(slot) => if live.take() is some(opening) { slots[slot] = opening }

@@ -75,7 +75,7 @@ proof fn starts_next_round<Step: Key + Copy + Owned>(
     == if round.lost_live { none } else { meaning.steps_after(:live, past, round.done) }
   claim every slot: Size {
     meaning.steps_after(:slot(slot), next, [])
-      == if round.lost_slots.has(slot) {
+      == if round.loses(:slot(slot)) {
         none
       } else {
         meaning.steps_after(:slot(slot), past, round.done)

@@ -237,6 +237,93 @@ test "where a free step fails wherever it's run, no step is run twice" {
   expect user.blocked.size == 37 and Set.of(user.blocked).size == 37
 }
 
+test "a slot that's added is used at once, and is allowed in later reports" {
+  var user = User(World { ..shop, slots: 0 })
+  expect user.walk.plan.cost == 230
+  expect user.walk.plan.instructions[..3] == [:restart, :run(boot), :run(log_in)]
+
+  expect user.report(Report { completed: 2 }, slots: 1) is none
+  rest = user.walk.plan
+  expect rest.instructions[0] == :save(0) and user.left() == [0, 1, 2]
+  expect rest.cost == 52 and rest.saving() == 178
+
+  _ = user.report(Report { completed: 1, lost_live: true, lost_slots: [0] })
+  expect user.walk.plan.cost == 112
+}
+
+test "a report that's refused doesn't change the number of slots" {
+  var user = User(World { ..shop, slots: 0 })
+  expect user.walk.report(Report { completed: 99 }, slots: 1) fails :too_many_completed(99)
+  _ = user.report(Report { completed: 2 })
+  expect user.walk.plan.slots_used == 0 and user.walk.plan.cost == 170
+}
+
+test "a slot that's added is used beside the snapshot that's held" {
+  var user = User(World { ..accounts(), slots: 1 })
+  expect user.walk.plan.instructions[..5]
+    == [:restart, :run(boot), :save(0), :run(log_in), :run(buy)]
+
+  var unchanged = copy user
+  _ = unchanged.report(Report { completed: 4 })
+  expect unchanged.walk.plan.cost == 104
+
+  _ = user.report(Report { completed: 4 }, slots: 2)
+  expect user.walk.plan.instructions[0] == :save(1)
+  expect user.left().size == 6 and user.walk.plan.cost == 88
+}
+
+test "one report can fail a step and add a slot" {
+  var user = User(World { ..accounts(), slots: 1 })
+  expect user.report(failure_after(4), slots: 2) == Blocked { sequences: [0], position: 2 }
+  expect user.left() == [1, 2, 3, 4, 5]
+  expect user.walk.plan.slots_used == 2 and user.walk.plan.cost == 88
+}
+
+test "a slot that's taken away isn't used, and is refused in later reports" {
+  var user = User(accounts())
+  expect user.report(Report { completed: 2 }, slots: 1) is none
+  expect user.left().size == 6 and user.walk.plan.slots_used == 1 and user.walk.plan.cost == 118
+  expect user.walk.report(Report { completed: 0, lost_slots: [1] }) fails :slot_not_allowed(1)
+}
+
+test "every slot can be taken away, and then given back" {
+  var user = User(accounts())
+  _ = user.report(Report { completed: 2 }, slots: 0)
+  expect user.walk.plan.instructions.count(instruction => instruction == :run(boot)) == 5
+  expect user.walk.plan.cost == 420
+
+  _ = user.report(Report { completed: 0 }, slots: 2)
+  expect user.walk.plan.cost == 102
+}
+
+test "with the same number of slots, or more than are useful, the plan carries on as it was" {
+  slots: Size? = each(none, some(2), some(1_000), some(1 << 56))
+  var user = User(accounts())
+  _ = user.report(Report { completed: 5 }, slots)
+  expect user.walk.plan.instructions == accounts().plan().instructions[5..]
+  expect user.walk.plan.cost == 84
+}
+
+test "a report's lost slots go by the number that was allowed before it" {
+  lose_second = Report { completed: 5, lost_slots: [1] }
+  var user = User(World { ..accounts(), slots: 1 })
+  expect user.walk.report(lose_second, slots: 2) fails :slot_not_allowed(1)
+
+  user = User(accounts())
+  expect user.report(lose_second, slots: 1) is none
+  user.finish()
+}
+
+test "a snapshot is given up with its slot, and doesn't come back with it" {
+  var user = User(accounts())
+  _ = user.report(Report { completed: 5, lost_live: true }, slots: 1)
+  expect user.walk.plan.instructions[0] == :restore(0) and user.walk.plan.cost == 116
+
+  _ = user.report(Report { completed: 0 }, slots: 2)
+  expect user.walk.plan.instructions[..3] == [:restore(0), :run(log_in), :save(1)]
+  expect user.walk.plan.cost == 100
+}
+
 // Something that goes wrong, at whatever place in the plan `at` comes to.
 data Mishap { at: u8, step_fails: Bool, loses_live: Bool, loses_slots: [Bool; 4] }
 

@@ -4,7 +4,9 @@ import snapwalk { Blocked, Cost, Instruction, Plan, Report, Walk }
 import ./worlds { Step, World }
 
 pub data User {
+  // Its `slots` is the number that's allowed now.
   world: World,
+
   walk: Walk<Step>,
   live: List<Step>? = none,
   slots: Map<Size, List<Step>> = Map(),
@@ -55,8 +57,8 @@ fn User.carry_out(edit self, instruction: Instruction<Step>) {
   }
 }
 
-// Makes the report true, and then gives it.
-pub fn User.report(edit self, report: Report) -> Blocked? {
+// Makes the report true, and then gives it, with any new number of slots.
+pub fn User.report(edit self, report: Report, slots: Size? = none) -> Blocked? {
   instructions = copy @walk.plan.instructions
   for instruction in instructions[..report.completed] { @carry_out(instruction) }
 
@@ -72,10 +74,16 @@ pub fn User.report(edit self, report: Report) -> Blocked? {
   if report.lost_live { @live = none }
   @slots.retain((slot, _) => not report.lost_slots.has(slot))
 
-  blocked = @walk.report(report) catch e { panic("{e}") }
+  is_lowered = slots is some(number) and number < @world.slots
+  if slots is some(number) {
+    @world.slots = number
+    @slots.retain((slot, _) => slot < number)
+  }
+
+  blocked = @walk.report(report, slots) catch e { panic("{e}") }
   expect blocked == expected
   @judge_plan()
-  if not report.lost_live and report.lost_slots.is_empty() {
+  if not report.lost_live and report.lost_slots.is_empty() and not is_lowered {
     // The old plan wins a tie, so its sequences keep their order unless there's something to gain.
     needed = @needed(instructions[report.completed..])
     expect @score(@walk.plan.instructions) < @score(needed)
