@@ -378,13 +378,28 @@ test "with log2(sequences) free snapshots and nothing lost, no step is run twice
   expect Set.of(user.runs).size == user.runs.size
 }
 
-// The generated walks above are short, and seldom have a report that loses little or nothing.
-test "the rules hold over long walks of bushy trees, with many ties" {
-  set_time_limit(120s)
-  seed = each(0..400)
-  var rng = random.new(u64(seed))
-  is_roomy = seed % 4 == 0
-  dearest = [1, 3, 20][seed % 3]
+test "however the number of slots changes, giving the same number is like giving none" (
+  sketches: List<Sketch>,
+  slots: Slots,
+  prices: [Price; 3],
+  turns: List<(Mishap, Slots?)>,
+) {
+  costs = Costs { save: prices[0], restore: prices[1], restart: prices[2] }
+  var user = User(World { sequences: worlds.sequences_from(sketches), slots, costs })
+  var twin = User(user.world).walk
+  for (mishap, new_slots) in turns {
+    report = mishap.report_for(user)
+    blocked = user.report(report, new_slots.map(number => Size(number)))
+    expect twin.report(report, slots: user.world.slots) == blocked
+    expect twin.plan == user.walk.plan
+  }
+
+  user.finish()
+  expect (user.finished + user.blocked).sorted() == List.filled_by(sketches.size, index => index)
+}
+
+// A roomy world has log2(sequences) slots, and its snapshots are free.
+fn bushy_world(edit rng: random.Rng, dearest: Int, is_roomy: Bool) -> World {
   prices = List.filled_by(18, _ => rng.below(dearest))
   sequences = List.filled_by(24, _ => List.filled_by(rng.below(7), level => {
     name = rng.below(2 + level % 2)
@@ -392,28 +407,48 @@ test "the rules hold over long walks of bushy trees, with many ties" {
   }))
 
   restart = rng.below(dearest)
-  var user = User(
-    if is_roomy {
-      World { sequences, slots: 4, costs: Costs { save: 0, restore: 0, restart } }
-    } else {
-      costs = Costs { save: rng.below(dearest), restore: rng.below(dearest), restart }
-      World { sequences, slots: rng.below(5), costs }
-    }
-  )
+  if is_roomy {
+    return World { sequences, slots: 4, costs: Costs { save: 0, restore: 0, restart } }
+  }
 
+  costs = Costs { save: rng.below(dearest), restore: rng.below(dearest), restart }
+  World { sequences, slots: rng.below(5), costs }
+}
+
+fn early_mishap(edit rng: random.Rng, may_lose: Bool) -> Mishap {
+  var loses_slots = [false; 4]
+  for edit is_lost in loses_slots { is_lost = may_lose and rng.below(8) == 0 }
+
+  loses_live = may_lose and rng.below(5) == 0
+  Mishap { at: u8(rng.below(12)), step_fails: rng.below(3) == 0, loses_live, loses_slots }
+}
+
+// The generated walks above are short, and seldom have a report that loses little or nothing.
+test "the rules hold over long walks of bushy trees, with many ties" {
+  set_time_limit(120s)
+  seed = each(0..400)
+  var rng = random.new(u64(seed))
+  is_roomy = seed % 4 == 0
+  var user = User(bushy_world(edit rng, [1, 3, 20][seed % 3], is_roomy))
   while not user.left().is_empty() {
-    var loses_slots = [false; 4]
-    for edit is_lost in loses_slots { is_lost = not is_roomy and rng.below(8) == 0 }
+    _ = user.report(early_mishap(edit rng, may_lose: not is_roomy).report_for(user))
+  }
 
-    loses_live = not is_roomy and rng.below(5) == 0
-    mishap = Mishap {
-      at: u8(rng.below(12)),
-      step_fails: rng.below(3) == 0,
-      loses_live,
-      loses_slots,
-    }
+  if is_roomy { expect Set.of(user.runs).size == user.runs.size }
+}
 
-    _ = user.report(mishap.report_for(user))
+test "the rules hold over long walks whose number of slots keeps changing" {
+  set_time_limit(120s)
+  seed = each(0..300)
+  var rng = random.new(u64(seed))
+  is_roomy = seed % 4 == 0
+  var user = User(bushy_world(edit rng, [1, 3, 20][seed % 3], is_roomy))
+  while not user.left().is_empty() {
+    report = early_mishap(edit rng, may_lose: not is_roomy).report_for(user)
+
+    // A roomy walk's number falls as well as rises, but is always enough.
+    slots: Size = rng.below(5) + if is_roomy { 4 } else { 0 }
+    _ = user.report(report, if rng.below(2) == 0 { slots } else { none })
   }
 
   if is_roomy { expect Set.of(user.runs).size == user.runs.size }
