@@ -1,7 +1,8 @@
 // A generic function is only proved for the types that it's given, or else just for Int. These
-// calls have `plan` and `Walk` proved for other kinds of step too, each with any `run_cost`.
+// calls have `plan` and `Walk` proved for other kinds of step too, each with any `run_cost`. The
+// rule that compares two reports is here too.
 
-import ./snapwalk { Cost, CostOverflow, Costs, Plan, Report, Walk }
+import ./snapwalk { Blocked, Cost, CostOverflow, Costs, Plan, Refusal, Report, Walk }
 
 pub type Action = open(Text) | click(Int) | close
 pub data SeededAction { action: Action, seed: u64? }
@@ -44,7 +45,7 @@ pub fn walk_of_texts(
   slots: Size,
   costs: Costs,
   take run_cost: fn(Text) -> Cost,
-  reports: [Report],
+  reports: [(Report, Size?)],
 ) -> Walk<Text> fails CostOverflow {
   claim terminates
 
@@ -56,7 +57,7 @@ pub fn walk_of_records(
   slots: Size,
   costs: Costs,
   take run_cost: fn(SeededAction) -> Cost,
-  reports: [Report],
+  reports: [(Report, Size?)],
 ) -> Walk<SeededAction> fails CostOverflow {
   claim terminates
 
@@ -68,25 +69,47 @@ pub fn walk_of_ints(
   slots: Size,
   costs: Costs,
   take run_cost: fn(Int) -> Cost,
-  reports: [Report],
+  reports: [(Report, Size?)],
 ) -> Walk<Int> fails CostOverflow {
   claim terminates
 
   walk_with(sequences, slots, costs, run_cost, reports)
 }
 
-// Gives a walk any reports at all, and goes on past those that it refuses.
+// Gives a walk any reports and numbers of slots, and goes on past the reports that it refuses.
 fn walk_with<Step: Key + Copy + Owned>(
   sequences: [List<Step>],
   slots: Size,
   costs: Costs,
   take run_cost: fn(Step) -> Cost,
-  reports: [Report],
+  reports: [(Report, Size?)],
 ) -> Walk<Step> fails CostOverflow {
   var walk = Walk<Step>.new(sequences, slots, costs, run_cost)
-  for report in reports {
-    _ = walk.report(report) catch _ { continue }
+  for (report, new_slots) in reports {
+    _ = same_number_is_like_none(walk, report)
+    _ = walk.report(report, new_slots) catch _ { continue }
   }
 
   walk
+}
+
+// A report that gives the number of slots that's already allowed gets the same answer as one that
+// gives none, and leaves the walk just the same.
+fn same_number_is_like_none<Step: Key + Copy + Owned>(
+  walk: Walk<Step>,
+  report: Report,
+) -> ProofOnly<Bool> {
+  claim result
+
+  var without = copy walk, with_number = copy walk
+  first = answer(edit without, report, none)
+  second = answer(edit with_number, report, walk.slots_allowed())
+  proof_only(first == second and identical(without, with_number))
+}
+
+type Answer = accepted(Blocked?) | refused(Refusal)
+
+fn answer<Step: Key + Copy + Owned>(edit walk: Walk<Step>, report: Report, slots: Size?) -> Answer {
+  blocked = walk.report(report, slots) catch reason { return :refused(reason) }
+  :accepted(blocked)
 }

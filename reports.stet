@@ -144,6 +144,9 @@ pub fn Walk.report(edit self, report: Report, slots: Size? = none) -> Blocked? f
   blocked
 }
 
+// This is for proved.stet, which can't see a walk's progress.
+internal fn Walk.slots_allowed(self) -> Size { @progress.slots }
+
 fn refusal<Step: Owned>(
   report: Report,
   instructions: [Instruction<Step>],
