@@ -1,6 +1,7 @@
 // Plans large trees of several shapes, each with few slots and with plenty. Planning checks its own
 // answer, so this looks at the rest: that it ends, and that plenty of slots run each step once.
-// It then reports on a walk of each, and times the answers against the first planning.
+// It then reports on a walk of each, and times the answers against the first planning. Some of
+// those reports change the number of slots.
 import snapwalk { Cost, Costs, Report, Walk }
 
 // Every sequence of so many choices between two steps.
@@ -28,6 +29,7 @@ fn try_shape(name: Str, sequences: [List<Int>], steps_in_tree: Int) {
 
   Console.print("{name}: {middle - start} with one slot, {end - middle} with {roomy.slots_used}")
   try_reports(name, sequences, 3)
+  try_changes(name, sequences, steps_in_tree)
 }
 
 fn ten(_step: Int) -> Cost { 10 }
@@ -63,6 +65,33 @@ fn try_reports(name: Str, sequences: [List<Int>], count: Size) {
   }
 
   Console.print("{name}: {planning} to plan, and {answering} for the last of {count} reports")
+}
+
+// Starts with no slots, and raises and lowers the number before any step is run. Each answer is
+// compared with a first plan for that number, in its cost and in how long it takes.
+fn try_changes(name: Str, sequences: [List<Int>], steps_in_tree: Int) {
+  costs = Costs { save: 0, restore: 0 }
+  var walk = Walk.new(sequences, 0, costs, ten), planning = 0s, answering = 0s
+  for slots in [1 << 56, 1, 0] {
+    start = Clock.monotonic()
+    first_cost = Walk.new(copy sequences, slots, costs, ten).plan.cost
+    middle = Clock.monotonic()
+    _ = walk.report(Report { completed: 0 }, slots)
+    planning += middle - start
+    answering += Clock.monotonic() - middle
+
+    if walk.plan.cost > first_cost or (slots > 1 and walk.plan.cost != 10 * steps_in_tree) {
+      panic(
+        "{name}: with {slots} slots, going on costs {walk.plan.cost}, and starting {first_cost}"
+      )
+    }
+  }
+
+  if answering > planning * 8 {
+    panic("{name}: {answering} for changes, and {planning} to plan")
+  }
+
+  Console.print("{name}: {planning} to plan with three numbers, and {answering} to change to them")
 }
 
 fn main() {
