@@ -3,8 +3,8 @@
 Test scenarios and experiments often share their opening steps, but a step can't be undone and saved
 states are large. Give snapwalk your sequences of steps, what things cost and how many snapshots you
 have room for. It merges the sequences into a tree, and tells you where to run, save, restore and
-restart. It only plans: you keep the states and carry out the steps. If a step fails or a state is
-lost, you can report that and get a plan for the rest.
+restart. It only plans: you keep the states and carry out the steps. If a step fails, a state is
+lost or your room for snapshots changes, you can report that and get a plan for the rest.
 
 Add it to your project with `stet add PATH_TO_THIS_FOLDER local/snapwalk`.
 
@@ -131,23 +131,64 @@ finished 1: boot, log in, log out
 - The new plan finishes the sequences that are left, under their original numbers. It starts from what
   you still have, so it needn't begin with a restart. Its `cost` is that of its own instructions, and
   its saving is against separate runs of what's left.
-- Keep each snapshot until a plan replaces it, since a later plan may restore one that this plan
-  doesn't name. `slots_used` covers the slots that one plan names, so it can rise or fall.
+- Keep each snapshot until a plan replaces it or you take its slot away, since a later plan may restore
+  one that this plan doesn't name. `slots_used` covers the slots that one plan names, so it can rise or
+  fall.
 - `report` fails with a `Refusal` if you count more instructions than the plan has, say that a step
   failed where the next instruction isn't a run, or name a slot beyond those that you allowed. That
   changes nothing, so you can report again.
 - A walk keeps its `run_cost`, which therefore can't be a closure. Pass a named function, or a call
   with `_` for the step, such as `look_up(_, prices)`.
 - The same reports always give the same plans. To get a walk back after your own program has crashed,
-  start it again and repeat them.
+  start it again and repeat them, each with any number of slots that you gave.
 
 Going on costs at most each of these:
-- planning the sequences that are left afresh;
+- planning the sequences that are left afresh, with the number of slots that you now allow;
 - running each on its own, from its best held snapshot or a restart;
-- if you listed no lost state, the rest of the old plan, less what no sequence that's left depends on.
+- if you listed no lost state and didn't lower the number of slots in that report, the rest of the old
+  plan, less what no sequence that's left depends on.
 
-With log2 slots and free snapshots, if steps fail but you list no lost state, no step in the tree is
-run twice in the whole walk.
+With free snapshots, if steps fail but you list no lost state, no step in the tree is run twice in the
+whole walk. For that, always allow at least log2 of the number of sequences that you began with.
+
+## Changing the number of slots
+Pass `slots` with a report. It can be higher, lower or the same, and even 0. It holds from the plan
+that answers that report, until you give another. Nothing has to have gone wrong, so you can stop after
+any instruction to do this.
+
+```stet
+import local/snapwalk { Cost, Costs, Report, Walk }
+
+fn duration(step: Text) -> Cost { if step == "boot" { 60 } else { 10 } }
+
+fn main() {
+  sequences: List<List<Text>> = [
+    ["boot", "log in", "buy"],
+    ["boot", "log in", "log out"],
+    ["boot", "browse"],
+  ]
+
+  var walk = Walk.new(sequences, 0, Costs { save: 4, restore: 2 }, duration)
+  Console.print("with no slots, the plan costs {walk.plan.cost}")
+
+  // You've restarted and booted, and now there's room for a snapshot.
+  _ = walk.report(Report { completed: 2 }, slots: 1)
+  Console.print("the rest costs {walk.plan.cost}, and begins with {walk.plan.instructions[0]}")
+}
+```
+
+It prints:
+
+```text
+with no slots, the plan costs 230
+the rest costs 52, and begins with save(0)
+```
+
+- When you lower the number, **delete the snapshots in the slots from that number up.** The walk treats
+  them as lost, even if you raise it again. Those in lower slots stay, whichever are more useful.
+- The `Report` is still about the plan that you were carrying out. So its `lost_slots` may name a slot
+  that you're taking away, but not one that you're adding.
+- A report that's refused doesn't change the number, so don't delete anything until it's accepted.
 
 ## How good the plans are
 The planner weighs saving at each fork against replaying from an earlier snapshot or a restart. It
@@ -168,7 +209,8 @@ and nothing more than 2% cheaper otherwise.
 After a report, it takes the order and the saves of each of the three plans above, gets from one save
 or finish to the next in the cheapest way that your states allow, and keeps the best. It searches no
 further, so after a loss it can replace a snapshot that another order would have used. Rarely, it
-saves one that it never restores.
+saves one that it never restores. An added slot is only used where a fresh plan would save, so it may
+pass up a live state that's worth keeping.
 
 Time and memory grow with the total length of the sequences, at worst times the useful slots. 131,072
 sequences of 17 steps, or 4,000 of about 1,000 steps, took under a second and 350 MB on one machine.
@@ -180,6 +222,8 @@ A walk also keeps its own copy of the sequences, and a report makes another of t
 On large trees of ten shapes, a report usually took one to three times as long as the first planning,
 and at worst about five. Earlier reports don't slow it down. With two million sequences of 21 steps,
 starting a walk took 26 seconds and 4.7 GB, and a report took 28 seconds and raised that to 5.3 GB.
+A report plans with the number of slots that you now allow, so raising it makes reports slower. On a
+tree like the worst above, starting with none took half a second, and a report that allowed 64 took 7.
 
 ## What's proved, checked and tested
 **Proved,** of the planner itself, for any sequences, slots and costs:
@@ -194,22 +238,27 @@ starting a walk took 26 seconds and 4.7 GB, and a report took 28 seconds and rai
 - `cost` is what the instructions add up to, and `separate_cost` is what restarting for each sequence
   and running all its steps would cost. `saving()` is the difference, and is never negative.
 
-**Proved of a walk,** for any reports, however many:
+**Proved of a walk,** for any reports, however many, and any numbers of slots that they give:
 - `Walk.new` ends, and fails or panics only as `plan` does. `report` ends and never panics. It refuses
   exactly the three kinds of report above, and then changes nothing.
+- The number of slots that you allow is the last one that you gave, at the start or with a report that
+  was accepted. Giving the same number again gets just the same answer and walk as giving none.
 - Counting the plan in hand, each sequence is either finished once, with exactly its own steps applied
   in order, or reported blocked once, and never both.
-- A report blocks exactly the sequences that it should, in rising order, with the right position.
-- No plan uses a state that's spoiled, lost or was never made. A step is only run where a sequence
-  that was left at the start of that plan has it.
-- Every slot that a plan names is below its `slots_used`, which is no more than you allowed, or than
+- A report blocks exactly the sequences that it should, in rising order, with the right position. Only
+  a failed step blocks any, so a change in the number of slots never does.
+- No plan uses a state that's spoiled, lost, given up with its slot or was never made. A step is only
+  run where a sequence that was left at the start of that plan has it.
+- Every slot that a plan names is below its `slots_used`, which is no more than you now allow, or than
   log2 of the number of sequences that the walk began with.
-- Going on costs no more than `plan` would for the sequences that are left.
+- Going on costs no more than `plan` would for the sequences that are left, with the slots that you now
+  allow.
 - `cost` is what the plan's own instructions add up to, and `separate_cost` is that of separate runs
   of the sequences that are left, which is never less.
 
-The claims are on `plan` in snapwalk.stet, and on `Walk` in reports.stet. meaning.stet defines their
-terms, and proofs/ has the rest.
+The claims are on `plan` in snapwalk.stet, and on `Walk` in reports.stet, but for the one that
+compares two reports, which is in proved.stet. meaning.stet defines their terms, and proofs/ has the
+rest.
 
 **Where the proofs stop.** They're checked for steps that are Ints, Texts and one kind of record,
 with any `run_cost` (see proved.stet). Other types run the same code. If you put a claim on your own
@@ -234,6 +283,7 @@ planning afresh.
 - Going on costs no more than running each sequence from its best snapshot, or than what's needed of
   the old plan. With enough free snapshots and nothing lost, no step is run twice. A walk that always
   planned afresh would meet every proved rule.
+- An added slot can be used at once, and lowering the number leaves the lower slots' snapshots in use.
 - A walk's first plan is the same as `plan`'s, and a plan is empty once nothing is left.
 - How long a report takes, and which reason a refusal gives.
 - How an instruction or a refusal is printed.
