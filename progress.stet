@@ -38,6 +38,8 @@ fn Progress.left(self) -> List<Size> {
   var left = List<Size>()
   for index, is_left in @is_left {
     invariant every each in left { each < index and @is_left[each] }
+
+    // They're in rising order, so none is listed twice.
     invariant every j in 0..left.size {
       every i in 0..j { left[i] < left[j] }
     }
