@@ -234,25 +234,28 @@ tree like the worst above, starting with none took half a second, and a report t
 - No more slots are used than you allowed, or than log2 of the number of sequences. An empty slot is
   never restored.
 - The plan costs no more than separate runs.
-- If you allow log2 slots, and saving and restoring cost 0, each step in the tree runs exactly once.
+- If you allow at least that log2, and saving and restoring cost 0, each step in the tree runs exactly
+  once.
 - `cost` is what the instructions add up to, and `separate_cost` is what restarting for each sequence
   and running all its steps would cost. `saving()` is the difference, and is never negative.
 
 **Proved of a walk,** for any reports, however many, and any numbers of slots that they give:
 - `Walk.new` ends, and fails or panics only as `plan` does. `report` ends and never panics. It refuses
-  exactly the three kinds of report above, and then changes nothing.
+  a report exactly when it counts too many instructions, says that a step failed where no run comes
+  next, or lists a slot that you didn't allow. A refusal changes nothing.
 - The number of slots that you allow is the last one that you gave, at the start or with a report that
   was accepted. Giving the same number again gets just the same answer and walk as giving none.
-- Counting the plan in hand, each sequence is either finished once, with exactly its own steps applied
-  in order, or reported blocked once, and never both.
-- A report blocks exactly the sequences that it should, in rising order, with the right position. Only
-  a failed step blocks any, so a change in the number of slots never does.
+- Once you've completed the latest plan, each sequence has been either finished once, with exactly its
+  own steps applied in order, or reported blocked once, and never both.
+- A failed step blocks exactly the sequences that are left and have it after the same earlier steps.
+  You get them in rising order, with the step's position. Nothing else blocks any, not even a change in
+  the number of slots.
 - No plan uses a state that's spoiled, lost, given up with its slot or was never made. A step is only
   run where a sequence that was left at the start of that plan has it.
 - Every slot that a plan names is below its `slots_used`, which is no more than you now allow, or than
   log2 of the number of sequences that the walk began with.
-- Going on costs no more than `plan` would for the sequences that are left, with the slots that you now
-  allow.
+- Going on costs no more than a fresh plan for the sequences that are left. That this fresh plan is made
+  with all the slots that you now allow is only tested.
 - `cost` is what the plan's own instructions add up to, and `separate_cost` is that of separate runs
   of the sequences that are left, which is never less.
 
@@ -260,30 +263,34 @@ The claims are on `plan` in snapwalk.stet, and on `Walk` in reports.stet, but fo
 compares two reports, which is in proved.stet. meaning.stet defines their terms, and proofs/ has the
 rest.
 
-**Where the proofs stop.** They're checked for steps that are Ints, Texts and one kind of record,
-with any `run_cost` (see proved.stet). Other types run the same code. If you put a claim on your own
-function that calls `plan` or `report`, your release proves what it relies on for your type, as
-test/importer.sh shows. slow/step_types.sh tries that for 14 types. The proofs suppose that
-`run_cost` returns and that memory doesn't run out, and say nothing of how long planning takes.
-`stet add` still lists panics, guards and loops, since it counts them without the claims. A `must`
-line would remove that notice, but your release would then be refused.
+**Where the proofs stop.**
+- They cover steps that are Ints, Texts and one kind of record, with any `run_cost` (see proved.stet).
+  Other types run the same code. For your own type, put a claim on your function that calls `plan` or
+  `report`, and your release proves the rules that it relies on. test/importer.sh shows how, and
+  slow/step_types.sh tries it for 14 types.
+- They suppose that `run_cost` returns and that memory doesn't run out, and say nothing of how long
+  planning takes.
+- `stet add` warns of this package's panics, guards and loops, since it counts them without reading the
+  proofs. The package has no `must` line to silence that, because one would get your release refused.
 
 **Checked on every call too,** whatever your type of step. `plan` plays its answer against your
 sequences, and would panic rather than return one that has a wrong end, uses a slot too many or
 costs more than separate runs. It doesn't check that each step runs once, or only where a sequence
-has it. A plan that answers a report isn't played in that way, though its cost is compared with that of
-planning afresh.
+has it. A plan that answers a report isn't played in that way, but if it would cost more than the fresh
+plan, you get the fresh one.
 
 **Only tested,** on examples, generated trees and large ones:
 - How close a plan is to the cheapest. A plan that never saved would meet every proved rule, unless
   snapshots are free and there are enough slots.
 - Ties go to fewer steps and then fewer saves. That's among the plans that the planner weighs, so one
   that it misses may cost the same and run fewer steps.
-- Another slot never makes a first plan dearer, and every snapshot that it saves is restored.
+- Another slot never makes a first plan dearer, and every snapshot that it saves is restored. Neither
+  holds after a report, where allowing more slots can cost far more (REVIEWS.md has 1,078 against 72).
 - Going on costs no more than running each sequence from its best snapshot, or than what's needed of
   the old plan. With enough free snapshots and nothing lost, no step is run twice. A walk that always
   planned afresh would meet every proved rule.
-- An added slot can be used at once, and lowering the number leaves the lower slots' snapshots in use.
+- An added slot can be used at once, though it isn't always. Lowering the number leaves the lower slots'
+  snapshots in use.
 - A walk's first plan is the same as `plan`'s, and a plan is empty once nothing is left.
 - How long a report takes, and which reason a refusal gives.
 - How an instruction or a refusal is printed.
