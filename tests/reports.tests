@@ -13,6 +13,8 @@ const pay = Step { name: 5, cost: 10 }
 const ship = Step { name: 6, cost: 10 }
 const refund = Step { name: 7, cost: 10 }
 const sign_up = Step { name: 8, cost: 10 }
+const sell = Step { name: 9, cost: 10 }
+const load = Step { name: 10, cost: 1_000 }
 
 const usual = Costs { save: 4, restore: 2 }
 
@@ -322,6 +324,70 @@ test "a snapshot is given up with its slot, and doesn't come back with it" {
   _ = user.report(Report { completed: 0 }, slots: 2)
   expect user.walk.plan.instructions[..3] == [:restore(0), :run(log_in), :save(1)]
   expect user.walk.plan.cost == 100
+}
+
+test "lowering the number gives up a snapshot, even if a lower slot is empty" {
+  (slots, cost) = each((none, 108), (some(Size(1)), 1_112))
+  sequences: List<List<Step>> = [
+    [boot, load, buy],
+    [boot, load, browse],
+    [boot, sign_up, buy],
+    [boot, sign_up, browse],
+  ]
+
+  var user = User(World { sequences, slots: 2, costs: usual })
+  _ = user.report(Report { completed: 7, lost_slots: [0] }, slots)
+  expect user.walk.plan.cost == cost
+}
+
+test "after a bad save, counted as completed or not, the live state is saved again" {
+  sequences: List<List<Step>> = [[load, browse], [sign_up], [load, boot, buy], [load, boot, sell]]
+  var user = User(World { sequences, slots: 1, costs: usual })
+  expect user.walk.plan.instructions[6..8] == [:run(boot), :save(0)]
+
+  var unlucky = copy user
+  _ = unlucky.report(Report { completed: 8, lost_live: true, lost_slots: [0] })
+  expect unlucky.walk.plan.cost == 1_096
+
+  _ = user.report(Report { completed: each(7, 8), lost_slots: [0] })
+  expect user.walk.plan.instructions[0] == :save(0) and user.walk.plan.cost == 36
+}
+
+test "a slot that's added keeps the live state, though a fresh plan would start elsewhere" {
+  sequences: List<List<Step>> = [[boot, load, buy], [boot, load, sell], [boot, browse]]
+  var user = User(World { sequences, slots: 0, costs: usual })
+  expect user.walk.plan.instructions[..3] == [:restart, :run(boot), :run(load)]
+
+  _ = user.report(Report { completed: 3 }, slots: each(1, 1_000))
+  expect user.walk.plan.cost == 96
+}
+
+test "the live state is kept with spare slots, as it is with one" {
+  sequences: List<List<Step>> = [[load, buy], [load, browse], [sign_up, buy], [sign_up, browse]]
+  costs = Costs { ..usual, restart: 10 }
+  var user = User(World { sequences, slots: 0, costs })
+  _ = user.report(Report { completed: 2 }, slots: each(1, 2, 1_000))
+  expect user.walk.plan.cost == 72
+
+  slots: Size? = each(none, some(2), some(1_000))
+  user = User(World { sequences, slots: 1, costs })
+  _ = user.report(Report { completed: 3, lost_slots: [0] }, slots)
+  expect user.walk.plan.cost == 72
+}
+
+test "the live state's sequences are planned with all the slots that are now allowed" {
+  (slots, cost) = each((2, 148), (1, 154))
+  sequences: List<List<Step>> = [
+    [boot, load, log_in, buy],
+    [boot, load, log_in, sell],
+    [boot, load, sign_up, buy],
+    [boot, load, sign_up, sell],
+    [boot, browse],
+  ]
+
+  var user = User(World { sequences, slots: 0, costs: usual })
+  _ = user.report(Report { completed: 3 }, slots)
+  expect user.walk.plan.cost == cost
 }
 
 // Something that goes wrong, at whatever place in the plan `at` comes to.
