@@ -108,11 +108,25 @@ fn User.judge_plan(self) {
   expect trial.left().is_empty()
   expect instructions.is_empty() == @left().is_empty()
 
-  afresh = World { ..@world, sequences: @left().map(index => @world.sequences[index]) }.plan()
+  afresh = @fresh_plan(@left())
   expect cost == @score(instructions).0
   expect separate_cost == afresh.separate_cost
   expect cost <= afresh.cost and @score(instructions) <= @score(afresh.instructions)
   expect cost <= @left().sum(index => @cost_alone(@world.sequences[index]))
+  if @live is some(steps) { expect @score(instructions) <= @score(@live_state_first(steps)) }
+}
+
+fn User.fresh_plan(self, indexes: [Size]) -> Plan<Step> {
+  World { ..@world, sequences: indexes.map(index => @world.sequences[index]) }.plan()
+}
+
+// A fresh plan for the sequences that begin with the live state's steps, less its restart and those
+// steps, and then a fresh plan for the others.
+fn User.live_state_first(self, steps: [Step]) -> List<Instruction<Step>> {
+  ahead = @left_with(steps)
+  others = @fresh_plan(@left().filter(index => not ahead.has(index))).instructions
+  if ahead.is_empty() { return others }
+  @fresh_plan(ahead).instructions[1 + steps.size..] + others
 }
 
 // What a sequence costs from its best held snapshot, or a restart.
