@@ -1,9 +1,7 @@
 # Notes
 
 ## Open questions about the spec
-- When I lower the number of slots, which snapshots do I keep? The ticket doesn't say. For now it's
-  those in the slots below the new number. The others are given up, even if they're more useful or a
-  lower slot is empty, and raising the number again doesn't bring them back.
+None.
 
 ## Rules that must always hold
 1. Over a whole walk, whatever I report, each sequence is either finished once, with exactly its own
@@ -13,10 +11,11 @@
 2. Over a whole walk, I never hold more snapshots than I allow at the time, and am never told to use a
    state that I don't have.
 3. A plan never costs more than running each of its sequences separately. Going on never costs more
-   than planning what's left afresh, with the number of slots that I now allow.
+   than planning what's left afresh, with the number of slots that I now allow. If I have a live state,
+   it never costs more than finishing that state's sequences first, as README.md sets out.
 4. With enough slots and free snapshots, each step in the tree runs once, even a step that's free.
-   If steps fail but I list no lost state, and I've allowed enough slots throughout, none is run
-   twice in the whole walk.
+   If steps fail but I list no lost state, and I've allowed enough slots throughout for the sequences
+   that the walk began with, none is run twice in the whole walk.
 5. The cost and the saving that I'm told are what the plan's own instructions really add up to.
 6. Planning ends, with a plan or with `CostOverflow`, for any input within README.md's limits on size.
    A report ends with a plan or a refusal, and a refusal changes nothing, not even the number of slots.
@@ -44,6 +43,8 @@
 - A report may give any number of slots that I could have started with. That applies to the plan that
   answers it, which can use added slots at once, and to all later plans and reports, until I give
   another. The rest of that report, such as its lost slots, goes by the number that I allowed before.
+- Lowering the number keeps the snapshots in the slots below it, and gives up the others for good, even
+  if a lower slot is empty.
 - Going on also costs no more than running each sequence that's left from its best held snapshot or a
   restart. If I listed no lost state and that report didn't lower the number of slots, it costs no
   more than what they need of the old plan.

@@ -126,8 +126,9 @@ finished 1: boot, log in, log out
 - A sequence is *left* until it's finished or blocked. A failed step blocks each one left that has
   that step after the same earlier steps. `report` returns those in rising order, with the step's
   position in them, counted from 0. It returns none if no step failed.
-- To retry a flaky step, report the live state as lost, and not the step as failed. After a bad save,
-  report its slot as lost. After a bad restore, report the live state, and the slot if it's at fault.
+- To retry a flaky step, report the live state as lost, and not the step as failed. After a bad restore,
+  report the live state, and the slot if it's at fault.
+- After a bad save, list its slot as lost. So long as you do, you may count the save as completed or not.
 - The new plan finishes the sequences that are left, under their original numbers. It starts from what
   you still have, so it needn't begin with a restart. Its `cost` is that of its own instructions, and
   its saving is against separate runs of what's left.
@@ -146,7 +147,10 @@ Going on costs at most each of these:
 - planning the sequences that are left afresh, with the number of slots that you now allow;
 - running each on its own, from its best held snapshot or a restart;
 - if you listed no lost state and didn't lower the number of slots in that report, the rest of the old
-  plan, less what no sequence that's left depends on.
+  plan, less what no sequence that's left depends on;
+- if you have a live state, finishing its sequences first. Those are the ones left that begin with its
+  steps. That's a fresh plan for just those, less its opening restart and the steps that the live state
+  already has, plus a fresh plan for the others that are left. Both go by the slots that you now allow.
 
 With free snapshots, if steps fail but you list no lost state, no step in the tree is run twice in the
 whole walk. For that, always allow at least log2 of the number of sequences that you began with.
@@ -206,11 +210,13 @@ Random trees make the planner look better. On those in the tests, which have at 
 a search of all possible plans finds nothing cheaper when saving is free or there are enough slots,
 and nothing more than 2% cheaper otherwise.
 
-After a report, it takes the order and the saves of each of the three plans above, gets from one save
+After a report, it takes the order and the saves of each of the four plans above, gets from one save
 or finish to the next in the cheapest way that your states allow, and keeps the best. It searches no
-further, so after a loss it can replace a snapshot that another order would have used. Rarely, it
-saves one that it never restores. An added slot is only used where a fresh plan would save, so it may
-pass up a live state that's worth keeping.
+further, so a plan can still miss the cheapest, and allowing more slots can still cost more:
+- Only the live state gets its sequences finished first. A plan can replace a held snapshot that another
+  order would have used, or go on from the live state at the price of such a snapshot.
+- The live state's sequences and the others are planned apart, so steps that both need may be run again.
+- Rarely, a plan saves a snapshot that it never restores.
 
 Time and memory grow with the total length of the sequences, at worst times the useful slots. 131,072
 sequences of 17 steps, or 4,000 of about 1,000 steps, took under a second and 350 MB on one machine.
@@ -285,10 +291,10 @@ plan, you get the fresh one.
 - Ties go to fewer steps and then fewer saves. That's among the plans that the planner weighs, so one
   that it misses may cost the same and run fewer steps.
 - Another slot never makes a first plan dearer, and every snapshot that it saves is restored. Neither
-  holds after a report, where allowing more slots can cost far more (REVIEWS.md has 1,078 against 72).
-- Going on costs no more than running each sequence from its best snapshot, or than what's needed of
-  the old plan. With enough free snapshots and nothing lost, no step is run twice. A walk that always
-  planned afresh would meet every proved rule.
+  need hold after a report.
+- Going on costs no more than running each sequence from its best snapshot, than what's needed of the
+  old plan, or than finishing the live state's sequences first. With enough free snapshots and nothing
+  lost, no step is run twice. A walk that always planned afresh would meet every proved rule.
 - An added slot can be used at once, though it isn't always. Lowering the number leaves the lower slots'
   snapshots in use.
 - A walk's first plan is the same as `plan`'s, and a plan is empty once nothing is left.

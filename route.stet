@@ -15,7 +15,7 @@ data Stop { opening: Opening, slot: Size? }
 data Leg { start: Start, applied: Size, stop: Stop }
 type Start = from_live | from_restart | from_slot(Size)
 
-// Follows three routes, and returns the best plan. Each is there for one of the limits on cost,
+// Follows four routes, and returns the best plan. Each is there for one of the limits on cost,
 // since following a route costs no more than the plan that it's taken from, if that still works.
 fn Progress.plan_rest(self, old_plan: [Instruction<Step>], completed: Size) -> Plan<Step> {
   spec earlier = @past[..@past.size - 1]
@@ -30,14 +30,18 @@ fn Progress.plan_rest(self, old_plan: [Instruction<Step>], completed: Size) -> P
 
   left = @left()
   afresh = @plan_afresh(left)
+  prove @chosen(left) == meaning.sequences_left(@sequences, @past)
   one_by_one = left.map(index => Stop { opening: @end_of(index), slot: none })
   prove every index in 0..@sequences.size {
     one_by_one.count(stop => stop.finishes(index)) == left.count(each => each == index)
   }
 
+  var routes: List<List<Stop>> = [@route_of(afresh.instructions, 0, @past), one_by_one]
+  if @live_state_first(left) is some(route) { routes.push(route) }
+
   // The old plan's route is first, so that it wins a tie.
   var best = @follow(@route_of(old_plan, completed, proof_only(earlier))), best_score = @score(best)
-  for route in [@route_of(afresh.instructions, 0, @past), one_by_one] {
+  for route in routes {
     legs = @follow(route)
     score = @score(legs)
     if score < best_score {
@@ -53,17 +57,42 @@ fn Progress.plan_rest(self, old_plan: [Instruction<Step>], completed: Size) -> P
   Plan { instructions, cost, separate_cost: afresh.separate_cost, slots_used }
 }
 
-// Plans the sequences that are left as if there were no others, but under their own numbers.
-fn Progress.plan_afresh(self, left: [Size]) -> Plan<Step> {
+// Returns the route of a fresh plan for the sequences that begin with the live state's steps, and
+// then of one for the others. It's none if that's just a fresh plan for all that are left.
+fn Progress.live_state_first(self, left: [Size]) -> List<Stop>? {
   proved require @is_plannable(), @is_listing(left)
   claim never panics
   claim terminates
-  claim @is_plan_for_rest(result)
-  claim result.cost == @first_plan(meaning.sequences_left(@sequences, @past)).cost
+  claim if result is some(route) { @is_route(route) }
 
-  chosen = left.map(index => @sequences[index])
-  prove chosen == meaning.sequences_left(@sequences, @past)
-  proof fewer_cost_less(@sequences, @past, @costs, @run_cost)
+  live = try @states.live
+  var ahead = List<Size>(), others = List<Size>()
+  for at, index in left {
+    invariant @are_left(ahead) and @are_left(others)
+    invariant at == left.size or every each in ahead + others { each < left[at] }
+    invariant every i in 0..@sequences.size {
+      ahead.count_of(i) + others.count_of(i) == left[..at].count_of(i)
+    }
+
+    if opens_with(@sequences[index], live) { ahead.push(index) } else { others.push(index) }
+  }
+
+  if ahead.is_empty() or others.is_empty() { return none }
+  @route_of(@plan_afresh(ahead).instructions, 0, @past)
+    + @route_of(@plan_afresh(others).instructions, 0, @past)
+}
+
+// Plans some of the sequences that are left as if there were no others, but under their own numbers.
+fn Progress.plan_afresh(self, indexes: [Size]) -> Plan<Step> {
+  proved require @is_plannable(), @are_left(indexes)
+  claim never panics
+  claim terminates
+  claim @is_plan_for(indexes, result)
+  claim result.cost == @first_plan(@chosen(indexes)).cost
+
+  chosen = indexes.map(index => @sequences[index])
+  prove chosen == @chosen(indexes)
+  proof @fewer_cost_less(indexes, @sequences.size)
   var afresh = @first_plan(chosen) catch _ {
     panic("some of the sequences cost more than all of them")
   }
@@ -75,15 +104,15 @@ fn Progress.plan_afresh(self, left: [Size]) -> Plan<Step> {
 
   for at, edit instruction in afresh.instructions {
     invariant afresh.instructions.size == first.size
-    invariant is_renumbered(first[..at], left, afresh.instructions[..at])
+    invariant is_renumbered(first[..at], indexes, afresh.instructions[..at])
     invariant every i in at..first.size { afresh.instructions[i] == first[i] }
 
-    if instruction is :finish(place) { instruction = :finish(left[place]) }
+    if instruction is :finish(place) { instruction = :finish(indexes[place]) }
   }
 
   proof {
-    @goes_on_afresh(first, left, chosen, afresh.instructions, afresh.slots_used)
-    costs_the_same(first, left, afresh.instructions, @costs, @run_cost)
+    @goes_on_afresh(first, indexes, chosen, afresh.instructions, afresh.slots_used)
+    costs_the_same(first, indexes, afresh.instructions, @costs, @run_cost)
     log2_grows(chosen.size, @sequences.size)
   }
 
@@ -106,9 +135,12 @@ fn Progress.route_of(
 ) -> List<Stop> {
   proved require first <= instructions.size, meaning.can_carry_out(instructions, past, @sequences)
   proved require meaning.names_slots_below(meaning.log2(@sequences.size), instructions)
-  proved require @finishes_left(instructions[first..])
   claim never panics
-  claim @is_route(result)
+  claim every stop in result { @is_stop(stop) }
+  claim every index in 0..@sequences.size {
+    result.count(stop => stop.finishes(index))
+      == if @is_left[index] { meaning.times_finished(index, instructions[first..]) } else { 0 }
+  }
 
   // This goes backward, and keeps each state that a later stop depends on.
   var live: Opening? = none, slots = Map<Size, Opening>(), route = List<Stop>()

@@ -3,15 +3,15 @@
 
 part of snapwalk
 
-// Whether these are the numbers of the sequences that are left.
+// Whether these are the numbers of some sequences that are left, in rising order.
 spec fn Progress.are_left(self, left: [Size]) -> Bool {
-  (every index in left { index < @sequences.size and @is_left[index] })
-    and (every j in 0..left.size {
-      every i in 0..j { left[i] < left[j] }
-    })
-    and every index in 0..@sequences.size {
-      left.count(each => each == index) == Int(@is_left[index])
-    }
+  (every index in left { index < @sequences.size and @is_left[index] }) and every j in 0..left.size {
+    every i in 0..j { left[i] < left[j] }
+  }
+}
+
+spec fn Progress.chosen(self, indexes: [Size]) -> [List<Step>] {
+  indexes.map(index => @sequences.get(index) else [])
 }
 
 spec fn Progress.are_chosen(self, left: [Size], chosen: [List<Step>]) -> Bool {
@@ -19,26 +19,29 @@ spec fn Progress.are_chosen(self, left: [Size], chosen: [List<Step>]) -> Bool {
     and every at, index in left { index < @sequences.size and chosen[at] == @sequences[index] }
 }
 
+// Whether these are the numbers of all that are left.
 spec fn Progress.is_listing(self, left: [Size]) -> Bool {
-  @are_left(left) and @are_chosen(left, meaning.sequences_left(@sequences, @past))
+  @are_left(left)
+    and @are_chosen(left, meaning.sequences_left(@sequences, @past))
+    and every index in 0..@sequences.size {
+      left.count(each => each == index) == Int(@is_left[index])
+    }
 }
 
-proof fn fewer_cost_less<Step: Key + Copy + Owned>(
-  sequences: [List<Step>],
-  past: [meaning.Round<Step>],
-  costs: Costs,
-  run_cost: pure fn(Step) -> Cost uses nothing,
-) {
-  left = meaning.sequences_left(sequences, past)
+// Some of the first `count` sequences take no more than all of those.
+proof fn Progress.fewer_cost_less(self, indexes: [Size], count: Int) {
+  chosen = @chosen(indexes)
 
-  decreases sequences.size
+  require @are_left(indexes), 0 <= count <= @sequences.size, every index in indexes { index < count }
+  decreases count
 
-  claim left.sum(sequence => sequence.size) <= sequences.sum(sequence => sequence.size)
-  claim meaning.separate_cost(left, costs, run_cost)
-    <= meaning.separate_cost(sequences, costs, run_cost)
+  claim chosen.size <= count
+  claim chosen.sum(sequence => sequence.size) <= @sequences[..count].sum(sequence => sequence.size)
+  claim meaning.separate_cost(chosen, @costs, @run_cost)
+    <= meaning.separate_cost(@sequences[..count], @costs, @run_cost)
 
-  if sequences.size > 0 {
-    fewer_cost_less(sequences[..sequences.size - 1], past, costs, run_cost)
+  if indexes.last() is some(last) {
+    @fewer_cost_less(if last == count - 1 { indexes[..indexes.size - 1] } else { indexes }, count - 1)
   }
 }
 
@@ -143,10 +146,11 @@ proof fn Progress.finishes_renumbered(
   decreases first.size
   claim every place, index in left {
     meaning.times_finished(index, renumbered) == meaning.times_finished(place, first)
+      and left.count(each => each == index) == 1
   }
 
   claim every index in 0..@sequences.size {
-    @is_left[index] or meaning.times_finished(index, renumbered) == 0
+    left.has(index) or meaning.times_finished(index, renumbered) == 0
   }
 
   if first.size > 0 {
@@ -183,7 +187,7 @@ proof fn Progress.goes_on_afresh(
   require meaning.walks(first, chosen, slots), meaning.stays_in_tree(first, chosen)
   claim meaning.can_carry_out(renumbered, @past, @sequences)
   claim meaning.names_slots_below(slots, renumbered)
-  claim meaning.settles_each_once(renumbered, @past, @sequences.size)
+  claim @finishes_just(left, renumbered)
 
   prove every at in 0..renumbered.size {
     meaning.may_come_after(renumbered[at], @past, renumbered[..at], @sequences)

@@ -55,6 +55,22 @@ spec fn Progress.is_plan_for_rest(self, rest: Plan<Step>) -> Bool {
     and rest.cost <= rest.separate_cost == meaning.separate_cost(left, @costs, @run_cost)
 }
 
+// Whether this is a plan for just these sequences, and its figures are true.
+spec fn Progress.is_plan_for(self, indexes: [Size], plan: Plan<Step>) -> Bool {
+  meaning.can_carry_out(plan.instructions, @past, @sequences)
+    and @finishes_just(indexes, plan.instructions)
+    and meaning.names_slots_below(plan.slots_used, plan.instructions)
+    and plan.slots_used <= @slot_limit()
+    and plan.cost == meaning.total_cost(plan.instructions, @costs, @run_cost)
+    and plan.cost <= plan.separate_cost == meaning.separate_cost(@chosen(indexes), @costs, @run_cost)
+}
+
+spec fn Progress.finishes_just(self, indexes: [Size], instructions: [Instruction<Step>]) -> Bool {
+  every index in 0..@sequences.size {
+    meaning.times_finished(index, instructions) == indexes.count(each => each == index)
+  }
+}
+
 proof fn may_come_at<Step: Key + Copy + Owned>(
   at: Int,
   instructions: [Instruction<Step>],

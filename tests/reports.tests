@@ -131,8 +131,7 @@ test "a snapshot is used up before the lost one above it is made again" {
   expect user.left().size == 6 and user.walk.plan.cost == 142
 }
 
-// A search of many thousands of walks found this one, where neither the old plan's route nor a
-// fresh one is as cheap.
+// A search of many thousands of walks found this one, where no other route is as cheap.
 test "going on can be cheapest with no more saves, taking the sequences one by one" {
   prices: List<List<Int>> = [[9], [1, 5], [7, 1, 0], [0, 0, 0], [3, 8]]
   sequences = "01 010 0022 00020 0110 00201 0112".split(' ').map(word => {
@@ -143,9 +142,9 @@ test "going on can be cheapest with no more saves, taking the sequences one by o
   })
 
   var user = User(World { sequences, slots: 3, costs: Costs { save: 5, restore: 0 } })
-  _ = user.report(Report { completed: 10, lost_slots: [0] })
-  _ = user.report(failure_after(11))
-  expect user.walk.plan.cost == 13
+  _ = user.report(Report { completed: 10, lost_live: true, lost_slots: [0] })
+  _ = user.report(failure_after(3))
+  expect user.walk.plan.cost == 2
 }
 
 test "a flaky step is retried from the last snapshot, and the plan then carries on" {
