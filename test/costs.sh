@@ -1,0 +1,67 @@
+#!/bin/sh
+# Releases users' programs that walk, and whose `run_cost` could panic for some step.
+set -eu
+
+package=$PWD
+folder=$(mktemp -d)
+trap 'rm -rf "$folder"' EXIT
+
+stet new "$folder/user" tool empty
+cd "$folder/user"
+stet add "$package" local/snapwalk
+
+# A price list with no default, and a claim about something else. An argument drops buy's price.
+cat > src/main.stet <<'END'
+import local/snapwalk { Cost, Costs, Report, Walk }
+
+fn look_up(step: Text, prices: Map<Text, Cost>) -> Cost { prices[step] }
+
+fn half(n: Size) -> Size {
+  claim result <= n
+
+  n / 2
+}
+
+fn main() {
+  sequences: List<List<Text>> = [["boot", "buy"], ["boot", "browse"]]
+  var prices: Map<Text, Cost> = Map.of_pairs([("boot", Cost(60)), ("browse", Cost(10))])
+  if Env.args().is_empty() { prices["buy"] = 10 }
+
+  var walk = Walk.new(sequences, half(2), Costs { save: 4, restore: 2 }, look_up(_, prices))
+  Console.print("{walk.plan.cost}")
+  _ = walk.report(Report { completed: 2 })
+  Console.print("{walk.plan.cost}")
+}
+END
+
+stet release
+test "$(out/user)" = "$(printf '86\n26')"
+if out/user unpriced 2> stopped; then exit 1; fi
+grep 'src/main.stet:3' stopped
+
+# A product that could overflow, and a claim that relies on the walk's.
+cat > src/main.stet <<'END'
+import local/snapwalk { Cost, Costs, Plan, Report, Walk }
+
+data Step { name: Text, seconds: Cost }
+
+fn milliseconds(step: Step) -> Cost { step.seconds * 1_000 }
+
+fn go_on(sequences: [List<Step>], slots: Size) -> Plan<Step> {
+  claim if succeeds { result.slots_used <= slots }
+
+  var walk = Walk<Step>.new(sequences, slots, Costs { save: 4, restore: 2 }, milliseconds)
+  _ = walk.report(Report { completed: 2 })
+  walk.plan
+}
+
+fn main() {
+  boot = Step { name: "boot", seconds: 60 }
+  buy = Step { name: "buy", seconds: 10 }
+  browse = Step { name: "browse", seconds: 10 }
+  Console.print("{go_on([[boot, buy], [boot, browse]], 1).cost}")
+}
+END
+
+stet release
+test "$(out/user)" = 20006
