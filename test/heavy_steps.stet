@@ -1,4 +1,5 @@
-// Times reports on walks whose steps are slow to compare, against the first planning.
+// Times reports on walks whose steps are slow to compare, copy or price, against the first
+// planning.
 import snapwalk { Cost, Costs, Report, Walk }
 
 const costs = Costs { save: 4, restore: 2 }
@@ -7,14 +8,14 @@ fn ten(_step: Frozen<Text>) -> Cost { 10 }
 
 fn word(take text: Text) -> Frozen<Text> { Frozen.of(text) }
 
-// Each call makes an equal one, as if a file were read again.
-fn read_script() -> Frozen<Text> { word("x".repeat(10_000_000)) }
+// Each call makes a new one, as if a file were read again.
+fn read_script(ending: Str) -> Frozen<Text> { word("x".repeat(10_000_000) + ending) }
 
-fn script_for_each_seed() -> List<List<Frozen<Text>>> {
+// For each script, so many sequences: its seed, that script, and a check.
+fn seeded(scripts: [Frozen<Text>], checks: Size) -> List<List<Frozen<Text>>> {
   var sequences = List<List<Frozen<Text>>>()
-  for seed in 0..2 {
-    script = read_script()
-    for i in 0..50_000 {
+  for seed, script in scripts {
+    for i in 0..checks {
       sequences.push([word("seed {seed}"), script, word("check {i}")])
     }
   }
@@ -23,7 +24,7 @@ fn script_for_each_seed() -> List<List<Frozen<Text>>> {
 }
 
 fn try_seeds() {
-  var walk = Walk.new(script_for_each_seed(), 1, costs, ten)
+  var walk = Walk.new(seeded([read_script(""), read_script("")], 50_000), 1, costs, ten)
   if walk.plan.cost != 1_200_044 { panic("the first plan costs {walk.plan.cost}") }
 
   for completed in [4, 0] {
@@ -35,4 +36,63 @@ fn try_seeds() {
   }
 }
 
-fn main() { try_seeds() }
+// The reports take turns to finish a sequence and to fail the last step of one. Returns whether
+// they were quick.
+fn is_quick<Step: Key + Copy + Owned>(
+  name: Str,
+  take sequences: List<List<Step>>,
+  take run_cost: fn(Step) -> Cost,
+) -> Bool {
+  start = Clock.monotonic()
+  var walk = Walk<Step>.new(sequences, 1, costs, run_cost)
+  planning = Clock.monotonic() - start
+
+  // A busy machine can hold up any one of them, so this goes by the middle one.
+  var times = List<Duration>()
+  for turn in 0..5 {
+    first_end = walk.plan.instructions.find_where(instruction => instruction is :finish(_))
+      else panic("{name}: nothing is left after {turn} reports")
+    report = if turn % 2 == 0 {
+      Report { completed: first_end + 1 }
+    } else {
+      Report { completed: first_end - 1, step_failed: true }
+    }
+
+    before = Clock.monotonic()
+    _ = walk.report(report)
+    times.push(Clock.monotonic() - before)
+  }
+
+  answering = times.sorted()[2]
+  Console.print("{name}: {planning} to plan, and {answering} for a report")
+  answering <= planning * 8
+}
+
+fn by_reading(step: Frozen<Text>) -> Cost { step.count("x") }
+
+fn by_size(step: Text) -> Cost { step.size }
+
+fn main() {
+  try_seeds()
+
+  script = read_script("")
+  equal = seeded([script, read_script("")], 20_000)
+  unequal = seeded([read_script("a"), read_script("b")], 20_000)
+
+  // The first planning compares each of the few copies once. Any of them may come to be the first.
+  var copies = seeded([script], 20_000)
+  for i in 1..6 { copies[i][1] = read_script("") }
+
+  texts = seeded([script], 20).map(sequence => sequence.map(step => step.value))
+  verdicts = [
+    is_quick("equal scripts in two branches", equal, ten),
+    is_quick("scripts that differ at their ends", unequal, ten),
+    is_quick("a few copies of one script", copies, ten),
+    is_quick("a price that's slow to work out", seeded([script], 20), by_reading),
+    is_quick("scripts that aren't frozen", texts, by_size),
+  ]
+
+  if verdicts.has(false) {
+    panic("a report took over eight times as long as the first planning")
+  }
+}
