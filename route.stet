@@ -82,7 +82,8 @@ fn Progress.live_state_first(self, left: [Size]) -> List<Stop>? {
     + @route_of(@plan_afresh(others).instructions, 0, @past)
 }
 
-// Plans some of the sequences that are left as if there were no others, but under their own numbers.
+// Plans some of the sequences that are left as if there were no others, but under their own
+// numbers.
 fn Progress.plan_afresh(self, indexes: [Size]) -> Plan<Step> {
   proved require @is_plannable(), @are_left(indexes)
   claim never panics

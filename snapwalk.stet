@@ -11,7 +11,7 @@ import ./meaning
 
 // These are parts, and not modules, so that their functions stay private. A `proved require` on a
 // `pub` one would have to be proved again by every program that imports this package.
-part tree, strategy, walk, reports, progress, route
+part tree, strategy, walk, reports, catalog, progress, route
 
 // Each of these builds on those before it.
 part proofs/tree, proofs/gains, proofs/strategy, proofs/shares, proofs/instructions, proofs/walk

@@ -5,9 +5,10 @@ part of snapwalk
 
 // Whether these are the numbers of some sequences that are left, in rising order.
 spec fn Progress.are_left(self, left: [Size]) -> Bool {
-  (every index in left { index < @sequences.size and @is_left[index] }) and every j in 0..left.size {
-    every i in 0..j { left[i] < left[j] }
-  }
+  (every index in left { index < @sequences.size and @is_left[index] })
+    and every j in 0..left.size {
+      every i in 0..j { left[i] < left[j] }
+    }
 }
 
 spec fn Progress.chosen(self, indexes: [Size]) -> [List<Step>] {
@@ -32,7 +33,9 @@ spec fn Progress.is_listing(self, left: [Size]) -> Bool {
 proof fn Progress.fewer_cost_less(self, indexes: [Size], count: Int) {
   chosen = @chosen(indexes)
 
-  require @are_left(indexes), 0 <= count <= @sequences.size, every index in indexes { index < count }
+  require @are_left(indexes),
+    0 <= count <= @sequences.size,
+    every index in indexes { index < count }
   decreases count
 
   claim chosen.size <= count
@@ -41,7 +44,10 @@ proof fn Progress.fewer_cost_less(self, indexes: [Size], count: Int) {
     <= meaning.separate_cost(@sequences[..count], @costs, @run_cost)
 
   if indexes.last() is some(last) {
-    @fewer_cost_less(if last == count - 1 { indexes[..indexes.size - 1] } else { indexes }, count - 1)
+    @fewer_cost_less(
+      if last == count - 1 { indexes[..indexes.size - 1] } else { indexes },
+      count - 1,
+    )
   }
 }
 

@@ -62,7 +62,9 @@ spec fn Progress.is_plan_for(self, indexes: [Size], plan: Plan<Step>) -> Bool {
     and meaning.names_slots_below(plan.slots_used, plan.instructions)
     and plan.slots_used <= @slot_limit()
     and plan.cost == meaning.total_cost(plan.instructions, @costs, @run_cost)
-    and plan.cost <= plan.separate_cost == meaning.separate_cost(@chosen(indexes), @costs, @run_cost)
+    and plan.cost
+      <= plan.separate_cost
+      == meaning.separate_cost(@chosen(indexes), @costs, @run_cost)
 }
 
 spec fn Progress.finishes_just(self, indexes: [Size], instructions: [Instruction<Step>]) -> Bool {

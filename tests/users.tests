@@ -113,7 +113,9 @@ fn User.judge_plan(self) {
   expect separate_cost == afresh.separate_cost
   expect cost <= afresh.cost and @score(instructions) <= @score(afresh.instructions)
   expect cost <= @left().sum(index => @cost_alone(@world.sequences[index]))
-  if @live is some(steps) { expect @score(instructions) <= @score(@live_state_first(steps)) }
+  if @live is some(steps) {
+    expect @score(instructions) <= @score(@live_state_first(steps))
+  }
 }
 
 fn User.fresh_plan(self, indexes: [Size]) -> Plan<Step> {
