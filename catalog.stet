@@ -12,6 +12,7 @@ data Entry<Step: Owned> { step: Step, cost: Cost, from: Size }
 
 // A mark's id is its entry's index.
 data Catalog<Step: Key + Copy + Owned> {
+  prices: Prices<Step>,
   entries: List<Entry<Step>> = [],
 
   // The id of each entry that doesn't come straight after the step before it. Only these are found
@@ -19,16 +20,22 @@ data Catalog<Step: Key + Copy + Owned> {
   branches: Map<(Size, Step), Size> = Map(),
 }
 
+data Prices<Step: Key + Copy + Owned> { run_cost: fn(Step) -> Cost }
+
+// What a step costs, for the claims. A claim on a type needs a value even where `run_cost` panics,
+// or no program with such a function could be released. No walk has a step for which this gives
+// the default, since `Walk.new` would have stopped at it.
+spec fn Prices.of(self, step: Step) -> Cost { @returned_for(step) else 0 }
+
+// To a proof, an optional result is none if the call doesn't return.
+fn Prices.returned_for(self, step: Step) -> Cost? { @run_cost(step) }
+
 // Returns the marks for a sequence, and adds the steps that it doesn't share with an earlier one.
-fn Catalog.add(
-  edit self,
-  take sequence: List<Step>,
-  run_cost: pure fn(Step) -> Cost uses nothing,
-) -> List<Mark> {
+fn Catalog.add(edit self, take sequence: List<Step>) -> List<Mark> {
   var marks = List<Mark>(), from: Size = 0
   marks.reserve(sequence.size)
   for step in take sequence {
-    id = @find_or_add(step, from, run_cost)
+    id = @find_or_add(step, from)
     marks.push(Mark { id, cost: @entries[id].cost })
     from = id + 1
   }
@@ -36,12 +43,7 @@ fn Catalog.add(
   marks
 }
 
-fn Catalog.find_or_add(
-  edit self,
-  take step: Step,
-  from: Size,
-  run_cost: pure fn(Step) -> Cost uses nothing,
-) -> Size {
+fn Catalog.find_or_add(edit self, take step: Step, from: Size) -> Size {
   id = @entries.size
   if @entries.get(from) is some(next) {
     if next.from == from and next.step == step { return from }
@@ -51,13 +53,13 @@ fn Catalog.find_or_add(
     @branches[key] = id
   }
 
-  @entries.push(Entry { cost: run_cost(step), step, from })
+  @entries.push(Entry { cost: @prices.run_cost(step), step, from })
   id
 }
 
 // Puts the user's own steps in a plan.
-fn Catalog.spell_out(self, marked: Plan<Mark>) -> Plan<Step> {
-  instructions = marked.instructions.map(instruction => @instruction_for(instruction))
+fn spell_out<Step: Key + Copy + Owned>(marked: Plan<Mark>, entries: [Entry<Step>]) -> Plan<Step> {
+  instructions = marked.instructions.map(instruction => instruction_for(instruction, entries))
   Plan {
     instructions,
     cost: marked.cost,
@@ -66,10 +68,13 @@ fn Catalog.spell_out(self, marked: Plan<Mark>) -> Plan<Step> {
   }
 }
 
-fn Catalog.instruction_for(self, marked: Instruction<Mark>) -> Instruction<Step> {
+fn instruction_for<Step: Key + Copy + Owned>(
+  marked: Instruction<Mark>,
+  entries: [Entry<Step>],
+) -> Instruction<Step> {
   match marked {
     :restart => :restart
-    :run(mark) => :run(@entries[mark.id].step)
+    :run(mark) => :run(entries[mark.id].step)
     :save(slot) => :save(slot)
     :restore(slot) => :restore(slot)
     :finish(sequence) => :finish(sequence)

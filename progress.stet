@@ -1,33 +1,28 @@
-// Keeps track of which sequences are left, and of the states that the user has.
+// Keeps track of which sequences are left, and of the states that the user has. Here and in
+// route.stet, every step is a mark from the catalog.
 
 part of snapwalk
 
 // The steps that have been applied to each state that the user has.
-data States<Step: Owned> { live: List<Step>?, slots: Map<Size, List<Step>> }
+data States { live: List<Mark>?, slots: Map<Size, List<Mark>> }
 
-type Progress<Step: Key + Copy + Owned> {
-  sequences: List<List<Step>>,
+type Progress {
+  sequences: List<List<Mark>>,
   slots: Size,
   costs: Costs,
-  run_cost: fn(Step) -> Cost,
   is_left: List<Bool>,
-  states: States<Step>,
+  states: States,
 
   // All that has happened. It's only there for the claims, and takes no memory.
-  past: ProofOnly<List<meaning.Round<Step>>>,
+  past: ProofOnly<List<meaning.Round<Mark>>>,
 }
   claim @is_left.size == @sequences.size and are_left_after(@is_left, @past, [])
   claim @states.are_after(@past, []) and @states.fit_in(min(@slots, meaning.log2(@sequences.size)))
 
-fn Progress.new(
-  take sequences: List<List<Step>>,
-  slots: Size,
-  costs: Costs,
-  take run_cost: fn(Step) -> Cost,
-) -> Progress<Step> {
+fn Progress.new(take sequences: List<List<Mark>>, slots: Size, costs: Costs) -> Progress {
   is_left = List.filled(sequences.size, true)
-  states = States<Step> { live: none, slots: Map() }
-  Progress { sequences, slots, costs, run_cost, is_left, states, past: proof_only([]) }
+  states = States { live: none, slots: Map() }
+  Progress { sequences, slots, costs, is_left, states, past: proof_only([]) }
 }
 
 // Returns the numbers of the sequences that are left, in rising order.
@@ -58,7 +53,7 @@ fn Progress.record(
   edit self,
   report: Report,
   slots: Size,
-  instructions: [Instruction<Step>],
+  instructions: [Instruction<Mark>],
 ) -> Blocked? {
   proved require @is_finished_by(instructions), report.completed <= instructions.size
   proved require if report.step_failed { instructions.get(report.completed) is some(:run(_)) }
@@ -112,12 +107,12 @@ fn Progress.record(
 
 // Works out what the user has, and has finished, after these instructions. The last three
 // parameters are only there for the claims.
-fn play<Step: Key + Copy + Owned>(
-  instructions: [Instruction<Step>],
-  edit states: States<Step>,
+fn play(
+  instructions: [Instruction<Mark>],
+  edit states: States,
   edit is_left: List<Bool>,
-  past: ProofOnly<List<meaning.Round<Step>>>,
-  _sequences: [List<Step>],
+  past: ProofOnly<List<meaning.Round<Mark>>>,
+  _sequences: [List<Mark>],
   limit: ProofOnly<Int>,
 ) {
   proved require states.are_after(past, []), states.fit_in(limit), is_left.size == _sequences.size
@@ -143,7 +138,7 @@ fn play<Step: Key + Copy + Owned>(
 
     proof may_come_at(at, instructions, past, _sequences)
     match instruction {
-      :restart => states.live = List<Step>()
+      :restart => states.live = List<Mark>()
       :run(step) => {
         edit applied = states.live else panic("a step was run with no live state")
         applied.push(step)
@@ -156,11 +151,7 @@ fn play<Step: Key + Copy + Owned>(
 }
 
 // Blocks the sequences that are left and open with these steps, of which the last one failed.
-fn block<Step: Key + Copy + Owned>(
-  steps: [Step],
-  sequences: [List<Step>],
-  edit is_left: List<Bool>,
-) -> Blocked {
+fn block(steps: [Mark], sequences: [List<Mark>], edit is_left: List<Bool>) -> Blocked {
   proved require steps.size > 0, is_left.size == sequences.size
   claim never panics
   claim result.position == steps.size - 1 and meaning.is_rising(result.sequences)
@@ -184,7 +175,7 @@ fn block<Step: Key + Copy + Owned>(
   Blocked { sequences: blocked, position: steps.size - 1 }
 }
 
-fn opens_with<Step: Key + Copy + Owned>(sequence: [Step], steps: [Step]) -> Bool {
+fn opens_with(sequence: [Mark], steps: [Mark]) -> Bool {
   claim never panics
   claim result == steps.is_prefix_of(sequence)
 

@@ -38,62 +38,78 @@ pub type Walk<Step: Key + Copy + Owned> {
   // What to do next. It's empty once every sequence is finished or blocked.
   pub readonly plan: Plan<Step>,
 
-  // How things stood at the start of that plan.
-  progress: Progress<Step>,
-}
-  claim @progress.is_plannable()
+  // The same plan in marks, how things stood at its start, and the step that each mark stands for.
+  marked: Plan<Mark>,
+  progress: Progress,
+  entries: List<Entry<Step>>,
 
+  // What the user gave, and all that has happened, in their own steps. These are only there for the
+  // claims, and take no memory.
+  sequences: ProofOnly<List<List<Step>>>,
+  prices: ProofOnly<Prices<Step>>,
+  past: ProofOnly<List<meaning.Round<Step>>>,
+}
   // The user has every state that the plan needs, a `finish` tells the truth, and a step is only
   // run where a sequence that's left has it.
-  claim meaning.can_carry_out(@plan.instructions, @progress.past, @progress.sequences)
+  claim meaning.can_carry_out(@plan.instructions, @past, @sequences)
 
   // With the plan and all that came before it, each sequence is finished or blocked just once.
-  claim meaning.settles_each_once(@plan.instructions, @progress.past, @progress.sequences.size)
+  claim meaning.settles_each_once(@plan.instructions, @past, @sequences.size)
 
   // Every plan of a walk draws on the same few slots.
   claim meaning.names_slots_below(@plan.slots_used, @plan.instructions)
-    and @plan.slots_used <= min(@progress.slots, meaning.log2(@progress.sequences.size))
+    and @plan.slots_used <= min(@progress.slots, meaning.log2(@sequences.size))
 
-  claim @plan.cost == meaning.total_cost(@plan.instructions, @progress.costs, @progress.run_cost)
+  claim @plan.cost
+    == meaning.total_cost(@plan.instructions, @progress.costs, step => @prices.of(step))
   claim @plan.cost
     <= @plan.separate_cost
     == meaning.separate_cost(
-      meaning.sequences_left(@progress.sequences, @progress.past),
+      meaning.sequences_left(@sequences, @past),
       @progress.costs,
-      @progress.run_cost,
+      step => @prices.of(step),
     )
 
-// Starts a walk, with the plan that `plan` gives. `run_cost` is kept, so it's a named function, or
-// a call such as `look_up(_, prices)`, and not a closure.
+// Starts a walk, with the plan that `plan` gives. `run_cost` is a named function, or a call such as
+// `look_up(_, prices)`, and not a closure. It's only called here, and only for your own steps.
 pub fn Walk.new(
   take sequences: List<List<Step>>,
   slots: Size,
   costs: Costs,
   take run_cost: fn(Step) -> Cost,
 ) -> Walk<Step> fails CostOverflow {
+  spec prices = Prices { run_cost: old run_cost }
   claim never panics except [refuse_size]
   claim before refuse_size() {
     sequences.size > 1 << 31 or sequences.sum(sequence => sequence.size) >= 1 << 40
   }
 
   claim terminates
-  claim fails == (meaning.separate_cost(sequences, costs, run_cost) > Int.max_value())
+  claim fails
+    == (meaning.separate_cost(sequences, costs, step => prices.of(step)) > Int.max_value())
   claim if succeeds {
     identical(
-      (
-        result.progress.sequences,
-        result.progress.slots,
-        result.progress.costs,
-        result.progress.run_cost,
-      ),
-      (sequences, slots, costs, run_cost),
-    ) and result.progress.past.is_empty()
+      (result.sequences, result.progress.slots, result.progress.costs, result.prices),
+      (sequences, slots, costs, prices),
+    ) and result.past.is_empty()
   }
 
-  first = plan(sequences, slots, costs, run_cost)
-  progress = Progress.new(sequences, slots, costs, run_cost)
-  proof progress.starts_with(first)
-  Walk { plan: first, progress }
+  spec given = sequences
+  var catalog = Catalog { prices: Prices { run_cost } }, marks = List<List<Mark>>()
+  for sequence in take sequences { marks.push(catalog.add(sequence)) }
+
+  marked = plan(marks, slots, costs, cost_of_mark)
+  progress = Progress.new(marks, slots, costs)
+  proof progress.starts_with(marked)
+  Walk {
+    plan: spell_out(marked, catalog.entries),
+    marked,
+    progress,
+    entries: catalog.entries,
+    sequences: proof_only(given),
+    prices: proof_only(prices),
+    past: proof_only([]),
+  }
 }
 
 // Replaces the plan with one for the sequences that are left. If a step failed, this returns what
@@ -113,45 +129,46 @@ pub fn Walk.report(edit self, report: Report, slots: Size? = none) -> Blocked? f
       or any slot in report.lost_slots { slot >= before.slots })
 
   claim if fails { identical(self, old self) }
-  claim identical(@progress, Progress {
-    ..before,
-    slots: if succeeds { allowed } else { before.slots },
-    is_left: @progress.is_left,
-    states: @progress.states,
-    past: @progress.past,
-  })
+  claim identical(
+    (@sequences, @progress.costs, @prices),
+    (old @sequences, before.costs, old @prices),
+  )
+  claim @progress.slots == if succeeds { allowed } else { before.slots }
 
   // The claims on Walk go by this record of what has happened.
   claim if succeeds {
-    @progress.past == before.past + [meaning.round_of(report, allowed, old_plan, result)]
+    @past == old @past + [meaning.round_of(report, allowed, old_plan, result)]
   }
 
   claim if succeeds {
-    meaning.is_answer(result, report, old_plan, before.past, before.sequences)
+    meaning.is_answer(result, report, old_plan, old @past, @sequences)
   }
 
   // Going on never costs more than planning what's left afresh, with the slots now allowed.
   claim if succeeds {
     @plan.cost
-      <= @progress.first_plan(meaning.sequences_left(@progress.sequences, @progress.past)).cost
+      <= plan(
+        meaning.sequences_left(@sequences, @past),
+        allowed,
+        before.costs,
+        @prices.run_cost,
+      ).cost
   }
 
-  instructions = @plan.instructions
+  instructions = @marked.instructions
   if refusal(report, instructions, @progress.slots) is some(reason) { fail reason }
 
   blocked = @progress.record(report, slots else @progress.slots, instructions)
-  @plan = @progress.plan_rest(instructions, report.completed)
+  @marked = @progress.plan_rest(instructions, report.completed)
+  @plan = spell_out(@marked, @entries)
+  @past = proof_only(@past + [meaning.round_of(report, allowed, old_plan, blocked)])
   blocked
 }
 
 // This is for proved.stet, which can't see a walk's progress.
 internal fn Walk.slots_allowed(self) -> Size { @progress.slots }
 
-fn refusal<Step: Owned>(
-  report: Report,
-  instructions: [Instruction<Step>],
-  slots: Size,
-) -> Refusal? {
+fn refusal(report: Report, instructions: [Instruction<Mark>], slots: Size) -> Refusal? {
   if report.completed > instructions.size { return :too_many_completed(report.completed) }
   if report.step_failed and instructions.get(report.completed) is not some(:run(_)) {
     return :no_step_to_fail(report.completed)

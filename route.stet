@@ -17,7 +17,7 @@ type Start = from_live | from_restart | from_slot(Size)
 
 // Follows four routes, and returns the best plan. Each is there for one of the limits on cost,
 // since following a route costs no more than the plan that it's taken from, if that still works.
-fn Progress.plan_rest(self, old_plan: [Instruction<Step>], completed: Size) -> Plan<Step> {
+fn Progress.plan_rest(self, old_plan: [Instruction<Mark>], completed: Size) -> Plan<Mark> {
   spec earlier = @past[..@past.size - 1]
   proved require @is_plannable(), @past.size > 0, completed <= old_plan.size
   proved require meaning.can_carry_out(old_plan, earlier, @sequences)
@@ -52,7 +52,7 @@ fn Progress.plan_rest(self, old_plan: [Instruction<Step>], completed: Size) -> P
 
   // The plan made afresh is there to be had, so the limit that it sets doesn't rest on the routes.
   instructions = @write(best)
-  cost = check.cost_within(afresh.cost, instructions, @costs, @run_cost) else return afresh
+  cost = check.cost_within(afresh.cost, instructions, @costs, cost_of_mark) else return afresh
   slots_used = count_named_slots(instructions)
   Plan { instructions, cost, separate_cost: afresh.separate_cost, slots_used }
 }
@@ -84,7 +84,7 @@ fn Progress.live_state_first(self, left: [Size]) -> List<Stop>? {
 
 // Plans some of the sequences that are left as if there were no others, but under their own
 // numbers.
-fn Progress.plan_afresh(self, indexes: [Size]) -> Plan<Step> {
+fn Progress.plan_afresh(self, indexes: [Size]) -> Plan<Mark> {
   proved require @is_plannable(), @are_left(indexes)
   claim never panics
   claim terminates
@@ -113,7 +113,7 @@ fn Progress.plan_afresh(self, indexes: [Size]) -> Plan<Step> {
 
   proof {
     @goes_on_afresh(first, indexes, chosen, afresh.instructions, afresh.slots_used)
-    costs_the_same(first, indexes, afresh.instructions, @costs, @run_cost)
+    costs_the_same(first, indexes, afresh.instructions, @costs)
     log2_grows(chosen.size, @sequences.size)
   }
 
@@ -122,17 +122,17 @@ fn Progress.plan_afresh(self, indexes: [Size]) -> Plan<Step> {
 
 // The claims call this too, since a proof can't tell that two calls of `plan` pass the same
 // function.
-fn Progress.first_plan(self, sequences: [List<Step>]) -> Plan<Step> fails CostOverflow {
-  plan(sequences, @slots, @costs, @run_cost)
+fn Progress.first_plan(self, sequences: [List<Mark>]) -> Plan<Mark> fails CostOverflow {
+  plan(sequences, @slots, @costs, cost_of_mark)
 }
 
 // Returns the stops that a plan makes for the sequences that are left, from its instruction `first`
 // on, less its saves in slots that are no longer allowed. `past` is what came before that plan.
 fn Progress.route_of(
   self,
-  instructions: [Instruction<Step>],
+  instructions: [Instruction<Mark>],
   first: Size,
-  past: ProofOnly<List<meaning.Round<Step>>>,
+  past: ProofOnly<List<meaning.Round<Mark>>>,
 ) -> List<Stop> {
   proved require first <= instructions.size, meaning.can_carry_out(instructions, past, @sequences)
   proved require meaning.names_slots_below(meaning.log2(@sequences.size), instructions)
@@ -183,7 +183,7 @@ fn Progress.end_of(self, sequence: Size) -> Opening {
   Opening { sequence, length: @sequences[sequence].size }
 }
 
-fn Progress.steps_to(self, stop: Stop) -> [Step] {
+fn Progress.steps_to(self, stop: Stop) -> [Mark] {
   proved require @has_opening(stop.opening)
   claim never panics
   claim result == @target(stop)
@@ -199,7 +199,7 @@ fn Progress.follow(self, route: [Stop]) -> List<Leg> {
   claim terminates
   claim @is_finished_along(result)
 
-  var live: [Step]? = none, slots = Map<Size, [Step]>()
+  var live: [Mark]? = none, slots = Map<Size, [Mark]>()
   if @states.live is some(steps) { live = steps[..] }
   for slot, steps in @states.slots { slots[slot] = steps[..] }
 
@@ -224,7 +224,7 @@ fn Progress.follow(self, route: [Stop]) -> List<Leg> {
   legs
 }
 
-fn Progress.cheapest_leg(self, stop: Stop, live: [Step]?, slots: Map<Size, [Step]>) -> Leg {
+fn Progress.cheapest_leg(self, stop: Stop, live: [Mark]?, slots: Map<Size, [Mark]>) -> Leg {
   proved require @is_plannable(), @is_stop(stop)
   claim never panics
   claim terminates
@@ -258,10 +258,7 @@ fn Progress.cheapest_leg(self, stop: Stop, live: [Step]?, slots: Map<Size, [Step
 }
 
 // Returns the slot that's furthest along the way to a state, and how many steps it has applied.
-fn latest_snapshot<Step: Key + Copy + Owned>(
-  target: [Step],
-  slots: Map<Size, [Step]>,
-) -> (Size, Size)? {
+fn latest_snapshot(target: [Mark], slots: Map<Size, [Mark]>) -> (Size, Size)? {
   claim never panics
   claim terminates
   claim if result is some((slot, length)) {
@@ -283,12 +280,12 @@ fn Progress.cost_of_start(self, start: Start) -> Cost {
   }
 }
 
-fn Progress.cost_of_runs(self, steps: [Step]) -> Cost {
-  proved require steps.sum(step => @run_cost(step)) <= Int.max_value()
+fn Progress.cost_of_runs(self, steps: [Mark]) -> Cost {
+  proved require steps.sum(step => step.cost) <= Int.max_value()
   claim never panics
-  claim result == steps.sum(step => @run_cost(step))
+  claim result == steps.sum(step => step.cost)
 
-  steps.sum(step => @run_cost(step))
+  steps.sum(step => step.cost)
 }
 
 // Returns the cost, the steps that are run and the saves. Each settles a tie in those before it.
@@ -310,12 +307,12 @@ fn Progress.score(self, legs: [Leg]) -> (i128, i128, i128) {
   (cost, runs, saves)
 }
 
-fn Progress.write(self, legs: [Leg]) -> List<Instruction<Step>> {
+fn Progress.write(self, legs: [Leg]) -> List<Instruction<Mark>> {
   proved require @is_finished_along(legs)
   claim never panics
   claim @is_finished_by(result)
 
-  var out = List<Instruction<Step>>()
+  var out = List<Instruction<Mark>>()
   for done, leg in legs {
     // The instructions so far are sound, and leave the same states as the legs so far.
     invariant @has_written(out, legs[..done], @steps_at(:live, legs[..done]))
@@ -335,7 +332,7 @@ fn Progress.write(self, legs: [Leg]) -> List<Instruction<Step>> {
     }
 
     Stop { opening, slot } = leg.stop
-    last: Instruction<Step> = if slot is some(number) {
+    last: Instruction<Mark> = if slot is some(number) {
       :save(number)
     } else {
       :finish(opening.sequence)
@@ -349,7 +346,7 @@ fn Progress.write(self, legs: [Leg]) -> List<Instruction<Step>> {
 }
 
 // Unlike a first plan, these may restore a slot that they never save in.
-fn count_named_slots<Step: Owned>(instructions: [Instruction<Step>]) -> Size {
+fn count_named_slots(instructions: [Instruction<Mark>]) -> Size {
   proved require meaning.names_slots_below(1 << 56, instructions)
   claim never panics
   claim meaning.names_slots_below(result, instructions)

@@ -11,11 +11,11 @@ spec fn Progress.are_left(self, left: [Size]) -> Bool {
     }
 }
 
-spec fn Progress.chosen(self, indexes: [Size]) -> [List<Step>] {
+spec fn Progress.chosen(self, indexes: [Size]) -> [List<Mark>] {
   indexes.map(index => @sequences.get(index) else [])
 }
 
-spec fn Progress.are_chosen(self, left: [Size], chosen: [List<Step>]) -> Bool {
+spec fn Progress.are_chosen(self, left: [Size], chosen: [List<Mark>]) -> Bool {
   chosen.size == left.size
     and every at, index in left { index < @sequences.size and chosen[at] == @sequences[index] }
 }
@@ -40,8 +40,8 @@ proof fn Progress.fewer_cost_less(self, indexes: [Size], count: Int) {
 
   claim chosen.size <= count
   claim chosen.sum(sequence => sequence.size) <= @sequences[..count].sum(sequence => sequence.size)
-  claim meaning.separate_cost(chosen, @costs, @run_cost)
-    <= meaning.separate_cost(@sequences[..count], @costs, @run_cost)
+  claim meaning.separate_cost(chosen, @costs, cost_of_mark)
+    <= meaning.separate_cost(@sequences[..count], @costs, cost_of_mark)
 
   if indexes.last() is some(last) {
     @fewer_cost_less(
@@ -51,10 +51,10 @@ proof fn Progress.fewer_cost_less(self, indexes: [Size], count: Int) {
   }
 }
 
-spec fn is_renumbered<Step: Key + Copy + Owned>(
-  first: [Instruction<Step>],
+spec fn is_renumbered(
+  first: [Instruction<Mark>],
   left: [Size],
-  renumbered: [Instruction<Step>],
+  renumbered: [Instruction<Mark>],
 ) -> Bool {
   renumbered.size == first.size and every at, instruction in first {
     if instruction is :finish(place) {
@@ -66,12 +66,12 @@ spec fn is_renumbered<Step: Key + Copy + Owned>(
 }
 
 // A first plan only uses the states that it makes, so it doesn't matter what came before it.
-proof fn makes_same_state<Step: Key + Copy + Owned>(
+proof fn makes_same_state(
   place: meaning.Place,
-  first: [Instruction<Step>],
+  first: [Instruction<Mark>],
   left: [Size],
-  renumbered: [Instruction<Step>],
-  past: [meaning.Round<Step>],
+  renumbered: [Instruction<Mark>],
+  past: [meaning.Round<Mark>],
 ) {
   require is_renumbered(first, left, renumbered), meaning.steps_in(place, first) is not none
   decreases first.size
@@ -89,7 +89,7 @@ proof fn makes_same_state<Step: Key + Copy + Owned>(
   }
 }
 
-proof fn was_saved<Step: Key + Copy + Owned>(slot: Size, done: [Instruction<Step>]) {
+proof fn was_saved(slot: Size, done: [Instruction<Mark>]) {
   require meaning.steps_in(:slot(slot), done) is not none
   decreases done.size
   claim any at in 0..done.size { done[at] == :save(slot) }
@@ -97,11 +97,7 @@ proof fn was_saved<Step: Key + Copy + Owned>(slot: Size, done: [Instruction<Step
   if done[done.size - 1] != :save(slot) { was_saved(slot, done[..done.size - 1]) }
 }
 
-proof fn stays_in_tree_at<Step: Key + Copy + Owned>(
-  at: Int,
-  done: [Instruction<Step>],
-  sequences: [List<Step>],
-) {
+proof fn stays_in_tree_at(at: Int, done: [Instruction<Mark>], sequences: [List<Mark>]) {
   require 0 <= at < done.size, meaning.stays_in_tree(done, sequences)
   decreases done.size
   claim meaning.stays_in_tree(done[..at + 1], sequences)
@@ -112,10 +108,10 @@ proof fn stays_in_tree_at<Step: Key + Copy + Owned>(
 proof fn Progress.may_come_renumbered(
   self,
   at: Int,
-  first: [Instruction<Step>],
+  first: [Instruction<Mark>],
   left: [Size],
-  chosen: [List<Step>],
-  renumbered: [Instruction<Step>],
+  chosen: [List<Mark>],
+  renumbered: [Instruction<Mark>],
   slots: Int,
 ) {
   require @are_left(left), @are_chosen(left, chosen), is_renumbered(first, left, renumbered)
@@ -144,9 +140,9 @@ proof fn Progress.may_come_renumbered(
 
 proof fn Progress.finishes_renumbered(
   self,
-  first: [Instruction<Step>],
+  first: [Instruction<Mark>],
   left: [Size],
-  renumbered: [Instruction<Step>],
+  renumbered: [Instruction<Mark>],
 ) {
   require @are_left(left), is_renumbered(first, left, renumbered)
   decreases first.size
@@ -164,29 +160,28 @@ proof fn Progress.finishes_renumbered(
   }
 }
 
-proof fn costs_the_same<Step: Key + Copy + Owned>(
-  first: [Instruction<Step>],
+proof fn costs_the_same(
+  first: [Instruction<Mark>],
   left: [Size],
-  renumbered: [Instruction<Step>],
+  renumbered: [Instruction<Mark>],
   costs: Costs,
-  run_cost: pure fn(Step) -> Cost uses nothing,
 ) {
   require is_renumbered(first, left, renumbered)
   decreases first.size
-  claim meaning.total_cost(renumbered, costs, run_cost)
-    == meaning.total_cost(first, costs, run_cost)
+  claim meaning.total_cost(renumbered, costs, cost_of_mark)
+    == meaning.total_cost(first, costs, cost_of_mark)
 
   if first.size > 0 {
-    costs_the_same(first[..first.size - 1], left, renumbered[..first.size - 1], costs, run_cost)
+    costs_the_same(first[..first.size - 1], left, renumbered[..first.size - 1], costs)
   }
 }
 
 proof fn Progress.goes_on_afresh(
   self,
-  first: [Instruction<Step>],
+  first: [Instruction<Mark>],
   left: [Size],
-  chosen: [List<Step>],
-  renumbered: [Instruction<Step>],
+  chosen: [List<Mark>],
+  renumbered: [Instruction<Mark>],
   slots: Int,
 ) {
   require @are_left(left), @are_chosen(left, chosen), is_renumbered(first, left, renumbered)
@@ -210,10 +205,7 @@ proof fn Progress.goes_on_afresh(
   @finishes_renumbered(first, left, renumbered)
 }
 
-proof fn all_are_left<Step: Key + Copy + Owned>(
-  sequences: [List<Step>],
-  past: [meaning.Round<Step>],
-) {
+proof fn all_are_left(sequences: [List<Mark>], past: [meaning.Round<Mark>]) {
   require past.is_empty()
   decreases sequences.size
   claim meaning.sequences_left(sequences, past) == sequences
@@ -222,7 +214,7 @@ proof fn all_are_left<Step: Key + Copy + Owned>(
 }
 
 // A walk's first plan is made afresh too, and its numbers are already right.
-proof fn Progress.starts_with(self, first: Plan<Step>) {
+proof fn Progress.starts_with(self, first: Plan<Mark>) {
   require @past.is_empty(), meaning.stays_in_tree(first.instructions, @sequences)
   require meaning.walks(first.instructions, @sequences, first.slots_used)
   claim meaning.can_carry_out(first.instructions, @past, @sequences)

@@ -6,16 +6,12 @@ part of snapwalk
 spec fn Progress.is_plannable(self) -> Bool {
   @sequences.size <= max_sequences
     and @sequences.sum(sequence => sequence.size) <= max_steps
-    and meaning.separate_cost(@sequences, @costs, @run_cost) <= Int.max_value()
+    and meaning.separate_cost(@sequences, @costs, cost_of_mark) <= Int.max_value()
 }
 
 spec fn Progress.slot_limit(self) -> Int { min(@slots, meaning.log2(@sequences.size)) }
 
-spec fn States.are_after<Step: Key + Copy + Owned>(
-  self,
-  past: [meaning.Round<Step>],
-  done: [Instruction<Step>],
-) -> Bool {
+spec fn States.are_after(self, past: [meaning.Round<Mark>], done: [Instruction<Mark>]) -> Bool {
   @live == meaning.steps_after(:live, past, done) and every slot: Size {
     @slots.get(slot) == meaning.steps_after(:slot(slot), past, done)
   }
@@ -27,10 +23,10 @@ spec fn States.fit_in(self, limit: Int) -> Bool {
   }
 }
 
-spec fn are_left_after<Step: Key + Copy + Owned>(
+spec fn are_left_after(
   is_left: [Bool],
-  past: [meaning.Round<Step>],
-  done: [Instruction<Step>],
+  past: [meaning.Round<Mark>],
+  done: [Instruction<Mark>],
 ) -> Bool {
   every index in 0..is_left.size {
     meaning.times_settled(index, past) + meaning.times_finished(index, done)
@@ -39,54 +35,54 @@ spec fn are_left_after<Step: Key + Copy + Owned>(
 }
 
 // Whether these instructions are a plan for the rest of the walk.
-spec fn Progress.is_finished_by(self, instructions: [Instruction<Step>]) -> Bool {
+spec fn Progress.is_finished_by(self, instructions: [Instruction<Mark>]) -> Bool {
   meaning.can_carry_out(instructions, @past, @sequences)
     and meaning.names_slots_below(@slot_limit(), instructions)
     and meaning.settles_each_once(instructions, @past, @sequences.size)
 }
 
 // The same, and its figures are true.
-spec fn Progress.is_plan_for_rest(self, rest: Plan<Step>) -> Bool {
+spec fn Progress.is_plan_for_rest(self, rest: Plan<Mark>) -> Bool {
   left = meaning.sequences_left(@sequences, @past)
   @is_finished_by(rest.instructions)
     and meaning.names_slots_below(rest.slots_used, rest.instructions)
     and rest.slots_used <= @slot_limit()
-    and rest.cost == meaning.total_cost(rest.instructions, @costs, @run_cost)
-    and rest.cost <= rest.separate_cost == meaning.separate_cost(left, @costs, @run_cost)
+    and rest.cost == meaning.total_cost(rest.instructions, @costs, cost_of_mark)
+    and rest.cost <= rest.separate_cost == meaning.separate_cost(left, @costs, cost_of_mark)
 }
 
 // Whether this is a plan for just these sequences, and its figures are true.
-spec fn Progress.is_plan_for(self, indexes: [Size], plan: Plan<Step>) -> Bool {
+spec fn Progress.is_plan_for(self, indexes: [Size], plan: Plan<Mark>) -> Bool {
   meaning.can_carry_out(plan.instructions, @past, @sequences)
     and @finishes_just(indexes, plan.instructions)
     and meaning.names_slots_below(plan.slots_used, plan.instructions)
     and plan.slots_used <= @slot_limit()
-    and plan.cost == meaning.total_cost(plan.instructions, @costs, @run_cost)
+    and plan.cost == meaning.total_cost(plan.instructions, @costs, cost_of_mark)
     and plan.cost
       <= plan.separate_cost
-      == meaning.separate_cost(@chosen(indexes), @costs, @run_cost)
+      == meaning.separate_cost(@chosen(indexes), @costs, cost_of_mark)
 }
 
-spec fn Progress.finishes_just(self, indexes: [Size], instructions: [Instruction<Step>]) -> Bool {
+spec fn Progress.finishes_just(self, indexes: [Size], instructions: [Instruction<Mark>]) -> Bool {
   every index in 0..@sequences.size {
     meaning.times_finished(index, instructions) == indexes.count(each => each == index)
   }
 }
 
-proof fn may_come_at<Step: Key + Copy + Owned>(
+proof fn may_come_at(
   at: Int,
-  instructions: [Instruction<Step>],
-  past: [meaning.Round<Step>],
-  sequences: [List<Step>],
+  instructions: [Instruction<Mark>],
+  past: [meaning.Round<Mark>],
+  sequences: [List<Mark>],
 ) {
   require 0 <= at < instructions.size, meaning.can_carry_out(instructions, past, sequences)
   claim meaning.may_come_after(instructions[at], past, instructions[..at], sequences)
 }
 
-proof fn starts_next_round<Step: Key + Copy + Owned>(
-  past: [meaning.Round<Step>],
-  round: meaning.Round<Step>,
-  next: [meaning.Round<Step>],
+proof fn starts_next_round(
+  past: [meaning.Round<Mark>],
+  round: meaning.Round<Mark>,
+  next: [meaning.Round<Mark>],
 ) {
   require next == past + [round]
   claim meaning.steps_after(:live, next, [])
@@ -108,11 +104,11 @@ proof fn starts_next_round<Step: Key + Copy + Owned>(
   }
 }
 
-proof fn plays_opening<Step: Key + Copy + Owned>(
+proof fn plays_opening(
   count: Int,
-  instructions: [Instruction<Step>],
-  past: [meaning.Round<Step>],
-  sequences: [List<Step>],
+  instructions: [Instruction<Mark>],
+  past: [meaning.Round<Mark>],
+  sequences: [List<Mark>],
 ) {
   require 0 <= count <= instructions.size, meaning.can_carry_out(instructions, past, sequences)
   claim meaning.can_carry_out(instructions[..count], past, sequences)

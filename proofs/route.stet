@@ -17,7 +17,7 @@ spec fn Progress.is_stop(self, stop: Stop) -> Bool {
     }
 }
 
-spec fn Progress.target(self, stop: Stop) -> [Step] {
+spec fn Progress.target(self, stop: Stop) -> [Mark] {
   Opening { sequence, length } = stop.opening
   if sequence < @sequences.size and length <= @sequences[sequence].size {
     @sequences[sequence][..length]
@@ -35,7 +35,7 @@ spec fn Progress.is_route(self, route: [Stop]) -> Bool {
   }
 }
 
-spec fn Progress.finishes_left(self, instructions: [Instruction<Step>]) -> Bool {
+spec fn Progress.finishes_left(self, instructions: [Instruction<Mark>]) -> Bool {
   every index in 0..@sequences.size {
     if @is_left[index] { meaning.times_finished(index, instructions) == 1 }
   }
@@ -46,8 +46,8 @@ spec fn Progress.is_in_place(
   self,
   opening: Opening,
   place: meaning.Place,
-  past: [meaning.Round<Step>],
-  done: [Instruction<Step>],
+  past: [meaning.Round<Mark>],
+  done: [Instruction<Mark>],
 ) -> Bool {
   @has_opening(opening)
     and meaning.steps_after(place, past, done) is some(steps)
@@ -55,7 +55,7 @@ spec fn Progress.is_in_place(
 }
 
 // The steps that have been applied to the state in a place, after these legs.
-spec fn Progress.steps_at(self, place: meaning.Place, legs: [Leg]) -> [Step]? {
+spec fn Progress.steps_at(self, place: meaning.Place, legs: [Leg]) -> [Mark]? {
   decreases legs.size
 
   last = legs.last() else return meaning.steps_after(place, @past, [])
@@ -66,7 +66,7 @@ spec fn Progress.steps_at(self, place: meaning.Place, legs: [Leg]) -> [Step]? {
   }
 }
 
-spec fn Progress.are_at(self, legs: [Leg], live: [Step]?, slots: Map<Size, [Step]>) -> Bool {
+spec fn Progress.are_at(self, legs: [Leg], live: [Mark]?, slots: Map<Size, [Mark]>) -> Bool {
   live == @steps_at(:live, legs) and every slot: Size {
     slots.get(slot) == @steps_at(:slot(slot), legs) and if slots.has(slot) { slot < @slot_limit() }
   }
@@ -105,22 +105,18 @@ proof fn Progress.takes_one_more(self, legs: [Leg], leg: Leg) {
 
 proof fn Progress.steps_fit(self, stop: Stop, first: Int, last: Int) {
   require @is_plannable(), @is_stop(stop), 0 <= first <= last <= stop.opening.length
-  claim @target(stop)[first..last].sum(step => @run_cost(step)) <= Int.max_value()
+  claim @target(stop)[first..last].sum(step => step.cost) <= Int.max_value()
 
   sequence = @sequences[stop.opening.sequence]
-  has_term(
-    @sequences,
-    stop.opening.sequence,
-    each => @costs.restart + each.sum(step => @run_cost(step)),
-  )
-  prove sequence.sum(step => @run_cost(step)) <= Int.max_value()
-  prove sequence[first..last].sum(step => @run_cost(step)) <= sequence.sum(step => @run_cost(step))
+  has_term(@sequences, stop.opening.sequence, each => @costs.restart + each.sum(step => step.cost))
+  prove sequence.sum(step => step.cost) <= Int.max_value()
+  prove sequence[first..last].sum(step => step.cost) <= sequence.sum(step => step.cost)
 }
 
 // Writing out the legs.
 
 // Whether these instructions do the first legs, and then part of the next, which leaves this state.
-spec fn Progress.has_written(self, out: [Instruction<Step>], legs: [Leg], live: [Step]?) -> Bool {
+spec fn Progress.has_written(self, out: [Instruction<Mark>], legs: [Leg], live: [Mark]?) -> Bool {
   opaque
   meaning.can_carry_out(out, @past, @sequences)
     and meaning.names_slots_below(@slot_limit(), out)
@@ -135,8 +131,8 @@ spec fn Progress.has_written(self, out: [Instruction<Step>], legs: [Leg], live: 
 
 proof fn Progress.writes_start(
   self,
-  before: [Instruction<Step>],
-  after: [Instruction<Step>],
+  before: [Instruction<Mark>],
+  after: [Instruction<Mark>],
   legs: [Leg],
   leg: Leg,
 ) {
@@ -150,7 +146,7 @@ proof fn Progress.writes_start(
   claim @has_written(after, legs, @target(leg.stop)[..leg.applied])
 }
 
-proof fn Progress.writes_run(self, before: [Instruction<Step>], legs: [Leg], stop: Stop, at: Int) {
+proof fn Progress.writes_run(self, before: [Instruction<Mark>], legs: [Leg], stop: Stop, at: Int) {
   target = @target(stop)
 
   require @is_stop(stop), 0 <= at < target.size, @has_written(before, legs, target[..at])
@@ -160,8 +156,8 @@ proof fn Progress.writes_run(self, before: [Instruction<Step>], legs: [Leg], sto
 
 proof fn Progress.writes_stop(
   self,
-  before: [Instruction<Step>],
-  last: Instruction<Step>,
+  before: [Instruction<Mark>],
+  last: Instruction<Mark>,
   legs: [Leg],
   leg: Leg,
 ) {
