@@ -11,7 +11,7 @@ data Mark { id: Size, cost: Cost }
 data Entry<Step: Owned> { step: Step, cost: Cost, from: Size }
 
 // A mark's id is its entry's index.
-data Catalog<Step: Key + Copy + Owned> {
+type Catalog<Step: Key + Copy + Owned> {
   prices: Prices<Step>,
   entries: List<Entry<Step>> = [],
 
@@ -19,6 +19,7 @@ data Catalog<Step: Key + Copy + Owned> {
   // by hashing, which can be far slower than seeing that two steps are equal.
   branches: Map<(Size, Step), Size> = Map(),
 }
+  claim are_distinct(@entries) and @prices.are_in(@entries) and @is_indexed()
 
 data Prices<Step: Key + Copy + Owned> { run_cost: fn(Step) -> Cost }
 
@@ -32,9 +33,16 @@ fn Prices.returned_for(self, step: Step) -> Cost? { @run_cost(step) }
 
 // Returns the marks for a sequence, and adds the steps that it doesn't share with an earlier one.
 fn Catalog.add(edit self, take sequence: List<Step>) -> List<Mark> {
+  claim is_path(result, old sequence, @entries)
+  claim (old @entries).is_prefix_of(@entries) and identical(@prices, old @prices)
+
   var marks = List<Mark>(), from: Size = 0
   marks.reserve(sequence.size)
-  for step in take sequence {
+  for at, step in take sequence {
+    invariant is_path(marks, (old sequence)[..at], @entries)
+    invariant from == state_after(marks) and from <= @entries.size
+    invariant (old @entries).is_prefix_of(@entries) and identical(@prices, old @prices)
+
     id = @find_or_add(step, from)
     marks.push(Mark { id, cost: @entries[id].cost })
     from = id + 1
@@ -44,6 +52,10 @@ fn Catalog.add(edit self, take sequence: List<Step>) -> List<Mark> {
 }
 
 fn Catalog.find_or_add(edit self, take step: Step, from: Size) -> Size {
+  proved require from <= @entries.size
+  claim @entries.get(result) is some(entry) and entry.step == step and entry.from == from
+  claim (old @entries).is_prefix_of(@entries) and identical(@prices, old @prices)
+
   id = @entries.size
   if @entries.get(from) is some(next) {
     if next.from == from and next.step == step { return from }
