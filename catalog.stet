@@ -71,6 +71,10 @@ fn Catalog.find_or_add(edit self, take step: Step, from: Size) -> Size {
 
 // Puts the user's own steps in a plan.
 fn spell_out<Step: Key + Copy + Owned>(marked: Plan<Mark>, entries: [Entry<Step>]) -> Plan<Step> {
+  proved require every instruction in marked.instructions { can_spell(instruction, entries) }
+  claim never panics
+  claim spells_plan(marked, result, entries)
+
   instructions = marked.instructions.map(instruction => instruction_for(instruction, entries))
   Plan {
     instructions,
@@ -84,6 +88,9 @@ fn instruction_for<Step: Key + Copy + Owned>(
   marked: Instruction<Mark>,
   entries: [Entry<Step>],
 ) -> Instruction<Step> {
+  proved require can_spell(marked, entries)
+  claim spells_instruction(marked, result, entries)
+
   match marked {
     :restart => :restart
     :run(mark) => :run(entries[mark.id].step)

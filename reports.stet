@@ -45,30 +45,36 @@ pub type Walk<Step: Key + Copy + Owned> {
 
   // What the user gave, and all that has happened, in their own steps. These are only there for the
   // claims, and take no memory.
-  sequences: ProofOnly<List<List<Step>>>,
-  prices: ProofOnly<Prices<Step>>,
+  given: ProofOnly<Given<Step>>,
   past: ProofOnly<List<meaning.Round<Step>>>,
 }
+  // The marks stand for the user's steps, so the rules below follow from those on the marks.
+  claim @progress.stands_for(@given.sequences, @past, @entries) and @given.prices.are_in(@entries)
+  claim @progress.is_plannable() and @progress.is_plan_for_rest(@marked)
+  claim spells_plan(@marked, @plan, @entries)
+
   // The user has every state that the plan needs, a `finish` tells the truth, and a step is only
   // run where a sequence that's left has it.
-  claim meaning.can_carry_out(@plan.instructions, @past, @sequences)
+  claim meaning.can_carry_out(@plan.instructions, @past, @given.sequences)
 
   // With the plan and all that came before it, each sequence is finished or blocked just once.
-  claim meaning.settles_each_once(@plan.instructions, @past, @sequences.size)
+  claim meaning.settles_each_once(@plan.instructions, @past, @given.sequences.size)
 
   // Every plan of a walk draws on the same few slots.
   claim meaning.names_slots_below(@plan.slots_used, @plan.instructions)
-    and @plan.slots_used <= min(@progress.slots, meaning.log2(@sequences.size))
+    and @plan.slots_used <= min(@progress.slots, meaning.log2(@given.sequences.size))
 
   claim @plan.cost
-    == meaning.total_cost(@plan.instructions, @progress.costs, step => @prices.of(step))
+    == meaning.total_cost(@plan.instructions, @progress.costs, step => @given.prices.of(step))
   claim @plan.cost
     <= @plan.separate_cost
     == meaning.separate_cost(
-      meaning.sequences_left(@sequences, @past),
+      meaning.sequences_left(@given.sequences, @past),
       @progress.costs,
-      step => @prices.of(step),
+      step => @given.prices.of(step),
     )
+
+data Given<Step: Key + Copy + Owned> { sequences: List<List<Step>>, prices: Prices<Step> }
 
 // Starts a walk, with the plan that `plan` gives. `run_cost` is a named function, or a call such as
 // `look_up(_, prices)`, and not a closure. It's only called here, and only for your own steps.
@@ -89,25 +95,32 @@ pub fn Walk.new(
     == (meaning.separate_cost(sequences, costs, step => prices.of(step)) > Int.max_value())
   claim if succeeds {
     identical(
-      (result.sequences, result.progress.slots, result.progress.costs, result.prices),
+      (result.given.sequences, result.progress.slots, result.progress.costs, result.given.prices),
       (sequences, slots, costs, prices),
     ) and result.past.is_empty()
   }
 
   spec given = sequences
   var catalog = Catalog { prices: Prices { run_cost } }, marks = List<List<Mark>>()
-  for sequence in take sequences { marks.push(catalog.add(sequence)) }
+  for at, sequence in take sequences {
+    invariant are_paths(marks, given[..at], catalog.entries) and identical(catalog.prices, prices)
 
+    marks.push(catalog.add(sequence))
+  }
+
+  proof paths_cost_the_same(marks, given, catalog.entries, costs, prices)
   marked = plan(marks, slots, costs, cost_of_mark)
   progress = Progress.new(marks, slots, costs)
   proof progress.starts_with(marked)
+  proof progress.runs_known_marks(marked.instructions, given, catalog.entries)
+  first = spell_out(marked, catalog.entries)
+  proof progress.keeps_rules_spelled(marked, first, given, [], catalog.entries, prices)
   Walk {
-    plan: spell_out(marked, catalog.entries),
+    plan: first,
     marked,
     progress,
     entries: catalog.entries,
-    sequences: proof_only(given),
-    prices: proof_only(prices),
+    given: proof_only(Given { sequences: given, prices }),
     past: proof_only([]),
   }
 }
@@ -129,10 +142,7 @@ pub fn Walk.report(edit self, report: Report, slots: Size? = none) -> Blocked? f
       or any slot in report.lost_slots { slot >= before.slots })
 
   claim if fails { identical(self, old self) }
-  claim identical(
-    (@sequences, @progress.costs, @prices),
-    (old @sequences, before.costs, old @prices),
-  )
+  claim identical(@given, old @given) and @progress.costs == before.costs
   claim @progress.slots == if succeeds { allowed } else { before.slots }
 
   // The claims on Walk go by this record of what has happened.
@@ -141,27 +151,45 @@ pub fn Walk.report(edit self, report: Report, slots: Size? = none) -> Blocked? f
   }
 
   claim if succeeds {
-    meaning.is_answer(result, report, old_plan, old @past, @sequences)
+    meaning.is_answer(result, report, old_plan, old @past, @given.sequences)
   }
 
   // Going on never costs more than planning what's left afresh, with the slots now allowed.
   claim if succeeds {
     @plan.cost
       <= plan(
-        meaning.sequences_left(@sequences, @past),
+        meaning.sequences_left(@given.sequences, @past),
         allowed,
         before.costs,
-        @prices.run_cost,
+        @given.prices.run_cost,
       ).cost
   }
 
   instructions = @marked.instructions
+  spec old_marks = instructions
   if refusal(report, instructions, @progress.slots) is some(reason) { fail reason }
 
   blocked = @progress.record(report, slots else @progress.slots, instructions)
   @marked = @progress.plan_rest(instructions, report.completed)
+  proof @progress.runs_known_marks(@marked.instructions, @given.sequences, @entries)
   @plan = spell_out(@marked, @entries)
-  @past = proof_only(@past + [meaning.round_of(report, allowed, old_plan, blocked)])
+
+  spec round = meaning.round_of(report, allowed, old_plan, blocked)
+  proof {
+    before.blocks_the_same(blocked, report, old_marks, old_plan, @given.sequences, @past, @entries)
+    adds_spelled_round(
+      before.past,
+      meaning.round_of(report, allowed, old_marks, blocked),
+      @past,
+      round,
+      @entries,
+    )
+  }
+
+  @past = proof_only(@past + [round])
+  proof @progress.keeps_rules_spelled(
+    @marked, @plan, @given.sequences, @past, @entries, @given.prices,
+  )
   blocked
 }
 

@@ -16,7 +16,7 @@ part tree, strategy, walk, reports, catalog, progress, route
 // Each of these builds on those before it.
 part proofs/tree, proofs/gains, proofs/strategy, proofs/shares, proofs/instructions, proofs/walk
 part proofs/cost, proofs/slots, proofs/ideal, proofs/once, proofs/strays
-part proofs/progress, proofs/route, proofs/afresh, proofs/catalog
+part proofs/progress, proofs/route, proofs/afresh, proofs/catalog, proofs/spelling
 
 // A cost, in whatever unit you like, such as milliseconds.
 pub type Cost = Int where it >= 0

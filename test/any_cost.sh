@@ -68,4 +68,4 @@ fn main() {
 END
 
 stet release
-test "$(out/user)" = '[66, 87, 20, 116, 18, 27, 14]'
+test "$(out/main)" = '[66, 87, 20, 116, 18, 27, 14]'

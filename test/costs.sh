@@ -35,8 +35,8 @@ fn main() {
 END
 
 stet release
-test "$(out/user)" = "$(printf '86\n26')"
-if out/user unpriced 2> stopped; then exit 1; fi
+test "$(out/main)" = "$(printf '86\n26')"
+if out/main unpriced 2> stopped; then exit 1; fi
 grep 'src/main.stet:3' stopped
 
 # A product that could overflow, and a claim that relies on the walk's.
@@ -64,4 +64,4 @@ fn main() {
 END
 
 stet release
-test "$(out/user)" = 20006
+test "$(out/main)" = 20006
