@@ -12,38 +12,54 @@ data Entry<Step: Owned> { step: Step, cost: Cost, from: Size }
 
 // A mark's id is its entry's index.
 type Catalog<Step: Key + Copy + Owned> {
-  prices: Prices<Step>,
   entries: List<Entry<Step>> = [],
 
   // The id of each entry that doesn't come straight after the step before it. Only these are found
   // by hashing, which can be far slower than seeing that two steps are equal.
   branches: Map<(Size, Step), Size> = Map(),
 }
-  claim are_distinct(@entries) and @prices.are_in(@entries) and @is_indexed()
+  claim are_distinct(@entries) and @is_indexed()
 
-data Prices<Step: Key + Copy + Owned> { run_cost: fn(Step) -> Cost }
+// Returns the marks for each sequence, and the entry for each mark. `_costs` is only there for the
+// claims.
+fn mark_steps<Step: Key + Copy + Owned>(
+  take sequences: List<List<Step>>,
+  run_cost: pure fn(Step) -> Cost uses nothing,
+  _costs: Costs,
+) -> (List<List<Mark>>, List<Entry<Step>>) {
+  claim are_paths(result.0, old sequences, result.1) and are_distinct(result.1)
+  claim result.0.sum(marks => marks.size) == (old sequences).sum(sequence => sequence.size)
+  claim are_priced(result.1, run_cost)
+  claim meaning.separate_cost(result.0, _costs, cost_of_mark)
+    == meaning.separate_cost(old sequences, _costs, run_cost)
 
-// What a step costs, for the claims. A claim on a type needs a value even where `run_cost` panics,
-// or no program with such a function could be released. No walk has a step for which this gives
-// the default, since `Walk.new` would have stopped at it.
-spec fn Prices.of(self, step: Step) -> Cost { @returned_for(step) else 0 }
+  var catalog = Catalog<Step> {}, marks = List<List<Mark>>()
+  for at, sequence in take sequences {
+    invariant are_paths(marks, (old sequences)[..at], catalog.entries)
 
-// To a proof, an optional result is none if the call doesn't return.
-fn Prices.returned_for(self, step: Step) -> Cost? { @run_cost(step) }
+    marks.push(catalog.add(sequence, run_cost))
+  }
+
+  (marks, catalog.entries)
+}
 
 // Returns the marks for a sequence, and adds the steps that it doesn't share with an earlier one.
-fn Catalog.add(edit self, take sequence: List<Step>) -> List<Mark> {
-  claim is_path(result, old sequence, @entries)
-  claim (old @entries).is_prefix_of(@entries) and identical(@prices, old @prices)
+fn Catalog.add(
+  edit self,
+  take sequence: List<Step>,
+  run_cost: pure fn(Step) -> Cost uses nothing,
+) -> List<Mark> {
+  claim is_path(result, old sequence, @entries) and (old @entries).is_prefix_of(@entries)
+  claim if are_priced(old @entries, run_cost) { are_priced(@entries, run_cost) }
 
   var marks = List<Mark>(), from: Size = 0
   marks.reserve(sequence.size)
   for at, step in take sequence {
     invariant is_path(marks, (old sequence)[..at], @entries)
+      and (old @entries).is_prefix_of(@entries)
     invariant from == state_after(marks) and from <= @entries.size
-    invariant (old @entries).is_prefix_of(@entries) and identical(@prices, old @prices)
 
-    id = @find_or_add(step, from)
+    id = @find(step, from) else @push(Entry { cost: run_cost(step), step, from })
     marks.push(Mark { id, cost: @entries[id].cost })
     from = id + 1
   }
@@ -51,21 +67,25 @@ fn Catalog.add(edit self, take sequence: List<Step>) -> List<Mark> {
   marks
 }
 
-fn Catalog.find_or_add(edit self, take step: Step, from: Size) -> Size {
-  proved require from <= @entries.size
-  claim @entries.get(result) is some(entry) and entry.step == step and entry.from == from
-  claim (old @entries).is_prefix_of(@entries) and identical(@prices, old @prices)
-
-  id = @entries.size
-  if @entries.get(from) is some(next) {
-    if next.from == from and next.step == step { return from }
-
-    key = (from, step)
-    if @branches.get(key) is some(found) { return found }
-    @branches[key] = id
+fn Catalog.find(self, step: Step, from: Size) -> Size? {
+  claim if result is some(id) {
+    id < @entries.size and @entries[id].step == step and @entries[id].from == from
+  } else {
+    not has_entry(step, from, @entries)
   }
 
-  @entries.push(Entry { cost: @prices.run_cost(step), step, from })
+  next = try @entries.get(from)
+  if next.from == from and next.step == step { from } else { @branches.get((from, step)) }
+}
+
+// Returns the new entry's id.
+fn Catalog.push(edit self, take entry: Entry<Step>) -> Size {
+  proved require entry.from <= @entries.size, not has_entry(entry.step, entry.from, @entries)
+  claim result == old @entries.size and @entries == old @entries + [old entry]
+
+  id = @entries.size
+  if entry.from != id { @branches[(entry.from, entry.step)] = id }
+  @entries.push(entry)
   id
 }
 

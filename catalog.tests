@@ -1,8 +1,6 @@
-fn ten(_step: Char) -> Cost { 10 }
-
 fn marked(words: Str) -> List<List<Size>> {
-  var catalog = Catalog<Char> { prices: Prices { run_cost: ten } }
-  words.split(' ').map(word => catalog.add(word.char_list()).map(mark => mark.id))
+  var catalog = Catalog<Char> {}
+  words.split(' ').map(word => catalog.add(word.char_list(), _ => 10).map(mark => mark.id))
 }
 
 test "sequences share marks for as long as they share steps" {
@@ -24,10 +22,10 @@ fn by_side(step: Bool) -> Cost {
 test "each distinct opening has one mark, with its last step and that step's cost" (
   sequences: List<List<Bool>>,
 ) {
-  var catalog = Catalog<Bool> { prices: Prices { run_cost: by_side } }
+  var catalog = Catalog<Bool> {}
   var ids = Map<List<Bool>, Size>()
   for sequence in sequences {
-    marks = catalog.add(sequence)
+    marks = catalog.add(sequence, by_side)
     expect marks.size == sequence.size
     for at, mark in marks {
       expect ids.get_or_insert(copy sequence[..=at], ids.size) == mark.id
@@ -41,8 +39,7 @@ test "a plan for the marks, spelled out, is the plan for the steps" (
   slots: u8,
 ) {
   costs = Costs { save: 4, restore: 2 }
-  var catalog = Catalog<Bool> { prices: Prices { run_cost: by_side } }
-  marks = sequences.map(sequence => catalog.add(sequence))
-  expect spell_out(plan(marks, slots % 4, costs, cost_of_mark), catalog.entries)
+  (marks, entries) = mark_steps(sequences, by_side, costs)
+  expect spell_out(plan(marks, slots % 4, costs, cost_of_mark), entries)
     == plan(sequences, slots % 4, costs, by_side)
 }

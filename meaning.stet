@@ -90,6 +90,18 @@ pub spec fn runs_each_step_once<Step: Owned + Copy + Equal>(
   }
 }
 
+// What a step costs. Claims go through this, since they need a value even where `run_cost` panics,
+// or no program with such a function could be released. The default never gets into a plan, since
+// planning would have stopped at that step.
+pub spec fn price<Step>(step: Step, run_cost: pure fn(Step) -> Cost uses nothing) -> Cost {
+  returned_cost(step, run_cost) else 0
+}
+
+// To a proof, an optional result is none if the call doesn't return.
+fn returned_cost<Step>(step: Step, run_cost: pure fn(Step) -> Cost uses nothing) -> Cost? {
+  run_cost(step)
+}
+
 pub spec fn total_cost<Step: Owned>(
   instructions: [Instruction<Step>],
   costs: Costs,
@@ -97,7 +109,7 @@ pub spec fn total_cost<Step: Owned>(
 ) -> Int {
   instructions.sum(instruction => match instruction {
     :restart => costs.restart
-    :run(step) => run_cost(step)
+    :run(step) => price(step, run_cost)
     :save(_) => costs.save
     :restore(_) => costs.restore
     :finish(_) => 0
@@ -109,7 +121,7 @@ pub spec fn separate_cost<Step>(
   costs: Costs,
   run_cost: pure fn(Step) -> Cost uses nothing,
 ) -> Int {
-  sequences.sum(sequence => costs.restart + sequence.sum(step => run_cost(step)))
+  sequences.sum(sequence => costs.restart + sequence.sum(step => price(step, run_cost)))
 }
 
 // The base 2 logarithm, rounded down, or 0 for 0.

@@ -49,7 +49,7 @@ pub type Walk<Step: Key + Copy + Owned> {
   past: ProofOnly<List<meaning.Round<Step>>>,
 }
   // The marks stand for the user's steps, so the rules below follow from those on the marks.
-  claim @progress.stands_for(@given.sequences, @past, @entries) and @given.prices.are_in(@entries)
+  claim @progress.stands_for(@given.sequences, @past, @entries)
   claim @progress.is_plannable() and @progress.is_plan_for_rest(@marked)
   claim spells_plan(@marked, @plan, @entries)
 
@@ -64,65 +64,54 @@ pub type Walk<Step: Key + Copy + Owned> {
   claim meaning.names_slots_below(@plan.slots_used, @plan.instructions)
     and @plan.slots_used <= min(@progress.slots, meaning.log2(@given.sequences.size))
 
-  claim @plan.cost
-    == meaning.total_cost(@plan.instructions, @progress.costs, step => @given.prices.of(step))
-  claim @plan.cost
-    <= @plan.separate_cost
-    == meaning.separate_cost(
-      meaning.sequences_left(@given.sequences, @past),
-      @progress.costs,
-      step => @given.prices.of(step),
-    )
+  claim @plan.cost <= @plan.separate_cost
 
-data Given<Step: Key + Copy + Owned> { sequences: List<List<Step>>, prices: Prices<Step> }
+// This can't be a claim on the type, and nor can anything else that calls `run_cost`. Any release
+// has to prove those, which it couldn't for a function that may panic. So `new` and `report` claim
+// it.
+spec fn Walk.has_true_costs(self) -> Bool {
+  Given { sequences, run_cost } = @given
+  are_priced(@entries, run_cost)
+    and @plan.cost == meaning.total_cost(@plan.instructions, @progress.costs, run_cost)
+    and @plan.separate_cost
+      == meaning.separate_cost(meaning.sequences_left(sequences, @past), @progress.costs, run_cost)
+}
+
+data Given<Step: Key + Copy + Owned> { sequences: List<List<Step>>, run_cost: fn(Step) -> Cost }
 
 // Starts a walk, with the plan that `plan` gives. `run_cost` is a named function, or a call such as
-// `look_up(_, prices)`, and not a closure. It's only called here, and only for your own steps.
+// `look_up(_, prices)`, and not a closure. It's only called here, and only for your own
+// steps.
 pub fn Walk.new(
   take sequences: List<List<Step>>,
   slots: Size,
   costs: Costs,
   take run_cost: fn(Step) -> Cost,
 ) -> Walk<Step> fails CostOverflow {
-  spec prices = Prices { run_cost: old run_cost }
   claim never panics except [refuse_size]
   claim before refuse_size() {
     sequences.size > 1 << 31 or sequences.sum(sequence => sequence.size) >= 1 << 40
   }
 
   claim terminates
-  claim fails
-    == (meaning.separate_cost(sequences, costs, step => prices.of(step)) > Int.max_value())
+  claim fails == (meaning.separate_cost(sequences, costs, run_cost) > Int.max_value())
+  claim if succeeds { result.has_true_costs() }
   claim if succeeds {
     identical(
-      (result.given.sequences, result.progress.slots, result.progress.costs, result.given.prices),
-      (sequences, slots, costs, prices),
+      (result.given.sequences, result.progress.slots, result.progress.costs, result.given.run_cost),
+      (sequences, slots, costs, run_cost),
     ) and result.past.is_empty()
   }
 
-  spec given = sequences
-  var catalog = Catalog { prices: Prices { run_cost } }, marks = List<List<Mark>>()
-  for at, sequence in take sequences {
-    invariant are_paths(marks, given[..at], catalog.entries) and identical(catalog.prices, prices)
-
-    marks.push(catalog.add(sequence))
-  }
-
-  proof paths_cost_the_same(marks, given, catalog.entries, costs, prices)
+  spec given = Given { sequences, run_cost }
+  (marks, entries) = mark_steps(sequences, run_cost, costs)
   marked = plan(marks, slots, costs, cost_of_mark)
   progress = Progress.new(marks, slots, costs)
   proof progress.starts_with(marked)
-  proof progress.runs_known_marks(marked.instructions, given, catalog.entries)
-  first = spell_out(marked, catalog.entries)
-  proof progress.keeps_rules_spelled(marked, first, given, [], catalog.entries, prices)
-  Walk {
-    plan: first,
-    marked,
-    progress,
-    entries: catalog.entries,
-    given: proof_only(Given { sequences: given, prices }),
-    past: proof_only([]),
-  }
+  proof progress.runs_known_marks(marked.instructions, given.sequences, entries)
+  first = spell_out(marked, entries)
+  proof progress.keeps_rules_spelled(marked, first, given.sequences, [], entries)
+  Walk { plan: first, marked, progress, entries, given: proof_only(given), past: proof_only([]) }
 }
 
 // Replaces the plan with one for the sequences that are left. If a step failed, this returns what
@@ -154,6 +143,8 @@ pub fn Walk.report(edit self, report: Report, slots: Size? = none) -> Blocked? f
     meaning.is_answer(result, report, old_plan, old @past, @given.sequences)
   }
 
+  claim if (old self).has_true_costs() { @has_true_costs() }
+
   // Going on never costs more than planning what's left afresh, with the slots now allowed.
   claim if succeeds {
     @plan.cost
@@ -161,7 +152,7 @@ pub fn Walk.report(edit self, report: Report, slots: Size? = none) -> Blocked? f
         meaning.sequences_left(@given.sequences, @past),
         allowed,
         before.costs,
-        @given.prices.run_cost,
+        @given.run_cost,
       ).cost
   }
 
@@ -187,9 +178,7 @@ pub fn Walk.report(edit self, report: Report, slots: Size? = none) -> Blocked? f
   }
 
   @past = proof_only(@past + [round])
-  proof @progress.keeps_rules_spelled(
-    @marked, @plan, @given.sequences, @past, @entries, @given.prices,
-  )
+  proof @progress.keeps_rules_spelled(@marked, @plan, @given.sequences, @past, @entries)
   blocked
 }
 

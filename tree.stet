@@ -134,7 +134,7 @@ fn new_children<Step: Key + Copy + Owned>(
   proved require is_sound(parent, sequences), parent.depth <= Int(id)
   proved require are_groups_after(steps, groups, sequences)
   proved require each_cost_fits(sequences, run_cost),
-    parent.run_cost == steps.sum(step => run_cost(step))
+    parent.run_cost == steps.sum(step => meaning.price(step, run_cost))
   claim never panics
   claim terminates
   claim result.size == groups.size
@@ -165,11 +165,12 @@ fn new_node<Step: Key + Copy + Owned>(
     and start <= sequences[members[0]].size
   proved require are_members(members, sequences[members[0]][..start], sequences)
   proved require each_cost_fits(sequences, run_cost)
-  proved require cost_so_far == sequences[members[0]][..start].sum(step => run_cost(step))
+  proved require cost_so_far
+    == sequences[members[0]][..start].sum(step => meaning.price(step, run_cost))
   claim never panics
   claim terminates
   claim is_node_for(result, members, sequences)
-  claim result.run_cost == opening(result, sequences).sum(step => run_cost(step))
+  claim result.run_cost == opening(result, sequences).sum(step => meaning.price(step, run_cost))
   claim result.length >= start and result.run_cost >= cost_so_far
   claim result.parent is none and result.depth == 0 and result.children.is_empty()
 
@@ -178,7 +179,8 @@ fn new_node<Step: Key + Copy + Owned>(
 
   var cost = cost_so_far
   for at in start..length {
-    invariant cost >= cost_so_far and cost == sequences[example][..at].sum(step => run_cost(step))
+    invariant cost >= cost_so_far
+      and cost == sequences[example][..at].sum(step => meaning.price(step, run_cost))
 
     cost += run_cost(sequences[example][at])
   }

@@ -44,6 +44,14 @@ spec fn are_paths<Step: Key + Copy + Owned>(
     and every index in 0..marks.size { is_path(marks[index], sequences[index], entries) }
 }
 
+spec fn has_entry<Step: Key + Copy + Owned>(
+  step: Step,
+  from: Size,
+  entries: [Entry<Step>],
+) -> Bool {
+  any entry in entries { entry.step == step and entry.from == from }
+}
+
 // Whether no step has two entries for the same state.
 spec fn are_distinct<Step: Key + Copy + Owned>(entries: [Entry<Step>]) -> Bool {
   every j in 0..entries.size {
@@ -53,11 +61,14 @@ spec fn are_distinct<Step: Key + Copy + Owned>(entries: [Entry<Step>]) -> Bool {
   }
 }
 
-spec fn Prices.are_in(self, entries: [Entry<Step>]) -> Bool {
-  every entry in entries { entry.cost == @of(entry.step) }
+spec fn are_priced<Step: Key + Copy + Owned>(
+  entries: [Entry<Step>],
+  run_cost: pure fn(Step) -> Cost uses nothing,
+) -> Bool {
+  every entry in entries { entry.cost == meaning.price(entry.step, run_cost) }
 }
 
-// Whether `find_or_add` finds each entry, and nothing else.
+// Whether `find` finds each entry, and nothing else.
 spec fn Catalog.is_indexed(self) -> Bool {
   (every id, entry in @entries {
     entry.from == id or (entry.from < id and @branches.get((entry.from, entry.step)) == id)
@@ -90,14 +101,14 @@ proof fn marks_cost_the_same<Step: Key + Copy + Owned>(
   marks: [Mark],
   steps: [Step],
   entries: [Entry<Step>],
-  prices: Prices<Step>,
+  run_cost: pure fn(Step) -> Cost uses nothing,
 ) {
-  require spells(marks, steps, entries), prices.are_in(entries)
+  require spells(marks, steps, entries), are_priced(entries, run_cost)
   decreases marks.size
-  claim marks.sum(mark => mark.cost) == steps.sum(step => prices.of(step))
+  claim marks.sum(mark => mark.cost) == steps.sum(step => meaning.price(step, run_cost))
 
   if marks.size > 0 {
-    marks_cost_the_same(marks[..marks.size - 1], steps[..steps.size - 1], entries, prices)
+    marks_cost_the_same(marks[..marks.size - 1], steps[..steps.size - 1], entries, run_cost)
   }
 }
 
@@ -106,19 +117,18 @@ proof fn paths_cost_the_same<Step: Key + Copy + Owned>(
   sequences: [List<Step>],
   entries: [Entry<Step>],
   costs: Costs,
-  prices: Prices<Step>,
+  run_cost: pure fn(Step) -> Cost uses nothing,
 ) {
   last = marks.size - 1
 
-  require are_paths(marks, sequences, entries), prices.are_in(entries)
+  require are_paths(marks, sequences, entries), are_priced(entries, run_cost)
   decreases marks.size
 
-  claim marks.sum(each => each.size) == sequences.sum(sequence => sequence.size)
   claim meaning.separate_cost(marks, costs, cost_of_mark)
-    == meaning.separate_cost(sequences, costs, step => prices.of(step))
+    == meaning.separate_cost(sequences, costs, run_cost)
 
   if marks.size > 0 {
-    marks_cost_the_same(marks[last], sequences[last], entries, prices)
-    paths_cost_the_same(marks[..last], sequences[..last], entries, costs, prices)
+    marks_cost_the_same(marks[last], sequences[last], entries, run_cost)
+    paths_cost_the_same(marks[..last], sequences[..last], entries, costs, run_cost)
   }
 }

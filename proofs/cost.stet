@@ -14,7 +14,7 @@ spec fn weight_of<Step: Key + Copy + Owned>(
   last = instructions.last() else return 0
   weight_of(instructions[..instructions.size - 1], costs, run_cost) + match last {
     :restart => weigh(costs.restart, 0)
-    :run(step) => weigh(run_cost(step), 1)
+    :run(step) => weigh(meaning.price(step, run_cost), 1)
     :save(_) => weight_of_save(costs)
     :restore(_) => weigh(costs.restore, 0)
     :finish(_) => 0
@@ -45,7 +45,8 @@ proof fn runs_weigh<Step: Key + Copy + Owned>(
   require adds_runs(before, after, steps)
   decreases steps.size
   claim weight_of(after, costs, run_cost)
-    == weight_of(before, costs, run_cost) + weigh(steps.sum(step => run_cost(step)), steps.size)
+    == weight_of(before, costs, run_cost)
+      + weigh(steps.sum(step => meaning.price(step, run_cost)), steps.size)
 
   if steps.size > 0 {
     runs_weigh(before, after[..after.size - 1], steps[..steps.size - 1], costs, run_cost)

@@ -139,7 +139,10 @@ spec fn separate_weights<Step: Key + Copy + Owned>(
   run_cost: pure fn(Step) -> Cost uses nothing,
 ) -> [Int] {
   sequences.map(
-    sequence => weigh(costs.restart + sequence.sum(step => run_cost(step)), sequence.size)
+    sequence => weigh(
+      costs.restart + sequence.sum(step => meaning.price(step, run_cost)),
+      sequence.size,
+    )
   )
 }
 

@@ -209,18 +209,18 @@ proof fn instructions_cost_the_same<Step: Key + Copy + Owned>(
   spelled: [Instruction<Step>],
   entries: [Entry<Step>],
   costs: Costs,
-  prices: Prices<Step>,
+  run_cost: pure fn(Step) -> Cost uses nothing,
 ) {
   last = marked.size - 1
 
-  require spells_instructions(marked, spelled, entries), prices.are_in(entries)
+  require spells_instructions(marked, spelled, entries), are_priced(entries, run_cost)
   decreases marked.size
 
   claim meaning.total_cost(marked, costs, cost_of_mark)
-    == meaning.total_cost(spelled, costs, step => prices.of(step))
+    == meaning.total_cost(spelled, costs, run_cost)
 
   if marked.size > 0 {
-    instructions_cost_the_same(marked[..last], spelled[..last], entries, costs, prices)
+    instructions_cost_the_same(marked[..last], spelled[..last], entries, costs, run_cost)
   }
 }
 
@@ -263,18 +263,13 @@ proof fn Progress.keeps_rules_spelled<Step: Key + Copy + Owned>(
   sequences: [List<Step>],
   past: [meaning.Round<Step>],
   entries: [Entry<Step>],
-  prices: Prices<Step>,
 ) {
-  left = meaning.sequences_left(sequences, past)
-
-  require @stands_for(sequences, past, entries), prices.are_in(entries)
+  require @stands_for(sequences, past, entries)
   require @is_plan_for_rest(marked), spells_plan(marked, spelled, entries)
 
   claim meaning.can_carry_out(spelled.instructions, past, sequences)
   claim meaning.settles_each_once(spelled.instructions, past, sequences.size)
   claim meaning.names_slots_below(spelled.slots_used, spelled.instructions)
-  claim spelled.cost == meaning.total_cost(spelled.instructions, @costs, step => prices.of(step))
-  claim spelled.separate_cost == meaning.separate_cost(left, @costs, step => prices.of(step))
 
   prove every at in 0..spelled.instructions.size {
     meaning.may_come_after(spelled.instructions[at], past, spelled.instructions[..at], sequences)
@@ -284,9 +279,29 @@ proof fn Progress.keeps_rules_spelled<Step: Key + Copy + Owned>(
 
   settles_the_same(@past, past, entries)
   finishes_the_same(marked.instructions, spelled.instructions, entries)
-  instructions_cost_the_same(marked.instructions, spelled.instructions, entries, @costs, prices)
-  leaves_the_same(@sequences, @past, sequences, past, entries)
-  paths_cost_the_same(meaning.sequences_left(@sequences, @past), left, entries, @costs, prices)
+}
+
+proof fn Walk.costs_are_true(self) {
+  (sequences, run_cost) = (@given.sequences, @given.run_cost)
+  marks_left = meaning.sequences_left(@progress.sequences, @progress.past)
+
+  require are_priced(@entries, run_cost)
+
+  about @has_true_costs()
+
+  claim @has_true_costs()
+
+  instructions_cost_the_same(
+    @marked.instructions, @plan.instructions, @entries, @progress.costs, run_cost,
+  )
+  leaves_the_same(@progress.sequences, @progress.past, sequences, @past, @entries)
+  paths_cost_the_same(
+    marks_left,
+    meaning.sequences_left(sequences, @past),
+    @entries,
+    @progress.costs,
+    run_cost,
+  )
 }
 
 // Marks that open one sequence open just the sequences that their steps do.

@@ -200,7 +200,7 @@ spec fn is_priced<Step: Key + Copy + Owned>(
   run_cost: pure fn(Step) -> Cost uses nothing,
 ) -> Bool {
   every node in nodes {
-    node.run_cost == opening(node, sequences).sum(step => run_cost(step))
+    node.run_cost == opening(node, sequences).sum(step => meaning.price(step, run_cost))
   }
 }
 
@@ -208,7 +208,9 @@ spec fn each_cost_fits<Step: Key + Copy + Owned>(
   sequences: [List<Step>],
   run_cost: pure fn(Step) -> Cost uses nothing,
 ) -> Bool {
-  every sequence in sequences { sequence.sum(step => run_cost(step)) <= Int.max_value() }
+  every sequence in sequences {
+    sequence.sum(step => meaning.price(step, run_cost)) <= Int.max_value()
+  }
 }
 
 // The members of one node.
