@@ -66,15 +66,11 @@ fn Progress.live_state_first(self, left: [Size]) -> List<Stop>? {
   claim if result is some(route) { @is_route(route) }
 
   live = try @states.live
-  var ahead = List<Size>(), others = List<Size>()
-  for at, index in left {
-    invariant @are_left(ahead) and @are_left(others)
-    invariant at == left.size or every each in ahead + others { each < left[at] }
-    invariant every i in 0..@sequences.size {
-      ahead.count_of(i) + others.count_of(i) == left[..at].count_of(i)
-    }
-
-    if opens_with(@sequences[index], live) { ahead.push(index) } else { others.push(index) }
+  ahead = left.filter(index => opens_with(@sequences[index], live))
+  others = left.filter(index => not opens_with(@sequences[index], live))
+  prove @are_left(ahead) and @are_left(others)
+  prove every index in 0..@sequences.size {
+    ahead.count(each => each == index) + others.count(each => each == index) == Int(@is_left[index])
   }
 
   if ahead.is_empty() or others.is_empty() { return none }

@@ -216,11 +216,13 @@ proof fn all_are_left(sequences: [List<Mark>], past: [meaning.Round<Mark>]) {
 // A walk's first plan is made afresh too, and its numbers are already right.
 proof fn Progress.starts_with(self, first: Plan<Mark>) {
   require @past.is_empty(), meaning.stays_in_tree(first.instructions, @sequences)
-  require meaning.walks(first.instructions, @sequences, first.slots_used)
-  claim meaning.can_carry_out(first.instructions, @past, @sequences)
-  claim meaning.names_slots_below(first.slots_used, first.instructions)
-  claim meaning.settles_each_once(first.instructions, @past, @sequences.size)
-  claim meaning.sequences_left(@sequences, @past) == @sequences
+  require meaning.walks(first.instructions, @sequences, first.slots_used),
+    first.slots_used <= @slot_limit()
+  require first.cost == meaning.total_cost(first.instructions, @costs, cost_of_mark)
+  require first.cost
+    <= first.separate_cost
+    == meaning.separate_cost(@sequences, @costs, cost_of_mark)
+  claim @is_plan_for_rest(first)
 
   all_are_left(@sequences, @past)
   everyone: List<Size> = List.filled_by(@sequences.size, i => i)

@@ -40,6 +40,10 @@ spec fn are_paths<Step: Key + Copy + Owned>(
   sequences: [List<Step>],
   entries: [Entry<Step>],
 ) -> Bool {
+  opaque
+
+  claim if result { marks.size == sequences.size }
+
   marks.size == sequences.size
     and every index in 0..marks.size { is_path(marks[index], sequences[index], entries) }
 }

@@ -43,6 +43,7 @@ spec fn Progress.is_finished_by(self, instructions: [Instruction<Mark>]) -> Bool
 
 // The same, and its figures are true.
 spec fn Progress.is_plan_for_rest(self, rest: Plan<Mark>) -> Bool {
+  opaque
   left = meaning.sequences_left(@sequences, @past)
   @is_finished_by(rest.instructions)
     and meaning.names_slots_below(rest.slots_used, rest.instructions)
