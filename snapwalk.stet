@@ -17,6 +17,7 @@ part tree, strategy, walk, reports, catalog, progress, route
 part proofs/tree, proofs/gains, proofs/strategy, proofs/shares, proofs/instructions, proofs/walk
 part proofs/cost, proofs/slots, proofs/ideal, proofs/once, proofs/strays
 part proofs/progress, proofs/route, proofs/afresh, proofs/catalog, proofs/spelling
+part proofs/twins
 
 // A cost, in whatever unit you like, such as milliseconds.
 pub type Cost = Int where it >= 0
