@@ -77,7 +77,26 @@ spec fn Walk.has_true_costs(self) -> Bool {
       == meaning.separate_cost(meaning.sequences_left(sequences, @past), @progress.costs, run_cost)
 }
 
+// Going on never costs more than planning what's left afresh, with the slots now allowed. A plan
+// beyond this size would need terabytes, and in one the count of steps could outweigh the cost.
+spec fn Walk.is_within_fresh_plan(self) -> Bool {
+  opaque
+  if @given.plan_for(
+    meaning.sequences_left(@given.sequences, @past),
+    @progress.slots,
+    @progress.costs,
+  ) returns afresh and afresh.instructions.size < 1 << 40 {
+    @plan.cost <= afresh.cost
+  }
+}
+
 data Given<Step: Key + Copy + Owned> { sequences: List<List<Step>>, run_cost: fn(Step) -> Cost }
+
+// Only proofs call this. They can't tell that two calls of `plan` pass the same function.
+fn Given.plan_for(self, left: [List<Step>], slots: Size, costs: Costs) -> Plan<Step>
+    fails CostOverflow {
+  plan(left, slots, costs, @run_cost)
+}
 
 // Starts a walk, with the plan that `plan` gives. `run_cost` is a named function, or a call such as
 // `look_up(_, prices)`, and not a closure. It's only called here, and only for your own
@@ -145,16 +164,8 @@ pub fn Walk.report(edit self, report: Report, slots: Size? = none) -> Blocked? f
 
   claim if (old self).has_true_costs() { @has_true_costs() }
 
-  // Going on never costs more than planning what's left afresh, with the slots now allowed.
-  claim if succeeds {
-    @plan.cost
-      <= plan(
-        meaning.sequences_left(@given.sequences, @past),
-        allowed,
-        before.costs,
-        @given.run_cost,
-      ).cost
-  }
+  claim if succeeds { @is_within_marked_plan() }
+  claim if succeeds and (old self).has_true_costs() { @is_within_fresh_plan() }
 
   instructions = @marked.instructions
   spec old_marks = instructions

@@ -26,6 +26,7 @@ fn Progress.plan_rest(self, old_plan: [Instruction<Mark>], completed: Size) -> P
   claim never panics
   claim terminates
   claim @is_plan_for_rest(result)
+  claim @first_plan(meaning.sequences_left(@sequences, @past)) returns _
   claim result.cost <= @first_plan(meaning.sequences_left(@sequences, @past)).cost
 
   left = @left()
@@ -85,6 +86,7 @@ fn Progress.plan_afresh(self, indexes: [Size]) -> Plan<Mark> {
   claim never panics
   claim terminates
   claim @is_plan_for(indexes, result)
+  claim @first_plan(@chosen(indexes)) returns _
   claim result.cost == @first_plan(@chosen(indexes)).cost
 
   chosen = indexes.map(index => @sequences[index])

@@ -17,7 +17,7 @@ part tree, strategy, walk, reports, catalog, progress, route
 part proofs/tree, proofs/gains, proofs/strategy, proofs/shares, proofs/instructions, proofs/walk
 part proofs/cost, proofs/slots, proofs/ideal, proofs/once, proofs/strays
 part proofs/progress, proofs/route, proofs/afresh, proofs/catalog, proofs/spelling
-part proofs/twins
+part proofs/twins, proofs/alike
 
 // A cost, in whatever unit you like, such as milliseconds.
 pub type Cost = Int where it >= 0
@@ -117,6 +117,9 @@ pub fn plan<Step: Key + Copy + Owned>(
     0 <= result.saving() == separately - meaning.total_cost(result.instructions, costs, run_cost)
   }
 
+  // This is what lets a proof compare two plans.
+  claim if succeeds { weighs_least(result, sequences, slots, costs, run_cost) }
+
   if not is_countable(sequences) { refuse_size() }
   separate_cost = cost_of_separate_runs(sequences, costs, run_cost) else fail CostOverflow {}
 
@@ -128,6 +131,7 @@ pub fn plan<Step: Key + Copy + Owned>(
   slots_used = count_slots(instructions)
   proof walks_in_its_slots(instructions, sequences)
   proof weight_bounds_cost(instructions, costs, run_cost)
+  proof cost_bounds_weight(instructions, costs, run_cost)
 
   // So the first check below can't fail, for the types of step that are proved.
   prove slots_used <= slots and meaning.walks(instructions, sequences, slots_used)

@@ -40,6 +40,7 @@ fn merge<Step: Key + Copy + Owned>(
   claim never panics
   claim terminates
   claim is_tree_of(result.nodes, sequences), is_priced(result.nodes, sequences, run_cost)
+  claim are_needed(result.nodes)
 
   if sequences.is_empty() { return Tree { nodes: [] } }
 
@@ -50,6 +51,7 @@ fn merge<Step: Key + Copy + Owned>(
   while at < nodes.size {
     invariant is_linked(nodes) and is_priced(nodes, sequences, run_cost)
     invariant is_merged_up_to(at, nodes, members_of, sequences)
+    invariant are_needed(nodes[..at])
     invariant nodes.size + members_of.sum(members => most_nodes_below(members)) < 2 * sequences.size
     decreases 2 * sequences.size - at
 
@@ -90,6 +92,7 @@ fn split<Step: Key + Copy + Owned>(
   claim terminates
   claim are_groups_after(opening(node, sequences), result, sequences)
   claim result.size + result.sum(group => most_nodes_below(group)) <= most_nodes_below(members)
+  claim node.ends.size > 0 or result.size >= 2
 
   spec steps = opening(node, sequences)
   proof members_start_with(members, steps, sequences)

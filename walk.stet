@@ -26,6 +26,8 @@ fn walk<Step: Key + Copy + Owned>(
 
   claim weight_of(result, strategy.costs, _run_cost)
     <= strategy.tree.baseline(strategy.costs, NodeId(0))
+  claim weight_of(result, strategy.costs, _run_cost)
+    == strategy.tree.least_weight(strategy.slots, strategy.costs)
 
   claim if strategy.is_roomy() { meaning.runs_each_step_once(result, sequences) }
 
@@ -57,7 +59,7 @@ fn walk<Step: Key + Copy + Owned>(
     invariant meaning.stays_in_tree(out, sequences)
     invariant weight_of(out, strategy.costs, _run_cost)
         + pending.sum(each => strategy.weight_to_come(each))
-      <= tree.baseline(strategy.costs, NodeId(0))
+      == tree.least_weight(strategy.slots, strategy.costs)
     invariant if strategy.is_roomy() { will_run_each_once(strategy, out, pending, sequences) }
     decreases tree.visits_left(pending)
 

@@ -1,0 +1,205 @@
+// Proves that a fresh plan costs no more in marks than it does in the user's own steps.
+
+part of snapwalk
+
+spec fn are_marks_for<Step: Key + Copy + Owned>(
+  marks: [List<Mark>],
+  sequences: [List<Step>],
+  entries: [Entry<Step>],
+  run_cost: pure fn(Step) -> Cost uses nothing,
+) -> Bool {
+  are_paths(marks, sequences, entries) and are_distinct(entries) and are_priced(entries, run_cost)
+}
+
+proof fn node_opens_the_same<Step: Key + Copy + Owned>(
+  node: Node,
+  marks: [List<Mark>],
+  sequences: [List<Step>],
+  entries: [Entry<Step>],
+) {
+  require are_paths(marks, sequences, entries), are_distinct(entries), is_sound(node, sequences)
+  claim spells(opening(node, marks), opening(node, sequences), entries)
+  claim every index in 0..marks.size {
+    marks[index].size == sequences[index].size
+      and opening(node, marks).is_prefix_of(marks[index])
+        == opening(node, sequences).is_prefix_of(sequences[index])
+  }
+
+  claim is_sound(node, marks)
+
+  prove opening(node, marks).is_prefix_of(marks[node.example])
+
+  opens_the_same(opening(node, marks), opening(node, sequences), marks, sequences, entries)
+}
+
+proof fn splits_the_same<Step: Key + Copy + Owned>(
+  tree: Tree,
+  id: NodeId,
+  marks: [List<Mark>],
+  sequences: [List<Step>],
+  entries: [Entry<Step>],
+) {
+  node = tree.nodes[id]
+
+  require are_paths(marks, sequences, entries), are_distinct(entries)
+  require is_tree_of(tree.nodes, sequences), Int(id) < tree.nodes.size
+
+  claim is_split(node, tree.nodes, marks)
+
+  facts_of(tree, id, sequences)
+  node_opens_the_same(node, marks, sequences, entries)
+  prove every child in node.children {
+    spells(tree.opening_of(child, marks), tree.opening_of(child, sequences), entries)
+      and goes_past(opening(node, marks), tree.opening_of(child, marks))
+      and every index in 0..marks.size {
+        tree.opening_of(child, marks).is_prefix_of(marks[index])
+          == tree.opening_of(child, sequences).is_prefix_of(sequences[index])
+      }
+  } by {
+    facts_of(tree, child, sequences)
+    node_opens_the_same(tree.nodes[child], marks, sequences, entries)
+    prove opening(node, sequences).is_prefix_of(sequences[tree.nodes[child].example])
+  }
+
+  unfold is_split(node, tree.nodes, sequences)
+  prove every index in 0..marks.size {
+    if goes_past(opening(node, marks), marks[index]) {
+      goes_past(opening(node, sequences), sequences[index])
+        and any child in node.children { tree.opening_of(child, marks).is_prefix_of(marks[index]) }
+    }
+  }
+}
+
+proof fn Tree.is_for_marks_too<Step: Key + Copy + Owned>(
+  self,
+  marks: [List<Mark>],
+  sequences: [List<Step>],
+  entries: [Entry<Step>],
+  run_cost: pure fn(Step) -> Cost uses nothing,
+) {
+  require are_marks_for(marks, sequences, entries, run_cost), are_needed(@nodes)
+  require is_tree_of(@nodes, sequences), is_priced(@nodes, sequences, run_cost)
+  claim @is_for(marks)
+
+  prove every at in 0..@nodes.size {
+    is_sound(@nodes[at], marks)
+      and is_split(@nodes[at], @nodes, marks)
+      and @nodes[at].run_cost == opening(@nodes[at], marks).sum(mark => mark.cost)
+  } by {
+    facts_of(self, NodeId(at), sequences)
+    node_opens_the_same(@nodes[at], marks, sequences, entries)
+    splits_the_same(self, NodeId(at), marks, sequences, entries)
+    marks_cost_the_same(
+      opening(@nodes[at], marks),
+      opening(@nodes[at], sequences),
+      entries,
+      run_cost,
+    )
+  }
+
+  root_of(self, sequences)
+  if @nodes.size > 0 {
+    facts_of(self, NodeId(0), sequences)
+    node_opens_the_same(@nodes[0], marks, sequences, entries)
+  }
+}
+
+// Each instruction adds at most a step's weight to that of its cost.
+proof fn cost_bounds_weight<Step: Key + Copy + Owned>(
+  instructions: [Instruction<Step>],
+  costs: Costs,
+  run_cost: pure fn(Step) -> Cost uses nothing,
+) {
+  decreases instructions.size
+  claim weight_of(instructions, costs, run_cost)
+    <= weigh(meaning.total_cost(instructions, costs, run_cost), instructions.size)
+
+  if instructions.size > 0 {
+    cost_bounds_weight(instructions[..instructions.size - 1], costs, run_cost)
+  }
+}
+
+// Whether a plan weighs what the strategy for some tree of its sequences says.
+spec fn Tree.gives<Step: Key + Copy + Owned>(
+  self,
+  made: Plan<Step>,
+  sequences: [List<Step>],
+  slots: Size,
+  costs: Costs,
+  run_cost: pure fn(Step) -> Cost uses nothing,
+) -> Bool {
+  is_tree_of(@nodes, sequences)
+    and is_priced(@nodes, sequences, run_cost)
+    and are_needed(@nodes)
+    and weigh(made.cost, 0)
+      <= @least_weight(slots, costs)
+      <= weigh(made.cost, made.instructions.size)
+}
+
+spec fn weighs_least<Step: Key + Copy + Owned>(
+  made: Plan<Step>,
+  sequences: [List<Step>],
+  slots: Size,
+  costs: Costs,
+  run_cost: pure fn(Step) -> Cost uses nothing,
+) -> Bool {
+  any tree: Tree { tree.gives(made, sequences, slots, costs, run_cost) }
+}
+
+proof fn plans_cost_alike<Step: Key + Copy + Owned>(
+  marked: Plan<Mark>,
+  spelled: Plan<Step>,
+  marks: [List<Mark>],
+  sequences: [List<Step>],
+  entries: [Entry<Step>],
+  slots: Size,
+  costs: Costs,
+  run_cost: pure fn(Step) -> Cost uses nothing,
+) {
+  require are_marks_for(marks, sequences, entries, run_cost), spelled.instructions.size < 1 << 40
+  claim every left: Tree {
+    every right: Tree {
+      if left.gives(marked, marks, slots, costs, cost_of_mark)
+          and right.gives(spelled, sequences, slots, costs, run_cost) {
+        marked.cost <= spelled.cost
+      }
+    }
+  } by {
+    right.is_for_marks_too(marks, sequences, entries, run_cost)
+    Trees { left, right, marks }.weigh_alike(slots, costs)
+  }
+}
+
+// Whether the plan costs no more than a fresh one for the marks that are left.
+spec fn Walk.is_within_marked_plan(self) -> Bool {
+  opaque
+  marks = meaning.sequences_left(@progress.sequences, @progress.past)
+  @progress.first_plan(marks) returns _
+    and if @progress.first_plan(marks) returns marked { @plan.cost <= marked.cost }
+}
+
+proof fn Walk.stays_within_fresh_plan(self) {
+  (slots, costs, run_cost) = (@progress.slots, @progress.costs, @given.run_cost)
+  marks = meaning.sequences_left(@progress.sequences, @progress.past)
+  left = meaning.sequences_left(@given.sequences, @past)
+
+  require are_priced(@entries, run_cost)
+  require @is_within_marked_plan()
+
+  about @is_within_fresh_plan()
+
+  claim @is_within_fresh_plan()
+
+  unfold @is_within_marked_plan()
+  unfold @is_within_fresh_plan()
+  leaves_the_same(@progress.sequences, @progress.past, @given.sequences, @past, @entries)
+  if @progress.first_plan(marks) returns marked
+      and @given.plan_for(left, slots, costs) returns afresh
+      and afresh.instructions.size < 1 << 40 {
+    prove weighs_least(marked, marks, slots, costs, cost_of_mark)
+    prove weighs_least(afresh, left, slots, costs, run_cost)
+    plans_cost_alike(marked, afresh, marks, left, @entries, slots, costs, run_cost)
+    prove marked.cost <= afresh.cost
+    prove @plan.cost <= marked.cost
+  }
+}
