@@ -98,7 +98,7 @@ pub spec fn price<Step>(step: Step, run_cost: pure fn(Step) -> Cost uses nothing
 }
 
 // To a proof, an optional result is none if the call doesn't return.
-pub fn returned_cost<Step>(step: Step, run_cost: pure fn(Step) -> Cost uses nothing) -> Cost? {
+fn returned_cost<Step>(step: Step, run_cost: pure fn(Step) -> Cost uses nothing) -> Cost? {
   run_cost(step)
 }
 

@@ -1,6 +1,6 @@
 // A generic function is only proved for the types that it's given, or else just for Int. These
 // calls have `plan` and `Walk` proved for other kinds of step too, each with any `run_cost`. The
-// rule that compares two reports is here too.
+// rules that compare two reports, or go by a walk's `run_cost`, are here too.
 
 import ./snapwalk { Blocked, Cost, CostOverflow, Costs, Plan, Refusal, Report, Walk }
 
@@ -84,13 +84,34 @@ fn walk_with<Step: Key + Copy + Owned>(
   take run_cost: fn(Step) -> Cost,
   reports: [(Report, Size?)],
 ) -> Walk<Step> fails CostOverflow {
+  // The cost and the saving are what the plan's own instructions add up to.
+  claim if succeeds { result.has_true_costs(run_cost) } by { result.costs_are_true(run_cost) }
+
   var walk = Walk<Step>.new(sequences, slots, costs, run_cost)
   for (report, new_slots) in reports {
+    invariant walk.is_priced_by(run_cost)
+
     _ = same_number_is_like_none(walk, report)
-    _ = walk.report(report, new_slots) catch _ { continue }
+    go_on(edit walk, report, new_slots, run_cost) catch _ { continue }
   }
 
   walk
+}
+
+// Going on never costs more than planning what's left afresh, with the slots now allowed.
+fn go_on<Step: Key + Copy + Owned>(
+  edit walk: Walk<Step>,
+  report: Report,
+  slots: Size?,
+  _run_cost: pure fn(Step) -> Cost uses nothing,
+) {
+  proved require walk.is_priced_by(_run_cost)
+  claim walk.is_priced_by(_run_cost)
+  claim if succeeds { walk.is_within_fresh_plan(_run_cost) } by {
+    walk.stays_within_fresh_plan(_run_cost)
+  }
+
+  _ = walk.report(report, slots)
 }
 
 // A report that gives the number of slots that's already allowed gets the same answer as one that

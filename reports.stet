@@ -64,43 +64,21 @@ pub type Walk<Step: Key + Copy + Owned> {
   claim meaning.names_slots_below(@plan.slots_used, @plan.instructions)
     and @plan.slots_used <= min(@progress.slots, meaning.log2(@given.sequences.size))
 
+  claim @plan.cost == meaning.total_cost(@marked.instructions, @progress.costs, cost_of_mark)
   claim @plan.cost <= @plan.separate_cost
 
-// This can't be a claim on the type, and nor can anything else that calls `run_cost`. Any release
-// has to prove those, which it couldn't for a function that may panic. So `new` and `report` claim
-// it.
-spec fn Walk.has_true_costs(self) -> Bool {
-  Given { sequences, run_cost } = @given
+// A claim can't read a bare `ProofOnly` list as code's own, with its limits on size.
+data Given<Step: Owned> { sequences: List<List<Step>> }
+
+// Whether each step costs what `run_cost` says. proved.stet shows that the plan's figures are then
+// true. No claim on Walk says so, since every release has to prove those, and couldn't for a
+// `run_cost` that may panic.
+internal spec fn Walk.is_priced_by(self, run_cost: pure fn(Step) -> Cost uses nothing) -> Bool {
   are_priced(@entries, run_cost)
-    and @plan.cost == meaning.total_cost(@plan.instructions, @progress.costs, run_cost)
-    and @plan.separate_cost
-      == meaning.separate_cost(meaning.sequences_left(sequences, @past), @progress.costs, run_cost)
-}
-
-// Going on never costs more than planning what's left afresh, with the slots now allowed. A plan
-// beyond this size would need terabytes, and in one the count of steps could outweigh the cost.
-spec fn Walk.is_within_fresh_plan(self) -> Bool {
-  opaque
-  if @given.plan_for(
-    meaning.sequences_left(@given.sequences, @past),
-    @progress.slots,
-    @progress.costs,
-  ) returns afresh and afresh.instructions.size < 1 << 40 {
-    @plan.cost <= afresh.cost
-  }
-}
-
-data Given<Step: Key + Copy + Owned> { sequences: List<List<Step>>, run_cost: fn(Step) -> Cost }
-
-// Only proofs call this. They can't tell that two calls of `plan` pass the same function.
-fn Given.plan_for(self, left: [List<Step>], slots: Size, costs: Costs) -> Plan<Step>
-    fails CostOverflow {
-  plan(left, slots, costs, @run_cost)
 }
 
 // Starts a walk, with the plan that `plan` gives. `run_cost` is a named function, or a call such as
-// `look_up(_, prices)`, and not a closure. It's only called here, and only for your own
-// steps.
+// `look_up(_, prices)`, and not a closure. It's only called here, on your own steps.
 pub fn Walk.new(
   take sequences: List<List<Step>>,
   slots: Size,
@@ -114,15 +92,15 @@ pub fn Walk.new(
 
   claim terminates
   claim fails == (meaning.separate_cost(sequences, costs, run_cost) > Int.max_value())
-  claim if succeeds { result.has_true_costs() }
+  claim if succeeds { result.is_priced_by(run_cost) }
   claim if succeeds {
     identical(
-      (result.given.sequences, result.progress.slots, result.progress.costs, result.given.run_cost),
-      (sequences, slots, costs, run_cost),
+      (result.given.sequences, result.progress.slots, result.progress.costs),
+      (sequences, slots, costs),
     ) and result.past.is_empty()
   }
 
-  spec given = Given { sequences, run_cost }
+  spec given = Given { sequences }
   (marks, entries) = mark_steps(sequences, run_cost, costs)
   marked = plan(marks, slots, costs, cost_of_mark)
   progress = Progress.new(marks, slots, costs)
@@ -150,7 +128,8 @@ pub fn Walk.report(edit self, report: Report, slots: Size? = none) -> Blocked? f
       or any slot in report.lost_slots { slot >= before.slots })
 
   claim if fails { identical(self, old self) }
-  claim identical(@given, old @given) and @progress.costs == before.costs
+  claim identical((@given, @entries), (old @given, old @entries))
+    and @progress.costs == before.costs
   claim @progress.slots == if succeeds { allowed } else { before.slots }
 
   // The claims on Walk go by this record of what has happened.
@@ -162,10 +141,9 @@ pub fn Walk.report(edit self, report: Report, slots: Size? = none) -> Blocked? f
     meaning.is_answer(result, report, old_plan, old @past, @given.sequences)
   }
 
-  claim if (old self).has_true_costs() { @has_true_costs() }
-
+  // Going on never costs more than planning what's left afresh, with the slots now allowed. This is
+  // in marks, and proved.stet has it in the user's own steps.
   claim if succeeds { @is_within_marked_plan() }
-  claim if succeeds and (old self).has_true_costs() { @is_within_fresh_plan() }
 
   instructions = @marked.instructions
   spec old_marks = instructions

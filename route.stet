@@ -121,6 +121,10 @@ fn Progress.plan_afresh(self, indexes: [Size]) -> Plan<Mark> {
 // The claims call this too, since a proof can't tell that two calls of `plan` pass the same
 // function.
 fn Progress.first_plan(self, sequences: [List<Mark>]) -> Plan<Mark> fails CostOverflow {
+  claim if succeeds {
+    weighs_least(result, sequences, @slots, @costs, cost_of_mark)
+  }
+
   plan(sequences, @slots, @costs, cost_of_mark)
 }
 

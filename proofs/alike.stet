@@ -178,23 +178,32 @@ spec fn Walk.is_within_marked_plan(self) -> Bool {
     and if @progress.first_plan(marks) returns marked { @plan.cost <= marked.cost }
 }
 
-proof fn Walk.stays_within_fresh_plan(self) {
-  (slots, costs, run_cost) = (@progress.slots, @progress.costs, @given.run_cost)
+// Whether the plan costs no more than what `plan` gives for the sequences that are left. One beyond
+// this size would need terabytes, and its count of steps could outweigh its cost.
+internal spec fn Walk.is_within_fresh_plan(
+  self,
+  run_cost: pure fn(Step) -> Cost uses nothing,
+) -> Bool {
+  left = meaning.sequences_left(@given.sequences, @past)
+  if plan(left, @progress.slots, @progress.costs, run_cost) returns afresh
+      and afresh.instructions.size < 1 << 40 {
+    @plan.cost <= afresh.cost
+  }
+}
+
+internal proof fn Walk.stays_within_fresh_plan(self, run_cost: pure fn(Step) -> Cost uses nothing) {
+  (slots, costs) = (@progress.slots, @progress.costs)
   marks = meaning.sequences_left(@progress.sequences, @progress.past)
   left = meaning.sequences_left(@given.sequences, @past)
 
-  require are_priced(@entries, run_cost)
-  require @is_within_marked_plan()
+  require @is_priced_by(run_cost), @is_within_marked_plan()
 
-  about @is_within_fresh_plan()
-
-  claim @is_within_fresh_plan()
+  claim @is_within_fresh_plan(run_cost)
 
   unfold @is_within_marked_plan()
-  unfold @is_within_fresh_plan()
   leaves_the_same(@progress.sequences, @progress.past, @given.sequences, @past, @entries)
   if @progress.first_plan(marks) returns marked
-      and @given.plan_for(left, slots, costs) returns afresh
+      and plan(left, slots, costs, run_cost) returns afresh
       and afresh.instructions.size < 1 << 40 {
     prove weighs_least(marked, marks, slots, costs, cost_of_mark)
     prove weighs_least(afresh, left, slots, costs, run_cost)

@@ -69,10 +69,7 @@ spec fn are_priced<Step: Key + Copy + Owned>(
   entries: [Entry<Step>],
   run_cost: pure fn(Step) -> Cost uses nothing,
 ) -> Bool {
-  every entry in entries {
-    meaning.returned_cost(entry.step, run_cost) returns _
-      and entry.cost == meaning.price(entry.step, run_cost)
-  }
+  every entry in entries { entry.cost == meaning.price(entry.step, run_cost) }
 }
 
 // Whether `find` finds each entry, and nothing else.

@@ -281,27 +281,26 @@ proof fn Progress.keeps_rules_spelled<Step: Key + Copy + Owned>(
   finishes_the_same(marked.instructions, spelled.instructions, entries)
 }
 
-proof fn Walk.costs_are_true(self) {
-  (sequences, run_cost) = (@given.sequences, @given.run_cost)
-  marks_left = meaning.sequences_left(@progress.sequences, @progress.past)
+// Whether the plan's figures are what its instructions, and separate runs of what's left, cost.
+internal spec fn Walk.has_true_costs(self, run_cost: pure fn(Step) -> Cost uses nothing) -> Bool {
+  left = meaning.sequences_left(@given.sequences, @past)
+  @plan.cost == meaning.total_cost(@plan.instructions, @progress.costs, run_cost)
+    and @plan.separate_cost == meaning.separate_cost(left, @progress.costs, run_cost)
+}
 
-  require are_priced(@entries, run_cost)
+// Don't cite this from `new` or `report`, or give it an `about`. A user's release would then have
+// to prove it for their `run_cost`.
+internal proof fn Walk.costs_are_true(self, run_cost: pure fn(Step) -> Cost uses nothing) {
+  require @is_priced_by(run_cost)
+  claim @has_true_costs(run_cost)
 
-  about @has_true_costs()
-
-  claim @has_true_costs()
-
+  marks = meaning.sequences_left(@progress.sequences, @progress.past)
+  left = meaning.sequences_left(@given.sequences, @past)
+  leaves_the_same(@progress.sequences, @progress.past, @given.sequences, @past, @entries)
   instructions_cost_the_same(
     @marked.instructions, @plan.instructions, @entries, @progress.costs, run_cost,
   )
-  leaves_the_same(@progress.sequences, @progress.past, sequences, @past, @entries)
-  paths_cost_the_same(
-    marks_left,
-    meaning.sequences_left(sequences, @past),
-    @entries,
-    @progress.costs,
-    run_cost,
-  )
+  paths_cost_the_same(marks, left, @entries, @progress.costs, run_cost)
 }
 
 // Marks that open one sequence open just the sequences that their steps do.
