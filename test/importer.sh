@@ -41,6 +41,13 @@ fn two(_step: Step) -> Cost { 2 }
 
 fn go_on(sequences: [List<Step>], slots: Size, report: Report) -> Plan<Step> {
   claim if succeeds { result.slots_used <= slots and result.cost <= result.separate_cost }
+  claim if succeeds {
+    result.cost == result.instructions.sum(instruction => match instruction {
+      :run(step) => two(step)
+      :save(_) | :restore(_) => 1
+      else => 0
+    })
+  }
 
   var walk = Walk<Step>.new(sequences, slots, Costs { save: 1, restore: 1 }, two)
   _ = walk.report(report)
