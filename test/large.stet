@@ -29,6 +29,7 @@ fn try_shape(name: Str, sequences: [List<Int>], steps_in_tree: Int) {
 
   Console.print("{name}: {middle - start} with one slot, {end - middle} with {roomy.slots_used}")
   try_reports(name, sequences, 3)
+  try_live_state(name, sequences)
   try_changes(name, sequences, steps_in_tree)
 }
 
@@ -65,6 +66,24 @@ fn try_reports(name: Str, sequences: [List<Int>], count: Size) {
   }
 
   Console.print("{name}: {planning} to plan, and {answering} for the last of {count} reports")
+}
+
+// Stops just before the first `finish`. The live state then opens some of the sequences and not the
+// others, so the report plans them all twice.
+fn try_live_state(name: Str, sequences: [List<Int>]) {
+  start = Clock.monotonic()
+  var walk = Walk.new(sequences, 2, Costs { save: 50, restore: 5 }, ten)
+  middle = Clock.monotonic()
+  completed = walk.plan.instructions.find_where(instruction => instruction is :finish(_))
+    else panic("{name}: the plan finishes nothing")
+  _ = walk.report(Report { completed })
+  (planning, answering) = (middle - start, Clock.monotonic() - middle)
+
+  if answering > planning * 8 {
+    panic("{name}: {answering} to go on, and {planning} to plan")
+  }
+
+  Console.print("{name}: {planning} to plan, and {answering} to go on from a live state")
 }
 
 // Starts with no slots, and raises and lowers the number before any step is run. Each answer is
