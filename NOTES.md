@@ -21,6 +21,10 @@ None.
    A report ends with a plan or a refusal, and a refusal changes nothing, not even the number of slots.
 7. A report that gives the number of slots that I already allow is answered just as one that gives
    none.
+8. If my own claims are true and proved, I can release a program that walks, with any way of costing
+   steps that I could release with a plan alone.
+9. Answering a report takes at most a few times as long as the first planning would with the number of
+   slots that I now allow, whatever my steps are, and however many reports came before.
 
 ## Other rules
 - A fifth instruction, `finish`, says that a sequence's end is reached. It's free, and leaves the
@@ -48,7 +52,6 @@ None.
 - Going on also costs no more than running each sequence that's left from its best held snapshot or a
   restart. If I listed no lost state and that report didn't lower the number of slots, it costs no
   more than what they need of the old plan.
-- Answering a report takes at most a few times as long as the first planning would with the number of
-  slots that I now allow, however many came before.
+- If no sequence that's left begins with the live state's steps, its limit is just the fresh plan's.
 - A report with several faults is refused for the first of these: too many instructions, a failed
   step where the next instruction isn't a run, a slot that I didn't allow.

@@ -138,8 +138,9 @@ finished 1: boot, log in, log out
 - `report` fails with a `Refusal` if you count more instructions than the plan has, say that a step
   failed where the next instruction isn't a run, or name a slot beyond those that you allowed. That
   changes nothing, so you can report again.
-- A walk keeps its `run_cost`, which therefore can't be a closure. Pass a named function, or a call
-  with `_` for the step, such as `look_up(_, prices)`.
+- A walk's `run_cost` can't be a closure. Pass a named function, or a call with `_` for the step, such
+  as `look_up(_, prices)`. It's only called as the walk starts, on your own steps. So a plain
+  `prices[step]` needs no default, and a missing price stops your program there.
 - The same reports always give the same plans. To get a walk back after your own program has crashed,
   start it again and repeat them, each with any number of slots that you gave.
 
@@ -212,10 +213,11 @@ and nothing more than 2% cheaper otherwise.
 
 After a report, it takes the order and the saves of each of the four plans above, gets from one save
 or finish to the next in the cheapest way that your states allow, and keeps the best. It searches no
-further, so a plan can still miss the cheapest, and allowing more slots can still cost more:
-- Only the live state gets its sequences finished first. A plan can replace a held snapshot that another
-  order would have used, or go on from the live state at the price of such a snapshot.
-- The live state's sequences and the others are planned apart, so steps that both need may be run again.
+further, so a plan can still miss the cheapest, and nothing rules out more slots costing more:
+- Only the live state gets its sequences finished first. After a loss, a plan can replace a held snapshot
+  that another order would have used.
+- The plan for the live state's sequences picks its slots as a fresh one would. So it can replace a
+  snapshot that the other sequences need, even if another slot is free, and they then run its steps again.
 - Rarely, a plan saves a snapshot that it never restores.
 
 Time and memory grow with the total length of the sequences, at worst times the useful slots. 131,072
@@ -224,10 +226,15 @@ The worst is a long run with a fork or an end after every step, where each slot 
 log2 of the sequences, can take 32 bytes for each step in the input. One such tree, with 4,256
 sequences of about 2,100 steps, took 7 seconds and 2.3 GB with 8 slots, and 550 MB with one.
 
-A walk also keeps its own copy of the sequences, and a report makes another of those that are left.
-On large trees of ten shapes, a report usually took one to three times as long as the first planning,
+A walk numbers and prices your steps as it starts, and plans with those numbers. It keeps 16 bytes for
+each step in the input, and a copy of each step in the tree. With steps as small as Ints, starting one
+takes up to three times as long as `plan`. A report never compares your steps, and only copies those
+that its plan runs, so it makes little difference what they are.
+
+On large trees of nine shapes, a report usually took one to three times as long as starting the walk,
 and at worst about five. Earlier reports don't slow it down. With two million sequences of 21 steps,
-starting a walk took 26 seconds and 4.7 GB, and a report took 28 seconds and raised that to 5.3 GB.
+starting a walk took 26 seconds and 5.2 GB. A report with a live state, which plans what's left twice,
+took 71 seconds and raised that to 6.6 GB.
 A report plans with the number of slots that you now allow, so raising it makes reports slower. On a
 tree like the worst above, starting with none took half a second, and a report that allowed 64 took 7.
 
@@ -260,13 +267,13 @@ tree like the worst above, starting with none took half a second, and a report t
   run where a sequence that was left at the start of that plan has it.
 - Every slot that a plan names is below its `slots_used`, which is no more than you now allow, or than
   log2 of the number of sequences that the walk began with.
-- Going on costs no more than a fresh plan for the sequences that are left. That this fresh plan is made
-  with all the slots that you now allow is only tested.
+- Going on costs no more than what `plan` gives for the sequences that are left, with the slots that you
+  now allow. That leaves out a fresh plan of 2^40 instructions or more, which would need over 16 TB.
 - `cost` is what the plan's own instructions add up to, and `separate_cost` is that of separate runs
   of the sequences that are left, which is never less.
 
-The claims are on `plan` in snapwalk.stet, and on `Walk` in reports.stet, but for the one that
-compares two reports, which is in proved.stet. meaning.stet defines their terms, and proofs/ has the
+The claims are on `plan` in snapwalk.stet, and on `Walk` in reports.stet, but for those that
+compare two reports or go by a walk's `run_cost`, which are in proved.stet. meaning.stet defines their terms, and proofs/ has the
 rest.
 
 **Where the proofs stop.**
@@ -274,6 +281,9 @@ rest.
   Other types run the same code. For your own type, put a claim on your function that calls `plan` or
   `report`, and your release proves the rules that it relies on. test/importer.sh shows how, and
   slow/step_types.sh tries it for 14 types.
+- Your release doesn't have to prove that `run_cost` returns. test/costs.sh and slow/any_cost.sh release
+  programs with one that may panic, overflow or never end. After you edit such a function, a plain
+  `stet prove` may give up early on this package's claims. A release searches on, and passes.
 - They suppose that `run_cost` returns and that memory doesn't run out, and say nothing of how long
   planning takes.
 - `stet add` warns of this package's panics, guards and loops, since it counts them without reading the
@@ -282,8 +292,9 @@ rest.
 **Checked on every call too,** whatever your type of step. `plan` plays its answer against your
 sequences, and would panic rather than return one that has a wrong end, uses a slot too many or
 costs more than separate runs. It doesn't check that each step runs once, or only where a sequence
-has it. A plan that answers a report isn't played in that way, but if it would cost more than the fresh
-plan, you get the fresh one.
+has it. A walk's first plan is played in the same way, but on the numbers that stand for your steps. A
+plan that answers a report isn't played, but if it would cost more than the fresh plan, you get the
+fresh one.
 
 **Only tested,** on examples, generated trees and large ones:
 - How close a plan is to the cheapest. A plan that never saved would meet every proved rule, unless
