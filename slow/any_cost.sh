@@ -71,3 +71,30 @@ release_with 'fn by_loop(step: Int) -> Cost {
 
   turns
 }' by_loop 14
+
+# Steps that are records, and a cost that could overflow.
+cat > src/main.stet <<'END'
+import local/snapwalk { Cost, Costs, Plan, Report, Walk }
+
+data Step { name: Text, seconds: Cost }
+
+fn milliseconds(step: Step) -> Cost { step.seconds * 1_000 }
+
+fn go_on(sequences: [List<Step>], slots: Size) -> Plan<Step> {
+  claim if succeeds { result.slots_used <= slots }
+
+  var walk = Walk<Step>.new(sequences, slots, Costs { save: 4, restore: 2 }, milliseconds)
+  _ = walk.report(Report { completed: 2 })
+  walk.plan
+}
+
+fn main() {
+  boot = Step { name: "boot", seconds: 60 }
+  buy = Step { name: "buy", seconds: 10 }
+  browse = Step { name: "browse", seconds: 10 }
+  Console.print("{go_on([[boot, buy], [boot, browse]], 1).cost}")
+}
+END
+
+stet release
+test "$(out/main)" = 20006

@@ -1,5 +1,6 @@
 #!/bin/sh
-# Releases users' programs that walk, and whose `run_cost` could panic for some step.
+# Releases a user's program that walks, and whose `run_cost` could panic for some step.
+# slow/any_cost.sh has more.
 set -eu
 
 package=$PWD
@@ -38,30 +39,3 @@ stet release
 test "$(out/main)" = "$(printf '86\n26')"
 if out/main unpriced 2> stopped; then exit 1; fi
 grep 'src/main.stet:3' stopped
-
-# A product that could overflow, and a claim that relies on the walk's.
-cat > src/main.stet <<'END'
-import local/snapwalk { Cost, Costs, Plan, Report, Walk }
-
-data Step { name: Text, seconds: Cost }
-
-fn milliseconds(step: Step) -> Cost { step.seconds * 1_000 }
-
-fn go_on(sequences: [List<Step>], slots: Size) -> Plan<Step> {
-  claim if succeeds { result.slots_used <= slots }
-
-  var walk = Walk<Step>.new(sequences, slots, Costs { save: 4, restore: 2 }, milliseconds)
-  _ = walk.report(Report { completed: 2 })
-  walk.plan
-}
-
-fn main() {
-  boot = Step { name: "boot", seconds: 60 }
-  buy = Step { name: "buy", seconds: 10 }
-  browse = Step { name: "browse", seconds: 10 }
-  Console.print("{go_on([[boot, buy], [boot, browse]], 1).cost}")
-}
-END
-
-stet release
-test "$(out/main)" = 20006
