@@ -55,6 +55,7 @@ fn Catalog.add(
   var marks = List<Mark>(), from: Size = 0
   marks.reserve(sequence.size)
   for at, step in take sequence {
+    // The marks so far are those of the steps so far, and no earlier entry has changed.
     invariant is_path(marks, (old sequence)[..at], @entries)
       and (old @entries).is_prefix_of(@entries)
     invariant from == state_after(marks) and from <= @entries.size

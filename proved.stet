@@ -89,8 +89,6 @@ fn walk_with<Step: Key + Copy + Owned>(
 
   var walk = Walk<Step>.new(sequences, slots, costs, run_cost)
   for (report, new_slots) in reports {
-    invariant walk.is_priced_by(run_cost)
-
     _ = same_number_is_like_none(walk, report)
     go_on(edit walk, report, new_slots, run_cost) catch _ { continue }
   }

@@ -27,8 +27,6 @@ proof fn node_opens_the_same<Step: Key + Copy + Owned>(
 
   claim is_sound(node, marks)
 
-  prove opening(node, marks).is_prefix_of(marks[node.example])
-
   opens_the_same(opening(node, marks), opening(node, sequences), marks, sequences, entries)
 }
 
@@ -56,17 +54,7 @@ proof fn splits_the_same<Step: Key + Copy + Owned>(
           == tree.opening_of(child, sequences).is_prefix_of(sequences[index])
       }
   } by {
-    facts_of(tree, child, sequences)
     node_opens_the_same(tree.nodes[child], marks, sequences, entries)
-    prove opening(node, sequences).is_prefix_of(sequences[tree.nodes[child].example])
-  }
-
-  unfold is_split(node, tree.nodes, sequences)
-  prove every index in 0..marks.size {
-    if goes_past(opening(node, marks), marks[index]) {
-      goes_past(opening(node, sequences), sequences[index])
-        and any child in node.children { tree.opening_of(child, marks).is_prefix_of(marks[index]) }
-    }
   }
 }
 
@@ -86,7 +74,6 @@ proof fn Tree.is_for_marks_too<Step: Key + Copy + Owned>(
       and is_split(@nodes[at], @nodes, marks)
       and @nodes[at].run_cost == opening(@nodes[at], marks).sum(mark => mark.cost)
   } by {
-    facts_of(self, NodeId(at), sequences)
     node_opens_the_same(@nodes[at], marks, sequences, entries)
     splits_the_same(self, NodeId(at), marks, sequences, entries)
     marks_cost_the_same(
@@ -97,11 +84,7 @@ proof fn Tree.is_for_marks_too<Step: Key + Copy + Owned>(
     )
   }
 
-  root_of(self, sequences)
-  if @nodes.size > 0 {
-    facts_of(self, NodeId(0), sequences)
-    node_opens_the_same(@nodes[0], marks, sequences, entries)
-  }
+  if @nodes.size > 0 { node_opens_the_same(@nodes[0], marks, sequences, entries) }
 }
 
 // Each instruction adds at most a step's weight to that of its cost.
@@ -200,15 +183,10 @@ internal proof fn Walk.stays_within_fresh_plan(self, run_cost: pure fn(Step) -> 
 
   claim @is_within_fresh_plan(run_cost)
 
-  unfold @is_within_marked_plan()
   leaves_the_same(@progress.sequences, @progress.past, @given.sequences, @past, @entries)
   if @progress.first_plan(marks) returns marked
       and plan(left, slots, costs, run_cost) returns afresh
       and afresh.instructions.size < 1 << 40 {
-    prove weighs_least(marked, marks, slots, costs, cost_of_mark)
-    prove weighs_least(afresh, left, slots, costs, run_cost)
     plans_cost_alike(marked, afresh, marks, left, @entries, slots, costs, run_cost)
-    prove marked.cost <= afresh.cost
-    prove @plan.cost <= marked.cost
   }
 }

@@ -108,7 +108,6 @@ proof fn Progress.steps_fit(self, stop: Stop, first: Int, last: Int) {
   claim @target(stop)[first..last].sum(step => step.cost) <= Int.max_value()
 
   sequence = @sequences[stop.opening.sequence]
-  has_term(@sequences, stop.opening.sequence, each => @costs.restart + each.sum(step => step.cost))
   prove sequence.sum(step => step.cost) <= Int.max_value()
   prove sequence[first..last].sum(step => step.cost) <= sequence.sum(step => step.cost)
 }

@@ -203,6 +203,8 @@ proof fn baselines_fit<Step: Key + Copy + Owned>(
 
   weights = separate_weights(sequences, costs, run_cost)
   weights_add_up(sequences, costs, run_cost)
+
+  // So a part of the sequences weighs no more than all of them.
   prove every weight in weights { weight >= 0 }
 
   prove every id: NodeId, _ in tree.nodes {

@@ -88,9 +88,7 @@ proof fn Progress.runs_known_marks<Step: Key + Copy + Owned>(
 ) {
   require meaning.can_carry_out(marked, @past, @sequences),
     are_paths(@sequences, sequences, entries)
-  claim every at in 0..marked.size { can_spell(marked[at], entries) } by {
-    may_come_at(at, marked, @past, @sequences)
-  }
+  claim every at in 0..marked.size { can_spell(marked[at], entries) }
 }
 
 proof fn adds_spelled_round<Step: Key + Copy + Owned>(
@@ -120,7 +118,6 @@ proof fn states_are_spelled<Step: Key + Copy + Owned>(
     entries,
   )
 
-  unfold spells_past(marked_past, past, entries)
   if done.size > 0 {
     last = done.size - 1
     source: meaning.Place = match done[last] {
@@ -173,7 +170,6 @@ proof fn settles_the_same<Step: Key + Copy + Owned>(
     meaning.times_settled(index, marked) == meaning.times_settled(index, past)
   }
 
-  unfold spells_past(marked, past, entries)
   if marked.size > 0 {
     finishes_the_same(marked[last].done, past[last].done, entries)
     settles_the_same(marked[..last], past[..last], entries)
@@ -201,26 +197,6 @@ proof fn leaves_the_same<Step: Key + Copy + Owned>(
   settles_the_same(marked_past, past, entries)
   if marks.size > 0 {
     leaves_the_same(marks[..last], marked_past, sequences[..last], past, entries)
-  }
-}
-
-proof fn instructions_cost_the_same<Step: Key + Copy + Owned>(
-  marked: [Instruction<Mark>],
-  spelled: [Instruction<Step>],
-  entries: [Entry<Step>],
-  costs: Costs,
-  run_cost: pure fn(Step) -> Cost uses nothing,
-) {
-  last = marked.size - 1
-
-  require spells_instructions(marked, spelled, entries), are_priced(entries, run_cost)
-  decreases marked.size
-
-  claim meaning.total_cost(marked, costs, cost_of_mark)
-    == meaning.total_cost(spelled, costs, run_cost)
-
-  if marked.size > 0 {
-    instructions_cost_the_same(marked[..last], spelled[..last], entries, costs, run_cost)
   }
 }
 
@@ -297,9 +273,6 @@ internal proof fn Walk.costs_are_true(self, run_cost: pure fn(Step) -> Cost uses
   marks = meaning.sequences_left(@progress.sequences, @progress.past)
   left = meaning.sequences_left(@given.sequences, @past)
   leaves_the_same(@progress.sequences, @progress.past, @given.sequences, @past, @entries)
-  instructions_cost_the_same(
-    @marked.instructions, @plan.instructions, @entries, @progress.costs, run_cost,
-  )
   paths_cost_the_same(marks, left, @entries, @progress.costs, run_cost)
 }
 
@@ -320,7 +293,6 @@ proof fn opens_the_same<Step: Key + Copy + Owned>(
   }
 
   if marks.find_where(each => opening.is_prefix_of(each)) is some(example) {
-    prove opening == marks[example][..steps.size] and steps == sequences[example][..steps.size]
     prove every index in 0..marks.size {
       opening.is_prefix_of(marks[index]) == steps.is_prefix_of(sequences[index])
     } by {
@@ -348,7 +320,6 @@ proof fn Progress.blocks_the_same<Step: Key + Copy + Owned>(
   claim meaning.is_answer(answer, report, spelled, past, sequences)
 
   if report.step_failed and marked[at] is :run(mark) and spelled[at] is :run(step) {
-    may_come_at(at, marked, @past, @sequences)
     states_are_spelled(:live, @past, marked[..at], past, spelled[..at], entries)
     settles_the_same(@past, past, entries)
     finishes_the_same(marked[..at], spelled[..at], entries)

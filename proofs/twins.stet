@@ -33,17 +33,11 @@ proof fn Tree.has_all_shared(self, node: NodeId, steps: [Mark], marks: [List<Mar
 
   facts_of(self, node, marks)
   if @nodes[node].ends.first() is some(end) {
-    unfold are_ends(@nodes[node].ends, @opening_of(node, marks), marks)
     prove @nodes[node].ends.count_of(end) > 0
-    prove end < marks.size and marks[end] == @opening_of(node, marks)
   } else {
     (first, second) = (@children(node)[0], @children(node)[1])
-    facts_of(self, first, marks)
-    facts_of(self, second, marks)
     at = @nodes[node].length
     prove @opening_of(first, marks).get(at) != @opening_of(second, marks).get(at)
-    prove steps.is_prefix_of(marks[@nodes[first].example])
-      and steps.is_prefix_of(marks[@nodes[second].example])
   }
 }
 
@@ -62,7 +56,6 @@ proof fn Tree.follows_child(
   claim @opening_of(child, marks).is_prefix_of(sequence)
 
   facts_of(self, node, marks)
-  unfold is_split(@nodes[node], @nodes, marks)
 }
 
 proof fn Tree.opens_within(
@@ -82,7 +75,6 @@ proof fn Tree.opens_within(
 
   claim @opening_of(child, marks).is_prefix_of(other.opening_of(other_child, marks))
 
-  facts_of(self, node, marks)
   prove every sequence in marks {
     if other.opening_of(other_child, marks).is_prefix_of(sequence) {
       @opening_of(child, marks).is_prefix_of(sequence)
@@ -151,21 +143,10 @@ proof fn Trees.children_are_twins(self, left: NodeId, right: NodeId) {
   }
 }
 
-proof fn Trees.reach_alike(self, costs: Costs, left: NodeId, right: NodeId) {
-  require @are_twins(left, right)
-  claim @left.reach(costs, left) == @right.reach(costs, right)
-
-  facts_of(@left, left, @marks)
-  facts_of(@right, right, @marks)
-}
-
 proof fn reordering_keeps_totals(numbers: [Int], reordered: [Int]) {
   require is_permutation(numbers, reordered)
   claim numbers.sum() == reordered.sum() and largest(numbers) == largest(reordered)
   claim slots_for(numbers) == slots_for(reordered)
-
-  permutation_size(numbers, reordered)
-  permutation_sum(numbers, reordered, number => number)
 }
 
 // What's true of each pair of twins below two forks is true of their totals.
@@ -208,11 +189,8 @@ proof fn Trees.needs_alike(self, costs: Costs, left: NodeId, right: NodeId) {
 
   @totals_alike(left, right, id => @left.baseline(costs, id), id => @right.baseline(costs, id))
   @totals_alike(left, right, id => @left.useful_slots(id), id => @right.useful_slots(id))
-  @reach_alike(costs, left, right)
   @left.unfold_baseline(costs, left)
-  @right.unfold_baseline(costs, right)
   @left.unfold_useful_slots(left)
-  @right.unfold_useful_slots(right)
 }
 
 spec fn Trees.start_alike(self, costs: Costs, left: Anchor, right: Anchor) -> Bool {
@@ -234,7 +212,6 @@ proof fn Trees.gain_alike(
   claim @left.gain(costs, left, on_left) == @right.gain(costs, right, on_right)
 
   @needs_alike(costs, left, right)
-  @reach_alike(costs, left, right)
   @arrange_alike(
     costs,
     left,
@@ -249,8 +226,6 @@ proof fn Trees.gain_alike(
     @left.anchors_at(left, on_left, true),
     @right.anchors_at(right, on_right, true),
   )
-  unfold @left.gain(costs, left, on_left)
-  unfold @right.gain(costs, right, on_right)
 }
 
 proof fn Trees.arrange_alike(
@@ -307,8 +282,6 @@ proof fn Trees.weigh_alike(self, slots: Size, costs: Costs) {
   require @left.is_for(@marks), @right.is_for(@marks)
   claim @left.least_weight(slots, costs) == @right.least_weight(slots, costs)
 
-  root_of(@left, @marks)
-  root_of(@right, @marks)
   if @marks.size > 0 {
     root = NodeId(0)
     start = Situation { anchor: none, free_slots: slots }
