@@ -1,22 +1,20 @@
 // Compares plans with the cheapest there are, which a search of every list of instructions finds.
 import random
-import snapwalk { Costs, Instruction, Plan }
-import ./worlds { Step, World }
+import snapwalk { Costs, Instruction }
+import ./rigs { play }
+import ./worlds { Score, Step, World }
 
 // A state is its position in the list of openings. `finished` has a bit for each sequence.
 data Position { live: Int, held: List<Int>, finished: u64 }
-
-// What a plan is judged by. A later field only settles a tie in the earlier ones.
-data Score { cost: Int, runs: Int = 0, saves: Int = 0 }
-Score is Ordered
 
 fn Score.plus(self, other: Score) -> Score {
   Score { cost: @cost + other.cost, runs: @runs + other.runs, saves: @saves + other.saves }
 }
 
-fn score_of_plan(world: World) -> Score {
-  outcome = world.play(world.plan())
-  Score { cost: outcome.cost, runs: outcome.runs, saves: outcome.saves }
+// Plays a plan, which has to finish each sequence once, and scores it.
+fn score_of(instructions: [Instruction<Step>], world: World) -> Score {
+  expect play(instructions, world).finished.sorted() == world.indexes()
+  world.score(instructions)
 }
 
 // This is Dijkstra's search, where a move is any one instruction.
@@ -172,18 +170,12 @@ fn cost_by_hand(world: World, order: [Size], slot_for: fn([Step], Size) -> Size?
     instructions.push(:finish(index))
   }
 
-  outcome = world.play(Plan { instructions, cost: 0, separate_cost: 0, slots_used: world.slots })
-  for index, sequence in world.sequences {
-    if outcome.ends.get(index) != [sequence] { panic("the plan misses sequence {index}") }
-  }
-
-  outcome.cost
+  score_of(instructions, world).cost
 }
 
 // One snapshot serves the quick ends of every branch, and then each branch is run again.
 fn cost_of_quick_ends_first(world: World) -> Int {
-  indexes: List<Size> = List.filled_by(world.sequences.size, index => index)
-  order = indexes.sorted_by(index => world.sequences[index].size)
+  order = world.indexes().sorted_by(index => world.sequences[index].size)
   cost_by_hand(world, order, (sequence, length) => match (length, sequence.size) {
     (1, 3) | (3, 4) => 0
     else => none
@@ -225,12 +217,15 @@ test "with two slots, overlooking an earlier snapshot can cost 17% more" {
   }
 
   world = World { sequences, slots: 2, costs: Costs { save: 10, restore: 0 } }
-  order: List<Size> = List.filled_by(sequences.size, index => index)
-  by_hand = cost_by_hand(world, order, (sequence, length) => match (length, sequence.size) {
-    (1, _) => 0
-    (2, 3) | (4, 5) => 1
-    else => none
-  })
+  by_hand = cost_by_hand(
+    world,
+    world.indexes(),
+    (sequence, length) => match (length, sequence.size) {
+      (1, _) => 0
+      (2, 3) | (4, 5) => 1
+      else => none
+    },
+  )
 
   expect world.plan().cost == 420 and by_hand == 359
 }
@@ -250,5 +245,5 @@ fn world_of_ties(seed: Int, size: Size, slots: Size) -> World {
 test "of the cheapest plans, it's one with the fewest steps, and then the fewest saves" {
   set_time_limit(120s)
   world = world_of_ties(each(0..60), 6, each(0, 1, 2))
-  expect score_of_plan(world) == best_score(world)
+  expect score_of(world.plan().instructions, world) == best_score(world)
 }

@@ -2,7 +2,7 @@
 import random
 import snapwalk { Blocked, Cost, CostOverflow, Costs, Report, Walk }
 import ./users { User }
-import ./worlds { Price, Sketch, Step, World }
+import ./worlds { Price, Prices, Sketch, Slots, Step, World }
 
 const boot = Step { name: 0, cost: 60 }
 const log_in = Step { name: 1, cost: 10 }
@@ -103,8 +103,9 @@ test "after a failure, the walk goes on from a snapshot" {
   expect rest.instructions[3] == :run(buy)
   expect user.report(failure_after(3)) == Blocked { sequences: [0], position: 2 }
   user.finish()
-  expect user.finished == [1]
-  expect user.runs == [[boot], [boot, browse], [boot, log_in], shop.sequences[0], shop.sequences[1]]
+  expect user.rig.finished == [1]
+  expect user.rig.runs
+    == [[boot], [boot, browse], [boot, log_in], shop.sequences[0], shop.sequences[1]]
 }
 
 test "the cost of going on depends on what's lost" {
@@ -233,8 +234,9 @@ test "where a free step fails wherever it's run, no step is run twice" {
   }
 
   user.finish()
-  expect reports == 13 and user.runs.size == 52 and Set.of(user.runs).size == 52
-  expect user.finished.size == 27 and user.finished.all(index => not sequences[index].has(d))
+  expect reports == 13 and user.rig.runs.size == 52 and Set.of(user.rig.runs).size == 52
+  expect user.rig.finished.size == 27
+    and user.rig.finished.all(index => not sequences[index].has(d))
   expect user.blocked.size == 37 and Set.of(user.blocked).size == 37
 }
 
@@ -404,16 +406,13 @@ fn Mishap.report_for(self, user: User) -> Report {
   }
 }
 
-type Slots = Int where 0 <= it <= 4
-
 test "whatever is reported, each sequence is finished or blocked once, and in the same way" (
   sketches: List<Sketch>,
   slots: Slots,
-  prices: [Price; 3],
+  prices: Prices,
   mishaps: List<Mishap>,
 ) {
-  costs = Costs { save: prices[0], restore: prices[1], restart: prices[2] }
-  var user = User(World { sequences: worlds.sequences_from(sketches), slots, costs })
+  var user = User(World.sketched(sketches, slots, prices))
   var twin = User(user.world).walk
   for mishap in mishaps {
     report = mishap.report_for(user)
@@ -422,7 +421,7 @@ test "whatever is reported, each sequence is finished or blocked once, and in th
   }
 
   user.finish()
-  expect (user.finished + user.blocked).sorted() == List.filled_by(sketches.size, index => index)
+  expect (user.rig.finished + user.blocked).sorted() == user.world.indexes()
 }
 
 test "with log2(sequences) free snapshots and nothing lost, no step is run twice" (
@@ -430,27 +429,22 @@ test "with log2(sequences) free snapshots and nothing lost, no step is run twice
   restart: Price,
   mishaps: List<Mishap>,
 ) {
-  var slots = 0
-  while 2 << slots <= sketches.size { slots += 1 }
-
-  costs = Costs { save: 0, restore: 0, restart }
-  var user = User(World { sequences: worlds.sequences_from(sketches), slots, costs })
+  var user = User(World.roomy(sketches, restart))
   for mishap in mishaps {
     _ = user.report(Report { ..mishap.report_for(user), lost_live: false, lost_slots: [] })
   }
 
   user.finish()
-  expect Set.of(user.runs).size == user.runs.size
+  expect Set.of(user.rig.runs).size == user.rig.runs.size
 }
 
 test "however the number of slots changes, giving the same number is like giving none" (
   sketches: List<Sketch>,
   slots: Slots,
-  prices: [Price; 3],
+  prices: Prices,
   turns: List<(Mishap, Slots?)>,
 ) {
-  costs = Costs { save: prices[0], restore: prices[1], restart: prices[2] }
-  var user = User(World { sequences: worlds.sequences_from(sketches), slots, costs })
+  var user = User(World.sketched(sketches, slots, prices))
   var twin = User(user.world).walk
   for (mishap, new_slots) in turns {
     report = mishap.report_for(user)
@@ -460,7 +454,7 @@ test "however the number of slots changes, giving the same number is like giving
   }
 
   user.finish()
-  expect (user.finished + user.blocked).sorted() == List.filled_by(sketches.size, index => index)
+  expect (user.rig.finished + user.blocked).sorted() == user.world.indexes()
 }
 
 // A roomy world has log2(sequences) slots, and its snapshots are free.
@@ -499,7 +493,7 @@ test "the rules hold over long walks of bushy trees, with many ties" {
     _ = user.report(early_mishap(edit rng, may_lose: not is_roomy).report_for(user))
   }
 
-  if is_roomy { expect Set.of(user.runs).size == user.runs.size }
+  if is_roomy { expect Set.of(user.rig.runs).size == user.rig.runs.size }
 }
 
 test "the rules hold over long walks whose number of slots keeps changing" {
@@ -516,5 +510,5 @@ test "the rules hold over long walks whose number of slots keeps changing" {
     _ = user.report(report, if rng.below(2) == 0 { slots } else { none })
   }
 
-  if is_roomy { expect Set.of(user.runs).size == user.runs.size }
+  if is_roomy { expect Set.of(user.rig.runs).size == user.rig.runs.size }
 }

@@ -1,24 +1,15 @@
 // The rules in NOTES.md, tried on generated trees through the public interface.
 import snapwalk { Costs }
-import ./worlds { Price, Sketch, Step, World }
-
-type Slots = Int where 0 <= it <= 4
-data Prices { save: Price, restore: Price, restart: Price }
-
-fn world_of(sketches: [Sketch], slots: Size, prices: Prices) -> World {
-  costs = Costs { save: prices.save, restore: prices.restore, restart: prices.restart }
-  World { sequences: worlds.sequences_from(sketches), slots, costs }
-}
+import ./rigs { play }
+import ./worlds { Price, Prices, Sketch, Slots, Step, World }
 
 test "each sequence is finished once, with its own steps" (
   sketches: List<Sketch>,
   slots: Slots,
   prices: Prices,
 ) {
-  world = world_of(sketches, slots, prices)
-  ends = world.play(world.plan()).ends
-  expect ends.size == world.sequences.size
-  for index, sequence in world.sequences { expect ends.get(index) == [sequence] }
+  world = World.sketched(sketches, slots, prices)
+  expect play(world.plan().instructions, world).finished.sorted() == world.indexes()
 }
 
 test "a step is only run where a sequence has it" (
@@ -26,8 +17,8 @@ test "a step is only run where a sequence has it" (
   slots: Slots,
   prices: Prices,
 ) {
-  world = world_of(sketches, slots, prices)
-  expect world.play(world.plan()).reached == world.openings()
+  world = World.sketched(sketches, slots, prices)
+  expect Set.of(play(world.plan().instructions, world).runs) == world.openings()
 }
 
 test "the costs are true, and never above separate runs" (
@@ -35,9 +26,10 @@ test "the costs are true, and never above separate runs" (
   slots: Slots,
   prices: Prices,
 ) {
-  world = world_of(sketches, slots, prices)
+  world = World.sketched(sketches, slots, prices)
   found = world.plan()
-  cost = world.play(found).cost
+  _ = play(found.instructions, world)
+  cost = world.score(found.instructions).cost
   separate = world.sequences.sum(sequence => prices.restart + sequence.sum(step => step.cost))
   expect found.cost == cost and found.separate_cost == separate
   expect found.saving() == separate - cost and cost <= separate
@@ -47,11 +39,8 @@ test "with log2(sequences) free snapshots, each step runs once" (
   sketches: List<Sketch>,
   restart: Price,
 ) {
-  var slots = 0
-  while 2 << slots <= sketches.size { slots += 1 }
-
-  world = world_of(sketches, slots, Prices { save: 0, restore: 0, restart })
-  expect world.play(world.plan()).runs == world.openings().size
+  world = World.roomy(sketches, restart)
+  expect play(world.plan().instructions, world).runs.size == world.openings().size
 }
 
 test "however many slots are allowed, at most log2(sequences) are used, from 0 up" (
@@ -59,7 +48,7 @@ test "however many slots are allowed, at most log2(sequences) are used, from 0 u
   slots: Size,
   prices: Prices,
 ) {
-  found = world_of(sketches, slots, prices).plan()
+  found = World.sketched(sketches, slots, prices).plan()
   var used = Set<Int>()
   for instruction in found.instructions {
     if instruction is :save(slot) { used.add(slot) }
@@ -74,10 +63,10 @@ test "a full binary tree needs a slot for each fork on the way down" {
   opening: List<Step> = [Step { name: 0, cost: 1 }]
   sequences = worlds.full_binary(height).map(sequence => opening + sequence)
   enough = World { sequences, slots: height, costs: Costs { save: 0, restore: 0 } }
-  expect enough.play(enough.plan()).runs == enough.openings().size
+  expect play(enough.plan().instructions, enough).runs.size == enough.openings().size
 
   too_few = World { ..enough, slots: height - 1 }
-  expect too_few.play(too_few.plan()).runs == enough.openings().size + 1
+  expect play(too_few.plan().instructions, too_few).runs.size == enough.openings().size + 1
 }
 
 test "another slot never makes the plan dearer" (
@@ -85,7 +74,7 @@ test "another slot never makes the plan dearer" (
   slots: Slots,
   prices: Prices,
 ) {
-  world = world_of(sketches, slots, prices)
+  world = World.sketched(sketches, slots, prices)
   expect World { ..world, slots: slots + 1 }.plan().cost <= world.plan().cost
 }
 
@@ -95,7 +84,7 @@ test "every snapshot is restored before it's replaced" (
   prices: Prices,
 ) {
   var unused = Set<Size>()
-  for instruction in world_of(sketches, slots, prices).plan().instructions {
+  for instruction in World.sketched(sketches, slots, prices).plan().instructions {
     if instruction is :save(slot) { expect unused.add(slot) }
     if instruction is :restore(slot) { _ = unused.swap_remove(slot) }
   }

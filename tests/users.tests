@@ -1,6 +1,7 @@
 // A user who carries out a walk's plans and reports on them. It keeps its own account of its states
-// and of what's left, from the ticket's words, and expects the walk to agree.
+// and of what's left, by the rules in NOTES.md and README.md, and expects the walk to agree.
 import snapwalk { Blocked, Cost, Instruction, Plan, Report, Walk }
+import ./rigs { Rig }
 import ./worlds { Step, World }
 
 pub data User {
@@ -8,13 +9,11 @@ pub data User {
   world: World,
 
   walk: Walk<Step>,
-  live: List<Step>? = none,
-  slots: Map<Size, List<Step>> = Map(),
-  finished: List<Size> = [],
-  blocked: List<Size> = [],
 
-  // The state that each run led to, or would have if it hadn't failed.
-  runs: List<List<Step>> = [],
+  // Its `runs` include those that failed.
+  rig: Rig = Rig {},
+
+  blocked: List<Size> = [],
 }
 
 fn cost_of(step: Step) -> Cost { step.cost }
@@ -25,8 +24,7 @@ pub fn User.new(take world: World) -> User {
 }
 
 pub fn User.left(self) -> List<Size> {
-  indexes: List<Size> = List.filled_by(@world.sequences.size, index => index)
-  indexes.filter(index => not @finished.has(index) and not @blocked.has(index))
+  @world.indexes().filter(index => not @rig.finished.has(index) and not @blocked.has(index))
 }
 
 fn User.left_with(self, opening: [Step]) -> List<Size> {
@@ -34,26 +32,14 @@ fn User.left_with(self, opening: [Step]) -> List<Size> {
 }
 
 fn User.carry_out(edit self, instruction: Instruction<Step>) {
-  match instruction {
-    :restart => @live = List<Step>()
-    :run(step) => {
-      after = (@live else panic("there's no state to run a step in")) + [step]
-      expect not @left_with(after).is_empty()
-      @runs.push(after)
-      @live = after
-    }
-    :save(slot) => {
-      expect slot < @walk.plan.slots_used <= @world.slots
-      @slots[slot] = @live else panic("there's no state to save")
-    }
-    :restore(slot) => {
-      expect slot < @walk.plan.slots_used <= @world.slots
-      @live = copy @slots.get(slot) else panic("slot {slot} is empty")
-    }
-    :finish(index) => {
-      expect @left().has(index) and @live == @world.sequences[index]
-      @finished.push(index)
-    }
+  if instruction is :finish(index) { expect @left().has(index) }
+  if instruction is :save(slot) | :restore(slot) {
+    expect slot < @walk.plan.slots_used <= @world.slots
+  }
+
+  @rig.carry_out(instruction, @world)
+  if instruction is :run(_) {
+    expect @rig.live is some(steps) and not @left_with(steps).is_empty()
   }
 }
 
@@ -65,19 +51,19 @@ pub fn User.report(edit self, report: Report, slots: Size? = none) -> Blocked? {
   var expected: Blocked? = none
   if report.step_failed {
     @carry_out(instructions[report.completed])
-    spoiled = @live.take() else panic("no step was run")
+    spoiled = @rig.live.take() else panic("no step was run")
     sequences = @left_with(spoiled)
     @blocked.extend(sequences)
     expected = Blocked { sequences, position: spoiled.size - 1 }
   }
 
-  if report.lost_live { @live = none }
-  @slots.retain((slot, _) => not report.lost_slots.has(slot))
+  if report.lost_live { @rig.live = none }
+  @rig.snapshots.retain((slot, _) => not report.lost_slots.has(slot))
 
   is_lowered = slots is some(number) and number < @world.slots
   if slots is some(number) {
     @world.slots = number
-    @slots.retain((slot, _) => slot < number)
+    @rig.snapshots.retain((slot, _) => slot < number)
   }
 
   blocked = @walk.report(report, slots) catch e { panic("{e}") }
@@ -86,9 +72,9 @@ pub fn User.report(edit self, report: Report, slots: Size? = none) -> Blocked? {
   if not report.lost_live and report.lost_slots.is_empty() and not is_lowered {
     // The old plan wins a tie, so its sequences keep their order unless there's something to gain.
     needed = @needed(instructions[report.completed..])
-    expect @score(@walk.plan.instructions) < @score(needed)
-      or (@score(@walk.plan.instructions) == @score(needed)
-        and finishes(@walk.plan.instructions) == finishes(needed))
+    (score, limit) = (@world.score(@walk.plan.instructions), @world.score(needed))
+    expect score < limit
+      or (score == limit and finishes(@walk.plan.instructions) == finishes(needed))
   }
 
   blocked
@@ -109,13 +95,12 @@ fn User.judge_plan(self) {
   expect instructions.is_empty() == @left().is_empty()
 
   afresh = @fresh_plan(@left())
-  expect cost == @score(instructions).0
+  score = @world.score(instructions)
+  expect cost == score.cost
   expect separate_cost == afresh.separate_cost
-  expect cost <= afresh.cost and @score(instructions) <= @score(afresh.instructions)
+  expect cost <= afresh.cost and score <= @world.score(afresh.instructions)
   expect cost <= @left().sum(index => @cost_alone(@world.sequences[index]))
-  if @live is some(steps) {
-    expect @score(instructions) <= @score(@live_state_first(steps))
-  }
+  if @rig.live is some(steps) { expect score <= @world.score(@live_state_first(steps)) }
 }
 
 fn User.fresh_plan(self, indexes: [Size]) -> Plan<Step> {
@@ -134,7 +119,7 @@ fn User.live_state_first(self, steps: [Step]) -> List<Instruction<Step>> {
 // What a sequence costs from its best held snapshot, or a restart.
 fn User.cost_alone(self, sequence: [Step]) -> Int {
   var least = @world.costs.restart + sequence.sum(step => step.cost)
-  for _, steps in @slots {
+  for _, steps in @rig.snapshots {
     if sequence.first_items(steps.size) == steps {
       least = min(least, @world.costs.restore + sequence[steps.size..].sum(step => step.cost))
     }
@@ -162,23 +147,4 @@ fn User.needed(self, rest: [Instruction<Step>]) -> List<Instruction<Step>> {
 
 fn finishes(instructions: [Instruction<Step>]) -> List<Instruction<Step>> {
   instructions.filter(instruction => instruction is :finish(_))
-}
-
-// The cost, the runs and the saves. Each settles a tie in those before it.
-fn User.score(self, instructions: [Instruction<Step>]) -> (Int, Int, Int) {
-  (
-    instructions.sum(instruction => @price(instruction)),
-    instructions.count(instruction => instruction is :run(_)),
-    instructions.count(instruction => instruction is :save(_)),
-  )
-}
-
-fn User.price(self, instruction: Instruction<Step>) -> Int {
-  match instruction {
-    :restart => @world.costs.restart
-    :run(step) => step.cost
-    :save(_) => @world.costs.save
-    :restore(_) => @world.costs.restore
-    :finish(_) => 0
-  }
 }

@@ -1,5 +1,5 @@
-// Small problems, and a way to carry out a plan for one as a user would.
-import snapwalk { Costs, Plan }
+// Small problems, and what a plan for one costs.
+import snapwalk { Costs, Instruction, Plan }
 
 pub data Step { name: Int, cost: Int }
 pub data World { sequences: List<List<Step>>, slots: Size, costs: Costs }
@@ -8,8 +8,23 @@ pub data World { sequences: List<List<Step>>, slots: Size, costs: Costs }
 // an earlier one, and adds a few steps of its own.
 pub data Sketch { earlier: u8, shared: u8, own: List<(Bool, Price)> }
 pub type Price = Int where 0 <= it <= 20
+pub data Prices { save: Price, restore: Price, restart: Price }
+pub type Slots = Int where 0 <= it <= 4
 
-pub fn sequences_from(sketches: [Sketch]) -> List<List<Step>> {
+pub fn World.sketched(sketches: [Sketch], slots: Size, prices: Prices) -> World {
+  costs = Costs { save: prices.save, restore: prices.restore, restart: prices.restart }
+  World { sequences: sequences_from(sketches), slots, costs }
+}
+
+// Its snapshots are free, and it has log2(sequences) slots.
+pub fn World.roomy(sketches: [Sketch], restart: Price) -> World {
+  var slots = 0
+  while 2 << slots <= sketches.size { slots += 1 }
+
+  World.sketched(sketches, slots, Prices { save: 0, restore: 0, restart })
+}
+
+fn sequences_from(sketches: [Sketch]) -> List<List<Step>> {
   var sequences = List<List<Step>>()
   for sketch in sketches {
     var sequence = List<Step>()
@@ -29,45 +44,29 @@ pub fn World.plan(self) -> Plan<Step> {
   snapwalk.plan(@sequences, @slots, @costs, step => step.cost) catch e { panic("{e}") }
 }
 
-// `reached` has each state that a `run` led to.
-pub data Outcome {
-  ends: Map<Size, List<List<Step>>>,
-  reached: Set<List<Step>>,
-  cost: Int,
-  runs: Int,
-  saves: Int,
+// The number of each sequence.
+pub fn World.indexes(self) -> List<Size> { List.filled_by(@sequences.size, index => index) }
+
+// What a plan is judged by. A later field only settles a tie in the earlier ones.
+pub data Score { cost: Int, runs: Int = 0, saves: Int = 0 }
+Score is Ordered
+
+pub fn World.score(self, instructions: [Instruction<Step>]) -> Score {
+  Score {
+    cost: instructions.sum(instruction => @price(instruction)),
+    runs: instructions.count(instruction => instruction is :run(_)),
+    saves: instructions.count(instruction => instruction is :save(_)),
+  }
 }
 
-// This panics if the plan uses a slot that it wasn't given, or a state that doesn't exist.
-pub fn World.play(self, found: Plan<Step>) -> Outcome {
-  var outcome = Outcome { ends: Map(), reached: Set(), cost: 0, runs: 0, saves: 0 }
-  var live = List<Step>(), slots = List<List<Step>?>.filled(@slots, none)
-  for instruction in found.instructions {
-    match instruction {
-      :restart => {
-        live = []
-        outcome.cost += @costs.restart
-      }
-      :run(step) => {
-        live.push(step)
-        outcome.reached.add(live)
-        outcome.cost += step.cost
-        outcome.runs += 1
-      }
-      :save(slot) => {
-        slots[slot] = live
-        outcome.cost += @costs.save
-        outcome.saves += 1
-      }
-      :restore(slot) => {
-        live = slots[slot] else panic("slot {slot} is empty")
-        outcome.cost += @costs.restore
-      }
-      :finish(sequence) => outcome.ends.get_or_insert(sequence, []).push(live)
-    }
+fn World.price(self, instruction: Instruction<Step>) -> Int {
+  match instruction {
+    :restart => @costs.restart
+    :run(step) => step.cost
+    :save(_) => @costs.save
+    :restore(_) => @costs.restore
+    :finish(_) => 0
   }
-
-  outcome
 }
 
 // Each step in the tree is the last of a different opening.
