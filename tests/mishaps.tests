@@ -19,22 +19,29 @@ fn Mishap.report_for(self, user: User) -> Report {
   }
 }
 
+// Both twins have to get the user's answers. One repeats the user's reports, and the other gives
+// the number of slots with every report, even if it hasn't changed.
 test "whatever is reported, each sequence is finished or blocked once, and in the same way" (
   sketches: List<Sketch>,
   slots: Slots,
   prices: Prices,
-  mishaps: List<Mishap>,
+  turns: List<(Mishap, Slots?)>,
 ) {
-  var user = User(World.sketched(sketches, slots, prices))
-  var twin = User(user.world).walk
-  for mishap in mishaps {
-    report = mishap.report_for(user)
-    expect user.report(report) == twin.report(report)
-    expect user.walk.plan == twin.plan
-  }
+  world = World.sketched(sketches, slots, prices)
+  for may_change_slots in [false, true] {
+    var user = User(world), repeater = User(world).walk, reminder = User(world).walk
+    for (mishap, number) in turns {
+      report = mishap.report_for(user)
+      new_slots = if may_change_slots { number.map(each => Size(each)) } else { none }
+      blocked = user.report(report, new_slots)
+      expect repeater.report(report, new_slots) == blocked and repeater.plan == user.walk.plan
+      expect reminder.report(report, user.world.slots) == blocked
+        and reminder.plan == user.walk.plan
+    }
 
-  user.finish()
-  expect (user.rig.finished + user.blocked).sorted() == user.world.indexes()
+    user.finish()
+    expect (user.rig.finished + user.blocked).sorted() == world.indexes()
+  }
 }
 
 test "with log2(sequences) free snapshots and nothing lost, no step is run twice" (
@@ -49,25 +56,6 @@ test "with log2(sequences) free snapshots and nothing lost, no step is run twice
 
   user.finish()
   expect Set.of(user.rig.runs).size == user.rig.runs.size
-}
-
-test "however the number of slots changes, giving the same number is like giving none" (
-  sketches: List<Sketch>,
-  slots: Slots,
-  prices: Prices,
-  turns: List<(Mishap, Slots?)>,
-) {
-  var user = User(World.sketched(sketches, slots, prices))
-  var twin = User(user.world).walk
-  for (mishap, new_slots) in turns {
-    report = mishap.report_for(user)
-    blocked = user.report(report, new_slots.map(number => Size(number)))
-    expect twin.report(report, slots: user.world.slots) == blocked
-    expect twin.plan == user.walk.plan
-  }
-
-  user.finish()
-  expect (user.rig.finished + user.blocked).sorted() == user.world.indexes()
 }
 
 // A roomy world has log2(sequences) slots, and its snapshots are free.
@@ -95,32 +83,23 @@ fn early_mishap(edit rng: random.Rng, may_lose: Bool) -> Mishap {
   Mishap { at: u8(rng.below(12)), step_fails: rng.below(3) == 0, loses_live, loses_slots }
 }
 
+// A roomy walk's number falls as well as rises, but is always enough.
+fn any_slots(edit rng: random.Rng, is_roomy: Bool) -> Size? {
+  slots: Size = rng.below(5) + if is_roomy { 4 } else { 0 }
+  if rng.below(2) == 0 { slots } else { none }
+}
+
 // The generated walks above are short, and seldom have a report that loses little or nothing.
 test "the rules hold over long walks of bushy trees, with many ties" {
   set_time_limit(120s)
-  seed = each(0..400)
-  var rng = random.new(u64(seed))
-  is_roomy = seed % 4 == 0
-  var user = User(bushy_world(edit rng, [1, 3, 20][seed % 3], is_roomy))
-  while not user.left().is_empty() {
-    _ = user.report(early_mishap(edit rng, may_lose: not is_roomy).report_for(user))
-  }
-
-  if is_roomy { expect Set.of(user.rig.runs).size == user.rig.runs.size }
-}
-
-test "the rules hold over long walks whose number of slots keeps changing" {
-  set_time_limit(120s)
-  seed = each(0..300)
+  may_change_slots = each(false, true)
+  seed = each(0..if may_change_slots { 300 } else { 400 })
   var rng = random.new(u64(seed))
   is_roomy = seed % 4 == 0
   var user = User(bushy_world(edit rng, [1, 3, 20][seed % 3], is_roomy))
   while not user.left().is_empty() {
     report = early_mishap(edit rng, may_lose: not is_roomy).report_for(user)
-
-    // A roomy walk's number falls as well as rises, but is always enough.
-    slots: Size = rng.below(5) + if is_roomy { 4 } else { 0 }
-    _ = user.report(report, if rng.below(2) == 0 { slots } else { none })
+    _ = user.report(report, if may_change_slots { any_slots(edit rng, is_roomy) } else { none })
   }
 
   if is_roomy { expect Set.of(user.rig.runs).size == user.rig.runs.size }
