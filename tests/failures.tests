@@ -1,6 +1,6 @@
 // What a failed step blocks, and how the walk goes on.
 import snapwalk { Blocked, Costs }
-import ./shops { boot, browse, buy, failure_after, log_in, pay, refund, ship, shop, usual }
+import ./shops { boot, browse, buy, failure_after, log_in, pay, refund, sell, ship, shop, usual }
 import ./users { User }
 import ./worlds { Step, World }
 
@@ -55,6 +55,31 @@ test "after a failure, the walk goes on from a snapshot" {
   expect user.rig.finished == [1]
   expect user.rig.runs
     == [[boot], [boot, browse], [boot, log_in], shop.sequences[0], shop.sequences[1]]
+}
+
+test "a failure blocks both of two equal sequences, and not the shorter ones" {
+  sequences: List<List<Step>> = [[boot, buy], [], [boot, buy], [boot], [boot, browse]]
+  var user = User(World { ..shop, sequences })
+  expect user.walk.plan.cost == 86
+  expect user.walk.plan.instructions[..6]
+    == [:restart, :finish(1), :run(boot), :finish(3), :save(0), :run(buy)]
+
+  expect user.report(failure_after(5)) == Blocked { sequences: [0, 2], position: 1 }
+  rest = user.walk.plan
+  expect rest.instructions == [:restore(0), :run(browse), :finish(4)]
+  expect rest.cost == 12 and rest.saving() == 58
+}
+
+test "after a first step fails, a snapshot of the fresh state spares each restart" {
+  costs = Costs { ..usual, restart: 100 }
+  var user = User(World { sequences: [[buy], [sell], [browse]], slots: 1, costs })
+  expect user.walk.plan.instructions[..2] == [:restart, :save(0)] and user.walk.plan.cost == 138
+
+  expect user.report(failure_after(2)) == Blocked { sequences: [0], position: 0 }
+  rest = user.walk.plan
+  expect not rest.instructions.has(:restart)
+  expect rest.instructions.count(instruction => instruction == :restore(0)) == 2
+  expect rest.cost == 24 and rest.saving() == 196
 }
 
 test "where a free step fails wherever it's run, no step is run twice" {

@@ -1,7 +1,7 @@
 // How a walk goes on when states are lost.
 import snapwalk { Costs, Report }
 import ./shops {
-  accounts, boot, browse, buy, failure_after, load, log_in, sell, shop, sign_up, usual,
+  accounts, boot, browse, buy, failure_after, heavy_shop, load, log_in, sell, shop, sign_up, usual,
 }
 import ./users { User }
 import ./worlds { Step, World }
@@ -13,6 +13,15 @@ test "the cost of going on depends on what's lost" {
   lost_slots: List<Size> = if lost_slot { [0] } else { [] }
   expect user.report(Report { completed: 8, lost_live, lost_slots }) is none
   expect user.left() == [0, 1] and user.walk.plan.cost == cost
+}
+
+test "a snapshot that's lost before the next instruction is saved again from the live state" {
+  var user = User(shop)
+  _ = user.report(Report { completed: 3 })
+  expect user.walk.plan.instructions[0] == :run(browse) and user.walk.plan.cost == 48
+
+  _ = user.report(Report { completed: 0, lost_slots: [0] })
+  expect user.walk.plan.instructions[0] == :save(0) and user.walk.plan.cost == 52
 }
 
 test "a lost snapshot is made again from the one before it" {
@@ -28,6 +37,16 @@ test "a snapshot is used up before the lost one above it is made again" {
   var user = User(accounts())
   _ = user.report(Report { completed: 5, lost_slots: [0] })
   expect user.left().size == 6 and user.walk.plan.cost == 142
+}
+
+test "a slot that a plan only restores counts as used" {
+  var user = User(heavy_shop)
+  _ = user.report(Report { completed: 5, lost_live: true, lost_slots: [0] })
+  rest = user.walk.plan
+  expect rest.instructions[0] == :restore(1) and rest.cost == 120
+  expect Set.of(rest.instructions.filter(instruction => instruction is :save(_))).keys()
+    == [:save(0)]
+  expect rest.slots_used == 2
 }
 
 // A search of many thousands of walks found this one, where no other route is as cheap.

@@ -20,6 +20,14 @@ test "a report that can't be true is refused, and changes nothing" {
   user.finish()
 }
 
+test "a report with several faults is refused for the first" {
+  var walk = User(shop).walk
+  expect walk.report(Report { ..failure_after(2), lost_slots: [5] }) fails :no_step_to_fail(2)
+  expect walk.report(Report { ..failure_after(14), lost_slots: [5] }) fails :too_many_completed(14)
+  expect walk.report(Report { completed: 2, lost_slots: [7, 0, 3] }) fails :slot_not_allowed(7)
+  expect walk.plan.cost == 112
+}
+
 test "a report that's refused doesn't change the number of slots" {
   var user = User(World { ..shop, slots: 0 })
   expect user.walk.report(Report { completed: 99 }, slots: 1) fails :too_many_completed(99)

@@ -22,6 +22,17 @@ pub const shop = World {
   costs: usual,
 }
 
+pub const heavy_shop = World {
+  sequences: [
+    [boot, load, buy],
+    [boot, load, browse],
+    [boot, sign_up, buy],
+    [boot, sign_up, browse],
+  ],
+  slots: 2,
+  costs: usual,
+}
+
 pub fn accounts() -> World {
   var sequences = List<List<Step>>()
   for entry in [log_in, sign_up] {

@@ -1,7 +1,7 @@
 // Changing the number of slots during a walk.
 import snapwalk { Blocked, Costs, Report }
 import ./shops {
-  accounts, boot, browse, buy, failure_after, load, log_in, sell, shop, sign_up, usual,
+  accounts, boot, browse, buy, failure_after, heavy_shop, load, log_in, sell, shop, sign_up, usual,
 }
 import ./users { User }
 import ./worlds { Step, World }
@@ -115,14 +115,7 @@ test "a snapshot is given up with its slot, and doesn't come back with it" {
 
 test "lowering the number gives up a snapshot, even if a lower slot is empty" {
   (slots, cost) = each((none, 108), (some(Size(1)), 1_112))
-  sequences: List<List<Step>> = [
-    [boot, load, buy],
-    [boot, load, browse],
-    [boot, sign_up, buy],
-    [boot, sign_up, browse],
-  ]
-
-  var user = User(World { sequences, slots: 2, costs: usual })
+  var user = User(heavy_shop)
   _ = user.report(Report { completed: 7, lost_slots: [0] }, slots)
   expect user.walk.plan.cost == cost
 }

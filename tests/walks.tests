@@ -1,6 +1,6 @@
 // A walk in which nothing goes wrong. In these files, a User tests each answer against the rules.
 import snapwalk { Cost, CostOverflow, Costs, Report, Walk }
-import ./shops { accounts, boot, browse, buy, log_in, log_out, shop }
+import ./shops { accounts, boot, browse, buy, failure_after, log_in, log_out, shop }
 import ./users { User }
 import ./worlds { World }
 
@@ -40,6 +40,15 @@ test "a plan that's completed leaves an empty one, which can be reported on too"
   expect user.walk.report(Report { completed: 1 }) fails :too_many_completed(1)
 }
 
+test "a walk with no sequences has an empty plan, which can be reported on" {
+  var user = User(World { ..shop, sequences: [] })
+  expect user.walk.plan.instructions.is_empty() and user.walk.plan.cost == 0
+  expect user.report(Report { completed: 0, lost_live: true, lost_slots: [0] }) is none
+  expect user.walk.plan.instructions.is_empty()
+  expect user.walk.report(Report { completed: 1 }) fails :too_many_completed(1)
+  expect user.walk.report(failure_after(0)) fails :no_step_to_fail(0)
+}
+
 fn own_value(step: Cost) -> Cost { step }
 
 test "a walk's costs may add up to the largest Int, and no more" {
@@ -52,4 +61,13 @@ test "a walk's costs may add up to the largest Int, and no more" {
   first_cost = walk.plan.cost
   _ = walk.report(Report { completed: each(0..5), lost_live: each(true, false), lost_slots: [0] })
   expect walk.plan.cost <= first_cost
+}
+
+test "a walk that costs too much says why it can't start" {
+  _ = Walk.new([[Int.max_value()], [1]], 1, Costs { save: 4, restore: 2 }, own_value) catch e {
+    expect "{e}" == "the sequences' total cost doesn't fit in an Int, so use a larger unit"
+    return
+  }
+
+  panic("the walk started")
 }
