@@ -12,7 +12,7 @@ pub fn is_valid<Step: Equal + Copy + Owned>(
   slots: Size,
 ) -> Bool {
   claim never panics
-  claim result == meaning.walks(instructions, sequences, slots)
+  claim result == meaning.is_valid_plan(instructions, sequences, slots)
 
   // A state is the list of the steps that have been applied. There's none before the first restart.
   var live: List<Step>? = none, snapshots = Map<Size, List<Step>>()

@@ -43,7 +43,7 @@ pub spec fn times_finished<Step: Owned>(sequence: Int, done: [Instruction<Step>]
 }
 
 // Whether the instructions can be carried out in this many slots, and finish each sequence once.
-pub spec fn walks<Step: Owned + Copy + Equal>(
+pub spec fn is_valid_plan<Step: Owned + Copy + Equal>(
   instructions: [Instruction<Step>],
   sequences: [List<Step>],
   slots: Int,

@@ -11,11 +11,11 @@ import ./meaning
 
 // These are parts, and not modules, so that their functions stay private. A `proved require` on a
 // `pub` one would have to be proved again by every program that imports this package.
-part tree, strategy, walk, reports, catalog, progress, route
+part tree, strategy, traversal, reports, catalog, progress, route
 
 // Each of these builds on those before it.
-part proofs/tree, proofs/gains, proofs/strategy, proofs/shares, proofs/instructions, proofs/walk
-part proofs/cost, proofs/slots, proofs/ideal, proofs/once, proofs/strays
+part proofs/tree, proofs/gains, proofs/strategy, proofs/shares, proofs/instructions
+part proofs/traversal, proofs/cost, proofs/slots, proofs/ideal, proofs/once, proofs/strays
 part proofs/progress, proofs/route, proofs/afresh, proofs/catalog, proofs/spelling
 part proofs/twins, proofs/alike
 
@@ -91,7 +91,8 @@ pub fn plan<Step: Key + Copy + Owned>(
   spec separately = meaning.separate_cost(sequences, costs, run_cost)
   claim fails == (separately > Int.max_value())
   claim if succeeds {
-    meaning.walks(result.instructions, sequences, result.slots_used) and result.slots_used <= slots
+    meaning.is_valid_plan(result.instructions, sequences, result.slots_used)
+      and result.slots_used <= slots
   }
 
   // A step can't be undone, so none is run in a state where no sequence has it.
@@ -127,14 +128,14 @@ pub fn plan<Step: Key + Copy + Owned>(
   proof baselines_fit(tree, sequences, costs, run_cost)
   proof few_slots_are_useful(tree, sequences)
   strategy = Strategy.new(tree, slots, costs)
-  instructions = walk(strategy, sequences, run_cost)
+  instructions = write_instructions(strategy, sequences, run_cost)
   slots_used = count_slots(instructions)
-  proof walks_in_its_slots(instructions, sequences)
+  proof is_valid_in_its_slots(instructions, sequences)
   proof weight_bounds_cost(instructions, costs, run_cost)
   proof cost_bounds_weight(instructions, costs, run_cost)
 
   // So the first check below can't fail, for the types of step that are proved.
-  prove slots_used <= slots and meaning.walks(instructions, sequences, slots_used)
+  prove slots_used <= slots and meaning.is_valid_plan(instructions, sequences, slots_used)
 
   // Nor can the second.
   prove meaning.total_cost(instructions, costs, run_cost) <= separately

@@ -1,9 +1,9 @@
-// Decides which forks get a snapshot, and in what order their branches are walked.
+// Decides which forks get a snapshot, and in what order their branches are visited.
 //
 // Each leaf but the first is reached by going back to an *anchor*, which is a snapshot or a
 // restart, and running on from there. So a plan is as good as the head starts that its snapshots
 // give, less the cost of saving them. That's its *gain*. From the leaves up, each node gets a table
-// of the best gain below it in each situation that the walk could arrive in.
+// of the best gain below it in each situation that the traversal could arrive in.
 
 part of snapwalk
 
@@ -20,8 +20,8 @@ const max_steps = (1 << 40) - 1
 // The node whose snapshot to restore, or none to restart.
 type Anchor = NodeId?
 
-// What the walk has to work with below a node: the nearest anchor, and the slots that it may fill.
-// If it `owns_anchor`, the anchor is in the first of those slots, and can be used until it's
+// What the traversal has to work with below a node: the nearest anchor, and the slots that it may
+// fill. If it `owns_anchor`, the anchor is in the first of those slots, and can be used until it's
 // replaced.
 data Situation { anchor: Anchor, free_slots: Size, owns_anchor: Bool = false }
 
@@ -29,12 +29,12 @@ data Situation { anchor: Anchor, free_slots: Size, owns_anchor: Bool = false }
 // back to it has one fewer. `far` is outside them.
 data Anchors { near: NodeId?, far: Anchor, free_slots: Size }
 
-// How a fork's branches are walked. First come those that go back to the near anchor. Then comes
+// How a fork's branches are visited. First come those that go back to the near anchor. Then comes
 // the *heir*, which inherits that anchor's slot, and then those that go back to the far one. `heir`
 // is a position among the fork's children.
 data Arrangement { anchors: Anchors, heir: Size, gain: Gain }
 
-// A branch to walk, and where to go back to for the next one. While `holds_near` is true, the
+// A branch to visit, and where to go back to for the next one. While `holds_near` is true, the
 // fork's near anchor is still needed.
 data Branch { node: NodeId, situation: Situation, way_back: Anchor, holds_near: Bool }
 

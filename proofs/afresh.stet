@@ -185,7 +185,7 @@ proof fn Progress.goes_on_afresh(
   slots: Int,
 ) {
   require @are_left(left), @are_chosen(left, chosen), is_renumbered(first, left, renumbered)
-  require meaning.walks(first, chosen, slots), meaning.stays_in_tree(first, chosen)
+  require meaning.is_valid_plan(first, chosen, slots), meaning.stays_in_tree(first, chosen)
   claim meaning.can_carry_out(renumbered, @past, @sequences)
   claim meaning.names_slots_below(slots, renumbered)
   claim @finishes_just(left, renumbered)
@@ -216,7 +216,7 @@ proof fn all_are_left(sequences: [List<Mark>], past: [meaning.Round<Mark>]) {
 // A walk's first plan is made afresh too, and its numbers are already right.
 proof fn Progress.starts_with(self, first: Plan<Mark>) {
   require @past.is_empty(), meaning.stays_in_tree(first.instructions, @sequences)
-  require meaning.walks(first.instructions, @sequences, first.slots_used),
+  require meaning.is_valid_plan(first.instructions, @sequences, first.slots_used),
     first.slots_used <= @slot_limit()
   require first.cost == meaning.total_cost(first.instructions, @costs, cost_of_mark)
   require first.cost

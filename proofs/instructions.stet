@@ -1,4 +1,4 @@
-// Says what the instructions that the walk writes do to the states, the slots and the sequences.
+// Says what a traversal's instructions do to the states, the slots and the sequences.
 
 part of snapwalk
 
@@ -77,13 +77,13 @@ proof fn saves_are_in_slots<Step: Owned>(instructions: [Instruction<Step>]) {
   }
 }
 
-proof fn walks_in_its_slots<Step: Key + Copy + Owned>(
+proof fn is_valid_in_its_slots<Step: Key + Copy + Owned>(
   instructions: [Instruction<Step>],
   sequences: [List<Step>],
 ) {
   require plays(instructions, sequences)
   require every index in 0..sequences.size { meaning.times_finished(index, instructions) == 1 }
-  claim meaning.walks(instructions, sequences, slots_in(instructions))
+  claim meaning.is_valid_plan(instructions, sequences, slots_in(instructions))
 
   saves_are_in_slots(instructions)
 }

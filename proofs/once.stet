@@ -1,4 +1,4 @@
-// Proves that a walk whose visits are all direct runs each step in the tree once.
+// Proves that a traversal whose visits are all direct runs each step in the tree once.
 
 part of snapwalk
 

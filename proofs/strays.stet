@@ -1,4 +1,4 @@
-// Proves that the walk never runs a step that isn't in the tree.
+// Proves that the traversal never runs a step that isn't in the tree.
 
 part of snapwalk
 

@@ -43,7 +43,7 @@ spec fn is_below(child: Node, parent: Node) -> Bool {
     and child.run_cost >= parent.run_cost
 }
 
-// The anchors that a walk could have on arriving at a node, in the order of a table's columns.
+// The anchors that there could be on arriving at a node, in the order of a table's columns.
 spec fn Tree.anchors(self, node: NodeId) -> List<Anchor> {
   opaque
 

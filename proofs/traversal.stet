@@ -1,4 +1,5 @@
-// Proves that the walk always has the state that it needs, finishes each sequence once, and ends.
+// Proves that a traversal always has the state that it needs, finishes each sequence once, and
+// ends.
 
 part of snapwalk
 
@@ -91,7 +92,7 @@ spec fn Strategy.is_held(self, anchor: Anchor, slot: Int, held: [NodeId]) -> Boo
   anchor is none or (held.get(slot) == anchor and @tree.head_start(@costs, anchor) > 0)
 }
 
-// The node whose steps have been applied once the walk has gone back for a visit.
+// The node whose steps have been applied once the traversal has gone back for a visit.
 spec fn start_of(visit: Visit) -> Anchor {
   match visit.approach {
     :from_parent(parent) => parent
@@ -332,7 +333,7 @@ proof fn root_of<Step: Key + Copy + Owned>(tree: Tree, sequences: [List<Step>]) 
   claim has_root(tree.nodes, sequences)
 }
 
-proof fn starts_walking<Step: Key + Copy + Owned>(
+proof fn starts_at_root<Step: Key + Copy + Owned>(
   strategy: Strategy,
   pending: [Visit],
   out: [Instruction<Step>],

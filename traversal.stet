@@ -1,8 +1,8 @@
-// Follows a strategy down its tree, and writes out the instructions.
+// Traverses a tree as its strategy says, and writes out a fresh plan's instructions.
 
 part of snapwalk
 
-// How the walk gets to a node: by running on from its parent, or by first going back to an anchor.
+// How to get to a node: by running on from its parent, or by first going back to an anchor.
 type Approach = from_parent(NodeId) | from_restart | from_snapshot(Snapshot)
 data Snapshot { node: NodeId, slot: Size }
 
@@ -11,7 +11,7 @@ data Snapshot { node: NodeId, slot: Size }
 data Visit { node: NodeId, approach: Approach, situation: Situation, first_free_slot: Size }
 
 // The strategy already knows the costs, so `_run_cost` is only there for the claims.
-fn walk<Step: Key + Copy + Owned>(
+fn write_instructions<Step: Key + Copy + Owned>(
   strategy: Strategy,
   sequences: [List<Step>],
   _run_cost: pure fn(Step) -> Cost uses nothing,
@@ -49,7 +49,7 @@ fn walk<Step: Key + Copy + Owned>(
 
   // The node whose snapshot is in each slot.
   spec var held = List<NodeId>()
-  proof starts_walking(strategy, pending, out, sequences)
+  proof starts_at_root(strategy, pending, out, sequences)
   proof tree.gain_is_bounded(strategy.costs, NodeId(0), pending[0].situation)
   proof starts_direct(strategy, pending, out, sequences)
   while not pending.is_empty() {
@@ -126,7 +126,7 @@ fn walk<Step: Key + Copy + Owned>(
   out
 }
 
-// How many of a node's steps have been applied once the walk has gone back for it.
+// How many of a node's steps have been applied once the traversal has gone back for it.
 fn Tree.steps_applied(self, visit: Visit) -> Size {
   match visit.approach {
     :from_parent(parent) => @nodes[parent].length
@@ -157,7 +157,7 @@ fn arrive<Step: Key + Copy + Owned>(
   for sequence in ends { out.push(:finish(sequence)) }
 }
 
-// Returns a visit for each branch, in the order that they're walked.
+// Returns a visit for each branch, in the order that they're visited.
 fn next_visits(visit: Visit, branches: [Branch]) -> List<Visit> {
   proved require every branch in branches { has_slots(visit, branch) }
   claim never panics
