@@ -272,7 +272,7 @@ tree like the worst above, starting with none took half a second, and a report t
 - `cost` is what the plan's own instructions add up to, and `separate_cost` is that of separate runs
   of the sequences that are left, which is never less.
 
-The claims are on `plan` in snapwalk.stet, and on `Walk` in reports.stet, but for those that
+The claims are on `plan` in snapwalk.stet, and on `Walk` in walk.stet, but for those that
 compare two reports or go by a walk's `run_cost`, which are in proved.stet. meaning.stet defines their terms, and proofs/ has the
 rest.
 

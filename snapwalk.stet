@@ -2,7 +2,7 @@
 //
 // Give `plan` your sequences of steps, your snapshot slots and your costs, and then carry out the
 // instructions that it returns, in order. If steps may fail or states be lost, start a `Walk`
-// instead, which takes your reports and plans the rest. It's in reports.stet.
+// instead, which takes your reports and plans the rest. It's in walk.stet.
 
 pub module
 
@@ -11,7 +11,7 @@ import ./meaning
 
 // These are parts, and not modules, so that their functions stay private. A `proved require` on a
 // `pub` one would have to be proved again by every program that imports this package.
-part tree, strategy, traversal, reports, catalog, progress, route
+part tree, strategy, traversal, walk, catalog, progress, route
 
 // Each of these builds on those before it.
 part proofs/tree, proofs/gains, proofs/strategy, proofs/shares, proofs/instructions
