@@ -29,7 +29,7 @@ fn mark_steps<Step: Key + Copy + Owned>(
 ) -> (List<List<Mark>>, List<Entry<Step>>) {
   claim are_paths(result.0, old sequences, result.1) and are_distinct(result.1)
   claim result.0.sum(marks => marks.size) == (old sequences).sum(sequence => sequence.size)
-  claim are_priced(result.1, run_cost)
+  claim entry_costs_match(result.1, run_cost)
   claim meaning.separate_cost(result.0, _costs, cost_of_mark)
     == meaning.separate_cost(old sequences, _costs, run_cost)
 
@@ -50,7 +50,7 @@ fn Catalog.add(
   run_cost: pure fn(Step) -> Cost uses nothing,
 ) -> List<Mark> {
   claim is_path(result, old sequence, @entries) and (old @entries).is_prefix_of(@entries)
-  claim if are_priced(old @entries, run_cost) { are_priced(@entries, run_cost) }
+  claim if entry_costs_match(old @entries, run_cost) { entry_costs_match(@entries, run_cost) }
 
   var marks = List<Mark>(), from: Size = 0
   marks.reserve(sequence.size)

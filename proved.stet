@@ -103,8 +103,8 @@ fn go_on<Step: Key + Copy + Owned>(
   slots: Size?,
   _run_cost: pure fn(Step) -> Cost uses nothing,
 ) {
-  proved require walk.is_priced_by(_run_cost)
-  claim walk.is_priced_by(_run_cost)
+  proved require walk.uses_run_cost(_run_cost)
+  claim walk.uses_run_cost(_run_cost)
   claim if succeeds { walk.is_within_fresh_plan(_run_cost) } by {
     walk.stays_within_fresh_plan(_run_cost)
   }

@@ -26,11 +26,11 @@ fn Progress.plan_rest(self, old_plan: [Instruction<Mark>], completed: Size) -> P
   claim never panics
   claim terminates
   claim @is_plan_for_rest(result)
-  claim @first_plan(meaning.sequences_left(@sequences, @past)) returns _
-  claim result.cost <= @first_plan(meaning.sequences_left(@sequences, @past)).cost
+  claim @fresh_plan(meaning.sequences_left(@sequences, @past)) returns _
+  claim result.cost <= @fresh_plan(meaning.sequences_left(@sequences, @past)).cost
 
   left = @left()
-  afresh = @plan_afresh(left)
+  afresh = @plan_chosen(left)
   prove @chosen(left) == meaning.sequences_left(@sequences, @past)
   one_by_one = left.map(index => Stop { opening: @end_of(index), slot: none })
   prove every index in 0..@sequences.size {
@@ -75,43 +75,43 @@ fn Progress.live_state_first(self, left: [Size]) -> List<Stop>? {
   }
 
   if ahead.is_empty() or others.is_empty() { return none }
-  @route_of(@plan_afresh(ahead).instructions, 0, @past)
-    + @route_of(@plan_afresh(others).instructions, 0, @past)
+  @route_of(@plan_chosen(ahead).instructions, 0, @past)
+    + @route_of(@plan_chosen(others).instructions, 0, @past)
 }
 
 // Plans some of the sequences that are left as if there were no others, but under their own
 // numbers.
-fn Progress.plan_afresh(self, indexes: [Size]) -> Plan<Mark> {
+fn Progress.plan_chosen(self, indexes: [Size]) -> Plan<Mark> {
   proved require @is_plannable(), @are_left(indexes)
   claim never panics
   claim terminates
   claim @is_plan_for(indexes, result)
-  claim @first_plan(@chosen(indexes)) returns _
-  claim result.cost == @first_plan(@chosen(indexes)).cost
+  claim @fresh_plan(@chosen(indexes)) returns _
+  claim result.cost == @fresh_plan(@chosen(indexes)).cost
 
   chosen = indexes.map(index => @sequences[index])
   prove chosen == @chosen(indexes)
   proof @fewer_cost_less(indexes, @sequences.size)
-  var afresh = @first_plan(chosen) catch _ {
+  var afresh = @fresh_plan(chosen) catch _ {
     panic("some of the sequences cost more than all of them")
   }
 
-  spec first = afresh.instructions
-  prove every at in 0..first.size {
-    meaning.may_follow(first[at], first[..at], chosen, afresh.slots_used)
+  spec fresh = afresh.instructions
+  prove every at in 0..fresh.size {
+    meaning.may_follow(fresh[at], fresh[..at], chosen, afresh.slots_used)
   }
 
   for at, edit instruction in afresh.instructions {
-    invariant afresh.instructions.size == first.size
-    invariant is_renumbered(first[..at], indexes, afresh.instructions[..at])
-    invariant every i in at..first.size { afresh.instructions[i] == first[i] }
+    invariant afresh.instructions.size == fresh.size
+    invariant is_renumbered(fresh[..at], indexes, afresh.instructions[..at])
+    invariant every i in at..fresh.size { afresh.instructions[i] == fresh[i] }
 
     if instruction is :finish(place) { instruction = :finish(indexes[place]) }
   }
 
   proof {
-    @goes_on_afresh(first, indexes, chosen, afresh.instructions, afresh.slots_used)
-    costs_the_same(first, indexes, afresh.instructions, @costs)
+    @goes_on_afresh(fresh, indexes, chosen, afresh.instructions, afresh.slots_used)
+    costs_the_same(fresh, indexes, afresh.instructions, @costs)
     log2_grows(chosen.size, @sequences.size)
   }
 
@@ -120,7 +120,7 @@ fn Progress.plan_afresh(self, indexes: [Size]) -> Plan<Mark> {
 
 // The claims call this too, since a proof can't tell that two calls of `plan` pass the same
 // function.
-fn Progress.first_plan(self, sequences: [List<Mark>]) -> Plan<Mark> fails CostOverflow {
+fn Progress.fresh_plan(self, sequences: [List<Mark>]) -> Plan<Mark> fails CostOverflow {
   claim if succeeds {
     weighs_least(result, sequences, @slots, @costs, cost_of_mark)
   }

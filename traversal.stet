@@ -16,7 +16,7 @@ fn write_instructions<Step: Key + Copy + Owned>(
   sequences: [List<Step>],
   _run_cost: pure fn(Step) -> Cost uses nothing,
 ) -> List<Instruction<Step>> {
-  proved require is_priced(strategy.tree.nodes, sequences, _run_cost)
+  proved require node_costs_add_up(strategy.tree.nodes, sequences, _run_cost)
   proved require strategy.is_known_from(0), is_tree_of(strategy.tree.nodes, sequences)
   claim never panics
   claim terminates

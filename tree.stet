@@ -39,7 +39,7 @@ fn merge<Step: Key + Copy + Owned>(
   proved require sequences.size <= max_sequences, each_cost_fits(sequences, run_cost)
   claim never panics
   claim terminates
-  claim is_tree_of(result.nodes, sequences), is_priced(result.nodes, sequences, run_cost)
+  claim is_tree_of(result.nodes, sequences), node_costs_add_up(result.nodes, sequences, run_cost)
   claim are_needed(result.nodes)
 
   if sequences.is_empty() { return Tree { nodes: [] } }
@@ -49,7 +49,7 @@ fn merge<Step: Key + Copy + Owned>(
   var nodes: List<Node> = [new_node(sequences, everyone, 0, 0, run_cost)]
   var members_of: List<List<Size>> = [everyone], at = 0
   while at < nodes.size {
-    invariant is_linked(nodes) and is_priced(nodes, sequences, run_cost)
+    invariant is_linked(nodes) and node_costs_add_up(nodes, sequences, run_cost)
     invariant is_merged_up_to(at, nodes, members_of, sequences)
     invariant are_needed(nodes[..at])
     invariant nodes.size + members_of.sum(members => most_nodes_below(members)) < 2 * sequences.size
@@ -142,7 +142,7 @@ fn new_children<Step: Key + Copy + Owned>(
   claim terminates
   claim result.size == groups.size
   claim every child in result { is_new_child(child, parent, id) }
-  claim is_priced(result, sequences, run_cost)
+  claim node_costs_add_up(result, sequences, run_cost)
   claim every i, child in result { is_node_for(child, groups[i], sequences) }
 
   var children = List<Node>()

@@ -49,7 +49,7 @@ pub type Walk<Step: Key + Copy + Owned> {
   past: ProofOnly<List<meaning.Round<Step>>>,
 }
   // The marks stand for the user's steps, so the rules below follow from those on the marks.
-  claim @progress.stands_for(@given.sequences, @past, @entries)
+  claim spells_progress(@progress, @given.sequences, @past, @entries)
   claim @progress.is_plannable() and @progress.is_plan_for_rest(@marked)
   claim spells_plan(@marked, @plan, @entries)
 
@@ -73,8 +73,8 @@ data Given<Step: Owned> { sequences: List<List<Step>> }
 // Whether each step costs what `run_cost` says. proved.stet shows that the plan's figures are then
 // true. No claim on Walk says so, since every release has to prove those, and couldn't for a
 // `run_cost` that may panic.
-internal spec fn Walk.is_priced_by(self, run_cost: pure fn(Step) -> Cost uses nothing) -> Bool {
-  are_priced(@entries, run_cost)
+internal spec fn Walk.uses_run_cost(self, run_cost: pure fn(Step) -> Cost uses nothing) -> Bool {
+  entry_costs_match(@entries, run_cost)
 }
 
 // Starts a walk, with the plan that `plan` gives. `run_cost` is a named function, or a call such as
@@ -92,7 +92,7 @@ pub fn Walk.new(
 
   claim terminates
   claim fails == (meaning.separate_cost(sequences, costs, run_cost) > Int.max_value())
-  claim if succeeds { result.is_priced_by(run_cost) }
+  claim if succeeds { result.uses_run_cost(run_cost) }
   claim if succeeds {
     identical(
       (result.given.sequences, result.progress.slots, result.progress.costs),
@@ -145,12 +145,11 @@ pub fn Walk.report(edit self, report: Report, slots: Size? = none) -> Blocked? f
   // in marks, and proved.stet has it in the user's own steps.
   claim if succeeds { @is_within_marked_plan() }
 
-  instructions = @marked.instructions
-  spec old_marks = instructions
-  if refusal(report, instructions, @progress.slots) is some(reason) { fail reason }
+  spec old_marks = @marked.instructions
+  if refusal(report, @marked.instructions, @progress.slots) is some(reason) { fail reason }
 
-  blocked = @progress.record(report, slots else @progress.slots, instructions)
-  @marked = @progress.plan_rest(instructions, report.completed)
+  blocked = @progress.record(report, slots else @progress.slots, @marked.instructions)
+  @marked = @progress.plan_rest(@marked.instructions, report.completed)
   proof @progress.runs_known_marks(@marked.instructions, @given.sequences, @entries)
   @plan = spell_out(@marked, @entries)
 

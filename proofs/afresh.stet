@@ -1,13 +1,13 @@
-// Proves that the sequences that are left can be planned afresh, and that a first plan for them is
-// a plan for the rest of the walk once it has their numbers.
+// Proves that any of the sequences that are left can be planned afresh, and that a fresh plan for
+// them can be carried out in the walk once it has their numbers.
 
 part of snapwalk
 
 // Whether these are the numbers of some sequences that are left, in rising order.
-spec fn Progress.are_left(self, left: [Size]) -> Bool {
-  (every index in left { index < @sequences.size and @is_left[index] })
-    and every j in 0..left.size {
-      every i in 0..j { left[i] < left[j] }
+spec fn Progress.are_left(self, indexes: [Size]) -> Bool {
+  (every index in indexes { index < @sequences.size and @is_left[index] })
+    and every j in 0..indexes.size {
+      every i in 0..j { indexes[i] < indexes[j] }
     }
 }
 
@@ -15,9 +15,9 @@ spec fn Progress.chosen(self, indexes: [Size]) -> [List<Mark>] {
   indexes.map(index => @sequences.get(index) else [])
 }
 
-spec fn Progress.are_chosen(self, left: [Size], chosen: [List<Mark>]) -> Bool {
-  chosen.size == left.size
-    and every at, index in left { index < @sequences.size and chosen[at] == @sequences[index] }
+spec fn Progress.are_chosen(self, indexes: [Size], chosen: [List<Mark>]) -> Bool {
+  chosen.size == indexes.size
+    and every at, index in indexes { index < @sequences.size and chosen[at] == @sequences[index] }
 }
 
 // Whether these are the numbers of all that are left.
@@ -52,40 +52,40 @@ proof fn Progress.fewer_cost_less(self, indexes: [Size], count: Int) {
 }
 
 spec fn is_renumbered(
-  first: [Instruction<Mark>],
-  left: [Size],
+  fresh: [Instruction<Mark>],
+  indexes: [Size],
   renumbered: [Instruction<Mark>],
 ) -> Bool {
-  renumbered.size == first.size and every at, instruction in first {
+  renumbered.size == fresh.size and every at, instruction in fresh {
     if instruction is :finish(place) {
-      place < left.size and renumbered[at] == :finish(left[place])
+      place < indexes.size and renumbered[at] == :finish(indexes[place])
     } else {
       renumbered[at] == instruction
     }
   }
 }
 
-// A first plan only uses the states that it makes, so it doesn't matter what came before it.
+// A fresh plan only uses the states that it makes, so it doesn't matter what came before it.
 proof fn makes_same_state(
   place: meaning.Place,
-  first: [Instruction<Mark>],
-  left: [Size],
+  fresh: [Instruction<Mark>],
+  indexes: [Size],
   renumbered: [Instruction<Mark>],
   past: [meaning.Round<Mark>],
 ) {
-  require is_renumbered(first, left, renumbered), meaning.steps_in(place, first) is not none
-  decreases first.size
-  claim meaning.steps_after(place, past, renumbered) == meaning.steps_in(place, first)
+  require is_renumbered(fresh, indexes, renumbered), meaning.steps_in(place, fresh) is not none
+  decreases fresh.size
+  claim meaning.steps_after(place, past, renumbered) == meaning.steps_in(place, fresh)
 
-  last = first.size - 1
-  source: meaning.Place = match first[last] {
+  last = fresh.size - 1
+  source: meaning.Place = match fresh[last] {
     :restore(slot) if place == :live => :slot(slot)
     :save(slot) if place == :slot(slot) => :live
     else => place
   }
 
-  if meaning.steps_in(source, first[..last]) is not none {
-    makes_same_state(source, first[..last], left, renumbered[..last], past)
+  if meaning.steps_in(source, fresh[..last]) is not none {
+    makes_same_state(source, fresh[..last], indexes, renumbered[..last], past)
   }
 }
 
@@ -108,101 +108,105 @@ proof fn stays_in_tree_at(at: Int, done: [Instruction<Mark>], sequences: [List<M
 proof fn Progress.may_come_renumbered(
   self,
   at: Int,
-  first: [Instruction<Mark>],
-  left: [Size],
+  fresh: [Instruction<Mark>],
+  indexes: [Size],
   chosen: [List<Mark>],
   renumbered: [Instruction<Mark>],
   slots: Int,
 ) {
-  require @are_left(left), @are_chosen(left, chosen), is_renumbered(first, left, renumbered)
-  require 0 <= at < first.size, meaning.may_follow(first[at], first[..at], chosen, slots)
-  require meaning.stays_in_tree(first, chosen)
+  require @are_left(indexes),
+    @are_chosen(indexes, chosen),
+    is_renumbered(fresh, indexes, renumbered)
+  require 0 <= at < fresh.size, meaning.may_follow(fresh[at], fresh[..at], chosen, slots)
+  require meaning.stays_in_tree(fresh, chosen)
   claim meaning.may_come_after(renumbered[at], @past, renumbered[..at], @sequences)
 
-  prove is_renumbered(first[..at], left, renumbered[..at])
+  prove is_renumbered(fresh[..at], indexes, renumbered[..at])
 
-  match first[at] {
+  match fresh[at] {
     :restart => {}
-    :restore(slot) => makes_same_state(:slot(slot), first[..at], left, renumbered[..at], @past)
+    :restore(slot) => makes_same_state(:slot(slot), fresh[..at], indexes, renumbered[..at], @past)
     :run(step) => {
-      makes_same_state(:live, first[..at], left, renumbered[..at], @past)
-      stays_in_tree_at(at, first, chosen)
-      steps = (meaning.steps_in(:live, first[..at]) else []) + [step]
-      prove meaning.steps_in(:live, first[..at + 1]) == some(steps)
+      makes_same_state(:live, fresh[..at], indexes, renumbered[..at], @past)
+      stays_in_tree_at(at, fresh, chosen)
+      steps = (meaning.steps_in(:live, fresh[..at]) else []) + [step]
+      prove meaning.steps_in(:live, fresh[..at + 1]) == some(steps)
       prove any i in 0..chosen.size { steps.is_prefix_of(chosen[i]) }
       prove every i in 0..chosen.size {
-        meaning.times_settled(left[i], @past) == 0 and chosen[i] == @sequences[left[i]]
+        meaning.times_settled(indexes[i], @past) == 0 and chosen[i] == @sequences[indexes[i]]
       }
     }
-    else => makes_same_state(:live, first[..at], left, renumbered[..at], @past)
+    else => makes_same_state(:live, fresh[..at], indexes, renumbered[..at], @past)
   }
 }
 
 proof fn Progress.finishes_renumbered(
   self,
-  first: [Instruction<Mark>],
-  left: [Size],
+  fresh: [Instruction<Mark>],
+  indexes: [Size],
   renumbered: [Instruction<Mark>],
 ) {
-  require @are_left(left), is_renumbered(first, left, renumbered)
-  decreases first.size
-  claim every place, index in left {
-    meaning.times_finished(index, renumbered) == meaning.times_finished(place, first)
-      and left.count(each => each == index) == 1
+  require @are_left(indexes), is_renumbered(fresh, indexes, renumbered)
+  decreases fresh.size
+  claim every place, index in indexes {
+    meaning.times_finished(index, renumbered) == meaning.times_finished(place, fresh)
+      and indexes.count(each => each == index) == 1
   }
 
   claim every index in 0..@sequences.size {
-    left.has(index) or meaning.times_finished(index, renumbered) == 0
+    indexes.has(index) or meaning.times_finished(index, renumbered) == 0
   }
 
-  if first.size > 0 {
-    @finishes_renumbered(first[..first.size - 1], left, renumbered[..first.size - 1])
+  if fresh.size > 0 {
+    @finishes_renumbered(fresh[..fresh.size - 1], indexes, renumbered[..fresh.size - 1])
   }
 }
 
 proof fn costs_the_same(
-  first: [Instruction<Mark>],
-  left: [Size],
+  fresh: [Instruction<Mark>],
+  indexes: [Size],
   renumbered: [Instruction<Mark>],
   costs: Costs,
 ) {
-  require is_renumbered(first, left, renumbered)
-  decreases first.size
+  require is_renumbered(fresh, indexes, renumbered)
+  decreases fresh.size
   claim meaning.total_cost(renumbered, costs, cost_of_mark)
-    == meaning.total_cost(first, costs, cost_of_mark)
+    == meaning.total_cost(fresh, costs, cost_of_mark)
 
-  if first.size > 0 {
-    costs_the_same(first[..first.size - 1], left, renumbered[..first.size - 1], costs)
+  if fresh.size > 0 {
+    costs_the_same(fresh[..fresh.size - 1], indexes, renumbered[..fresh.size - 1], costs)
   }
 }
 
 proof fn Progress.goes_on_afresh(
   self,
-  first: [Instruction<Mark>],
-  left: [Size],
+  fresh: [Instruction<Mark>],
+  indexes: [Size],
   chosen: [List<Mark>],
   renumbered: [Instruction<Mark>],
   slots: Int,
 ) {
-  require @are_left(left), @are_chosen(left, chosen), is_renumbered(first, left, renumbered)
-  require meaning.is_valid_plan(first, chosen, slots), meaning.stays_in_tree(first, chosen)
+  require @are_left(indexes),
+    @are_chosen(indexes, chosen),
+    is_renumbered(fresh, indexes, renumbered)
+  require meaning.is_valid_plan(fresh, chosen, slots), meaning.stays_in_tree(fresh, chosen)
   claim meaning.can_carry_out(renumbered, @past, @sequences)
   claim meaning.names_slots_below(slots, renumbered)
-  claim @finishes_just(left, renumbered)
+  claim @finishes_just(indexes, renumbered)
 
   prove every at in 0..renumbered.size {
     meaning.may_come_after(renumbered[at], @past, renumbered[..at], @sequences)
   } by {
-    @may_come_renumbered(at, first, left, chosen, renumbered, slots)
+    @may_come_renumbered(at, fresh, indexes, chosen, renumbered, slots)
   }
 
-  prove every at in 0..first.size {
-    if first[at] is :restore(slot) { slot < slots }
+  prove every at in 0..fresh.size {
+    if fresh[at] is :restore(slot) { slot < slots }
   } by {
-    if first[at] is :restore(slot) { was_saved(slot, first[..at]) }
+    if fresh[at] is :restore(slot) { was_saved(slot, fresh[..at]) }
   }
 
-  @finishes_renumbered(first, left, renumbered)
+  @finishes_renumbered(fresh, indexes, renumbered)
 }
 
 proof fn all_are_left(sequences: [List<Mark>], past: [meaning.Round<Mark>]) {

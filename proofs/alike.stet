@@ -8,7 +8,9 @@ spec fn are_marks_for<Step: Key + Copy + Owned>(
   entries: [Entry<Step>],
   run_cost: pure fn(Step) -> Cost uses nothing,
 ) -> Bool {
-  are_paths(marks, sequences, entries) and are_distinct(entries) and are_priced(entries, run_cost)
+  are_paths(marks, sequences, entries)
+    and are_distinct(entries)
+    and entry_costs_match(entries, run_cost)
 }
 
 proof fn node_opens_the_same<Step: Key + Copy + Owned>(
@@ -66,7 +68,7 @@ proof fn Tree.is_for_marks_too<Step: Key + Copy + Owned>(
   run_cost: pure fn(Step) -> Cost uses nothing,
 ) {
   require are_marks_for(marks, sequences, entries, run_cost), are_needed(@nodes)
-  require is_tree_of(@nodes, sequences), is_priced(@nodes, sequences, run_cost)
+  require is_tree_of(@nodes, sequences), node_costs_add_up(@nodes, sequences, run_cost)
   claim @is_for(marks)
 
   prove every at in 0..@nodes.size {
@@ -112,7 +114,7 @@ spec fn Tree.gives<Step: Key + Copy + Owned>(
   run_cost: pure fn(Step) -> Cost uses nothing,
 ) -> Bool {
   is_tree_of(@nodes, sequences)
-    and is_priced(@nodes, sequences, run_cost)
+    and node_costs_add_up(@nodes, sequences, run_cost)
     and are_needed(@nodes)
     and weigh(made.cost, 0)
       <= @least_weight(slots, costs)
@@ -157,8 +159,8 @@ proof fn plans_cost_alike<Step: Key + Copy + Owned>(
 spec fn Walk.is_within_marked_plan(self) -> Bool {
   opaque
   marks = meaning.sequences_left(@progress.sequences, @progress.past)
-  @progress.first_plan(marks) returns _
-    and if @progress.first_plan(marks) returns marked { @plan.cost <= marked.cost }
+  @progress.fresh_plan(marks) returns _
+    and if @progress.fresh_plan(marks) returns marked { @plan.cost <= marked.cost }
 }
 
 // Whether the plan costs no more than what `plan` gives for the sequences that are left. One beyond
@@ -179,12 +181,12 @@ internal proof fn Walk.stays_within_fresh_plan(self, run_cost: pure fn(Step) -> 
   marks = meaning.sequences_left(@progress.sequences, @progress.past)
   left = meaning.sequences_left(@given.sequences, @past)
 
-  require @is_priced_by(run_cost), @is_within_marked_plan()
+  require @uses_run_cost(run_cost), @is_within_marked_plan()
 
   claim @is_within_fresh_plan(run_cost)
 
   leaves_the_same(@progress.sequences, @progress.past, @given.sequences, @past, @entries)
-  if @progress.first_plan(marks) returns marked
+  if @progress.fresh_plan(marks) returns marked
       and plan(left, slots, costs, run_cost) returns afresh
       and afresh.instructions.size < 1 << 40 {
     plans_cost_alike(marked, afresh, marks, left, @entries, slots, costs, run_cost)

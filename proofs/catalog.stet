@@ -65,7 +65,8 @@ spec fn are_distinct<Step: Key + Copy + Owned>(entries: [Entry<Step>]) -> Bool {
   }
 }
 
-spec fn are_priced<Step: Key + Copy + Owned>(
+// Whether each entry has the cost that `run_cost` gives its step.
+spec fn entry_costs_match<Step: Key + Copy + Owned>(
   entries: [Entry<Step>],
   run_cost: pure fn(Step) -> Cost uses nothing,
 ) -> Bool {
@@ -107,7 +108,7 @@ proof fn marks_cost_the_same<Step: Key + Copy + Owned>(
   entries: [Entry<Step>],
   run_cost: pure fn(Step) -> Cost uses nothing,
 ) {
-  require spells(marks, steps, entries), are_priced(entries, run_cost)
+  require spells(marks, steps, entries), entry_costs_match(entries, run_cost)
   decreases marks.size
   claim marks.sum(mark => mark.cost) == steps.sum(step => meaning.price(step, run_cost))
 
@@ -125,7 +126,7 @@ proof fn paths_cost_the_same<Step: Key + Copy + Owned>(
 ) {
   last = marks.size - 1
 
-  require are_paths(marks, sequences, entries), are_priced(entries, run_cost)
+  require are_paths(marks, sequences, entries), entry_costs_match(entries, run_cost)
   decreases marks.size
 
   claim meaning.separate_cost(marks, costs, cost_of_mark)

@@ -103,7 +103,7 @@ proof fn arrival_weighs<Step: Key + Copy + Owned>(
   ends = tree.nodes[visit.node].ends
 
   require is_tree_of(tree.nodes, sequences),
-    is_priced(tree.nodes, sequences, run_cost),
+    node_costs_add_up(tree.nodes, sequences, run_cost),
     strategy.is_ready(visit, held)
   require applied <= steps.size, is_arrival(before, after, visit.approach, steps[applied..], ends)
 

@@ -195,7 +195,7 @@ proof fn baselines_fit<Step: Key + Copy + Owned>(
 ) {
   separately = meaning.separate_cost(sequences, costs, run_cost)
 
-  require is_tree_of(tree.nodes, sequences), is_priced(tree.nodes, sequences, run_cost)
+  require is_tree_of(tree.nodes, sequences), node_costs_add_up(tree.nodes, sequences, run_cost)
   require separately <= Int.max_value(), sequences.sum(sequence => sequence.size) <= max_steps
 
   claim every id: NodeId, _ in tree.nodes { tree.baseline(costs, id) < weigh(separately + 1, 0) }

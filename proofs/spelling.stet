@@ -201,15 +201,15 @@ proof fn leaves_the_same<Step: Key + Copy + Owned>(
 }
 
 // Whether a walk's progress is that of the user's own sequences, after all that has happened.
-spec fn Progress.stands_for<Step: Key + Copy + Owned>(
-  self,
+spec fn spells_progress<Step: Key + Copy + Owned>(
+  marked: Progress,
   sequences: [List<Step>],
   past: [meaning.Round<Step>],
   entries: [Entry<Step>],
 ) -> Bool {
   are_distinct(entries)
-    and are_paths(@sequences, sequences, entries)
-    and spells_past(@past, past, entries)
+    and are_paths(marked.sequences, sequences, entries)
+    and spells_past(marked.past, past, entries)
 }
 
 proof fn Progress.may_come_spelled<Step: Key + Copy + Owned>(
@@ -221,7 +221,8 @@ proof fn Progress.may_come_spelled<Step: Key + Copy + Owned>(
   past: [meaning.Round<Step>],
   entries: [Entry<Step>],
 ) {
-  require @stands_for(sequences, past, entries), spells_instructions(marked, spelled, entries)
+  require spells_progress(self, sequences, past, entries),
+    spells_instructions(marked, spelled, entries)
   require 0 <= at < marked.size, meaning.can_carry_out(marked, @past, @sequences)
   claim meaning.may_come_after(spelled[at], past, spelled[..at], sequences)
 
@@ -240,7 +241,7 @@ proof fn Progress.keeps_rules_spelled<Step: Key + Copy + Owned>(
   past: [meaning.Round<Step>],
   entries: [Entry<Step>],
 ) {
-  require @stands_for(sequences, past, entries)
+  require spells_progress(self, sequences, past, entries)
   require @is_plan_for_rest(marked), spells_plan(marked, spelled, entries)
 
   claim meaning.can_carry_out(spelled.instructions, past, sequences)
@@ -267,7 +268,7 @@ internal spec fn Walk.has_true_costs(self, run_cost: pure fn(Step) -> Cost uses 
 // Don't cite this from `new` or `report`, or give it an `about`. A user's release would then have
 // to prove it for their `run_cost`.
 internal proof fn Walk.costs_are_true(self, run_cost: pure fn(Step) -> Cost uses nothing) {
-  require @is_priced_by(run_cost)
+  require @uses_run_cost(run_cost)
   claim @has_true_costs(run_cost)
 
   marks = meaning.sequences_left(@progress.sequences, @progress.past)
@@ -313,7 +314,8 @@ proof fn Progress.blocks_the_same<Step: Key + Copy + Owned>(
 ) {
   at = report.completed
 
-  require @stands_for(sequences, past, entries), spells_instructions(marked, spelled, entries)
+  require spells_progress(self, sequences, past, entries),
+    spells_instructions(marked, spelled, entries)
   require meaning.can_carry_out(marked, @past, @sequences)
   require meaning.is_answer(answer, report, marked, @past, @sequences)
 

@@ -194,7 +194,8 @@ spec fn goes_past<Step: Key + Copy + Owned>(steps: [Step], longer: [Step]) -> Bo
   steps.size < longer.size and steps.is_prefix_of(longer)
 }
 
-spec fn is_priced<Step: Key + Copy + Owned>(
+// Whether each node's `run_cost` is that of all the steps that lead to it.
+spec fn node_costs_add_up<Step: Key + Copy + Owned>(
   nodes: [Node],
   sequences: [List<Step>],
   run_cost: pure fn(Step) -> Cost uses nothing,

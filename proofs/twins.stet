@@ -9,7 +9,9 @@ spec fn are_needed(nodes: [Node]) -> Bool {
 }
 
 spec fn Tree.is_for(self, marks: [List<Mark>]) -> Bool {
-  is_tree_of(@nodes, marks) and is_priced(@nodes, marks, cost_of_mark) and are_needed(@nodes)
+  is_tree_of(@nodes, marks)
+    and node_costs_add_up(@nodes, marks, cost_of_mark)
+    and are_needed(@nodes)
 }
 
 spec data Trees { left: Tree, right: Tree, marks: List<List<Mark>> }
