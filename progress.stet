@@ -1,5 +1,5 @@
-// Keeps track of which sequences are left, and of the states that the user has. Here and in
-// route.stet, every step is a mark from the catalog.
+// Keeps track of which sequences are left, and of the states that the user has. To a Progress,
+// every step is a mark from the catalog.
 
 part of snapwalk
 

@@ -11,13 +11,14 @@ import ./meaning
 
 // These are parts, and not modules, so that their functions stay private. A `proved require` on a
 // `pub` one would have to be proved again by every program that imports this package.
-part tree, strategy, traversal, walk, catalog, progress, route
+part tree, strategy, traversal
+part walk, catalog, progress, rest, afresh, route, legs
 
 // Each of these builds on those before it.
 part proofs/tree, proofs/gains, proofs/strategy, proofs/shares, proofs/instructions
 part proofs/traversal, proofs/cost, proofs/slots, proofs/ideal, proofs/once, proofs/strays
-part proofs/progress, proofs/route, proofs/afresh, proofs/catalog, proofs/spelling
-part proofs/twins, proofs/alike
+part proofs/progress, proofs/afresh, proofs/route, proofs/legs, proofs/catalog
+part proofs/spelling, proofs/twins, proofs/alike
 
 // A cost, in whatever unit you like, such as milliseconds.
 pub type Cost = Int where it >= 0

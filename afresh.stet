@@ -1,0 +1,52 @@
+// Makes fresh plans in the middle of a walk. Those use none of the states that the user has.
+
+part of snapwalk
+
+// Plans some of the sequences that are left as if there were no others, but under their own
+// numbers.
+fn Progress.plan_chosen(self, indexes: [Size]) -> Plan<Mark> {
+  proved require @is_plannable(), @are_left(indexes)
+  claim never panics
+  claim terminates
+  claim @is_plan_for(indexes, result)
+  claim @fresh_plan(@chosen(indexes)) returns _
+  claim result.cost == @fresh_plan(@chosen(indexes)).cost
+
+  chosen = indexes.map(index => @sequences[index])
+  prove chosen == @chosen(indexes)
+  proof @fewer_cost_less(indexes, @sequences.size)
+  var afresh = @fresh_plan(chosen) catch _ {
+    panic("some of the sequences cost more than all of them")
+  }
+
+  spec fresh = afresh.instructions
+  prove every at in 0..fresh.size {
+    meaning.may_follow(fresh[at], fresh[..at], chosen, afresh.slots_used)
+  }
+
+  for at, edit instruction in afresh.instructions {
+    invariant afresh.instructions.size == fresh.size
+    invariant is_renumbered(fresh[..at], indexes, afresh.instructions[..at])
+    invariant every i in at..fresh.size { afresh.instructions[i] == fresh[i] }
+
+    if instruction is :finish(place) { instruction = :finish(indexes[place]) }
+  }
+
+  proof {
+    @goes_on_afresh(fresh, indexes, chosen, afresh.instructions, afresh.slots_used)
+    costs_the_same(fresh, indexes, afresh.instructions, @costs)
+    log2_grows(chosen.size, @sequences.size)
+  }
+
+  afresh
+}
+
+// The claims call this too, since a proof can't tell that two calls of `plan` pass the same
+// function.
+fn Progress.fresh_plan(self, sequences: [List<Mark>]) -> Plan<Mark> fails CostOverflow {
+  claim if succeeds {
+    weighs_least(result, sequences, @slots, @costs, cost_of_mark)
+  }
+
+  plan(sequences, @slots, @costs, cost_of_mark)
+}
