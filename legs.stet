@@ -7,6 +7,10 @@ part of snapwalk
 data Leg { start: Start, applied: Size, stop: Stop }
 type Start = from_live | from_restart | from_slot(Size)
 
+// What legs are judged by. A later field only settles a tie in the earlier ones.
+data Score { cost: i128 = 0, runs: i128 = 0, saves: i128 = 0 }
+Score is Ordered
+
 fn Progress.steps_to(self, stop: Stop) -> [Mark] {
   proved require @has_opening(stop.opening)
   claim never panics
@@ -73,7 +77,7 @@ fn Progress.cheapest_leg(self, stop: Stop, live: [Mark]?, slots: Map<Size, [Mark
   proof @steps_fit(stop, applied, length)
 
   // A restore that only breaks even is taken if it spares a step.
-  spared = i128(@cost_of_start(start)) + @cost_of_runs(target[applied..length])
+  spared = i128(@cost_of_start(start)) + cost_of_runs(target[applied..length])
   if @costs.restore < spared or (@costs.restore == spared and length > applied) {
     Leg { start: :from_slot(slot), applied: length, stop }
   } else {
@@ -104,7 +108,7 @@ fn Progress.cost_of_start(self, start: Start) -> Cost {
   }
 }
 
-fn Progress.cost_of_runs(self, steps: [Mark]) -> Cost {
+fn cost_of_runs(steps: [Mark]) -> Cost {
   proved require steps.sum(step => step.cost) <= Int.max_value()
   claim never panics
   claim result == steps.sum(step => step.cost)
@@ -112,23 +116,22 @@ fn Progress.cost_of_runs(self, steps: [Mark]) -> Cost {
   steps.sum(step => step.cost)
 }
 
-// Returns the cost, the steps that are run and the saves. Each settles a tie in those before it.
-fn Progress.score(self, legs: [Leg]) -> (i128, i128, i128) {
+fn Progress.score(self, legs: [Leg]) -> Score {
   proved require @is_plannable(), @can_take(legs)
   claim never panics
 
-  var cost: i128 = 0, runs: i128 = 0, saves: i128 = 0
+  var score = Score {}
   for leg in legs {
     steps = @steps_to(leg.stop)[leg.applied..]
-    cost += i128(@cost_of_start(leg.start)) + @cost_of_runs(steps)
-    runs += steps.size
+    score.cost += i128(@cost_of_start(leg.start)) + cost_of_runs(steps)
+    score.runs += steps.size
     if leg.stop.slot is not none {
-      cost += @costs.save
-      saves += 1
+      score.cost += @costs.save
+      score.saves += 1
     }
   }
 
-  (cost, runs, saves)
+  score
 }
 
 fn Progress.write(self, legs: [Leg]) -> List<Instruction<Mark>> {

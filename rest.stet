@@ -2,8 +2,8 @@
 
 part of snapwalk
 
-// Follows four routes, and returns the best plan. Each is there for one of the limits on cost,
-// since following a route costs no more than the plan that it's taken from, if that still works.
+// Returns the plan for the best of the routes, once `completed` instructions of the old one are
+// done.
 fn Progress.plan_rest(self, old_plan: [Instruction<Mark>], completed: Size) -> Plan<Mark> {
   spec earlier = @past[..@past.size - 1]
   proved require @is_plannable(), @past.size > 0, completed <= old_plan.size
@@ -19,30 +19,50 @@ fn Progress.plan_rest(self, old_plan: [Instruction<Mark>], completed: Size) -> P
   left = @left()
   afresh = @plan_chosen(left)
   prove @chosen(left) == meaning.sequences_left(@sequences, @past)
-  one_by_one = left.map(index => Stop { opening: @end_of(index), slot: none })
-  prove every index in 0..@sequences.size {
-    one_by_one.count(stop => stop.finishes(index)) == left.count(each => each == index)
-  }
 
-  var routes: List<List<Stop>> = [@route_of(afresh.instructions, 0, @past), one_by_one]
-  if @live_state_first(left) is some(route) { routes.push(route) }
+  // Each route is there for one of the limits on cost, since following a route costs no more than
+  // the plan that it's taken from, if that still works. The first wins a tie.
+  best = @follow_best([
+    @route_of(old_plan, completed, proof_only(earlier)),
+    @route_of(afresh.instructions, 0, @past),
+    @one_by_one(left),
+    @live_state_first(left),
+  ])
 
-  // The old plan's route is first, so that it wins a tie.
-  var best = @follow(@route_of(old_plan, completed, proof_only(earlier))), best_score = @score(best)
-  for route in routes {
-    legs = @follow(route)
-    score = @score(legs)
-    if score < best_score {
-      best = legs
-      best_score = score
-    }
-  }
-
-  // The plan made afresh is there to be had, so the limit that it sets doesn't rest on the routes.
   instructions = @write(best)
-  cost = check.cost_within(afresh.cost, instructions, @costs, cost_of_mark) else return afresh
-  slots_used = count_named_slots(instructions)
-  Plan { instructions, cost, separate_cost: afresh.separate_cost, slots_used }
+  if check.cost_within(afresh.cost, instructions, @costs, cost_of_mark) is some(cost) {
+    slots_used = count_named_slots(instructions)
+    Plan { instructions, cost, separate_cost: afresh.separate_cost, slots_used }
+  } else {
+    // The fresh plan's own route should never let this happen, but that isn't proved. So the proof
+    // that going on costs no more than a fresh plan rests on falling back to it.
+    afresh
+  }
+}
+
+// Returns the legs of the first route with the best score. A route that's none is left out.
+fn Progress.follow_best(self, take routes: List<List<Stop>?>) -> List<Leg> {
+  proved require @is_plannable(), routes.first() is some(some(_))
+  proved require every route in routes {
+    if route is some(stops) { @is_route(stops) }
+  }
+
+  claim never panics
+  claim terminates
+  claim @is_finished_along(result)
+
+  var best = List<Leg>(), best_score: Score? = none
+  for at, route in take routes {
+    invariant if at > 0 { @is_finished_along(best) } else { best_score is none }
+
+    legs = @follow(route else continue)
+    score = @score(legs)
+    if best_score is some(least) and least <= score { continue }
+    best = legs
+    best_score = score
+  }
+
+  best
 }
 
 // Unlike a first plan, these may restore a slot that they never save in.

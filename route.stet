@@ -10,6 +10,20 @@ data Opening { sequence: Size, length: Size }
 // Where to get to, and the slot to save in there. With no slot, the sequence is finished there.
 data Stop { opening: Opening, slot: Size? }
 
+// Returns the route that finishes each sequence in turn, and saves nothing.
+fn Progress.one_by_one(self, left: [Size]) -> List<Stop> {
+  proved require @is_listing(left)
+  claim never panics
+  claim @is_route(result)
+
+  route = left.map(index => Stop { opening: @end_of(index), slot: none })
+  prove every index in 0..@sequences.size {
+    route.count(stop => stop.finishes(index)) == left.count(each => each == index)
+  }
+
+  route
+}
+
 // Returns the route of a fresh plan for the sequences that begin with the live state's steps, and
 // then of one for the others. It's none if that's just a fresh plan for all that are left.
 fn Progress.live_state_first(self, left: [Size]) -> List<Stop>? {
