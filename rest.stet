@@ -31,7 +31,7 @@ fn Progress.plan_rest(self, old_plan: [Instruction<Mark>], completed: Size) -> P
 
   instructions = @write(best)
   if check.cost_within(afresh.cost, instructions, @costs, cost_of_mark) is some(cost) {
-    slots_used = count_named_slots(instructions)
+    slots_used = count_slots(instructions)
     Plan { instructions, cost, separate_cost: afresh.separate_cost, slots_used }
   } else {
     // The fresh plan's own route should never let this happen, but that isn't proved. So the proof
@@ -63,19 +63,4 @@ fn Progress.follow_best(self, take routes: List<List<Stop>?>) -> List<Leg> {
   }
 
   best
-}
-
-// Unlike a first plan, these may restore a slot that they never save in.
-fn count_named_slots(instructions: [Instruction<Mark>]) -> Size {
-  proved require meaning.names_slots_below(1 << 56, instructions)
-  claim never panics
-  claim meaning.names_slots_below(result, instructions)
-  claim result == 0 or not meaning.names_slots_below(result - 1, instructions)
-
-  var count: Size = 0
-  for instruction in instructions {
-    if instruction is :save(slot) | :restore(slot) { count = max(count, slot + 1) }
-  }
-
-  count
 }

@@ -130,8 +130,9 @@ pub fn plan<Step: Key + Copy + Owned>(
   proof few_slots_are_useful(tree, sequences)
   strategy = Strategy.new(tree, slots, costs)
   instructions = write_instructions(strategy, sequences, run_cost)
+  proof names_only_its_slots(instructions, sequences)
   slots_used = count_slots(instructions)
-  proof is_valid_in_its_slots(instructions, sequences)
+  proof is_valid_in_slots(slots_used, instructions, sequences)
   proof weight_bounds_cost(instructions, costs, run_cost)
   proof cost_bounds_weight(instructions, costs, run_cost)
 
@@ -178,14 +179,16 @@ fn refuse_size() -> never {
   panic("a plan can have at most {max_sequences} sequences, and {max_steps} steps in all")
 }
 
+// Restores count too, since a plan that answers a report may restore a slot that it never saves in.
 fn count_slots<Step: Owned>(instructions: [Instruction<Step>]) -> Size {
-  proved require slots_in(instructions) <= 1 << 56
+  proved require meaning.names_slots_below(1 << 56, instructions)
   claim never panics
-  claim result == slots_in(instructions)
+  claim meaning.names_slots_below(result, instructions)
+  claim result == 0 or not meaning.names_slots_below(result - 1, instructions)
 
   var count: Size = 0
   for instruction in instructions {
-    if instruction is :save(slot) { count = max(count, slot + 1) }
+    if instruction is :save(slot) | :restore(slot) { count = max(count, slot + 1) }
   }
 
   count

@@ -89,14 +89,6 @@ proof fn makes_same_state(
   }
 }
 
-proof fn was_saved(slot: Size, done: [Instruction<Mark>]) {
-  require meaning.steps_in(:slot(slot), done) is not none
-  decreases done.size
-  claim any at in 0..done.size { done[at] == :save(slot) }
-
-  if done[done.size - 1] != :save(slot) { was_saved(slot, done[..done.size - 1]) }
-}
-
 proof fn stays_in_tree_at(at: Int, done: [Instruction<Mark>], sequences: [List<Mark>]) {
   require 0 <= at < done.size, meaning.stays_in_tree(done, sequences)
   decreases done.size

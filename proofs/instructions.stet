@@ -77,15 +77,37 @@ proof fn saves_are_in_slots<Step: Owned>(instructions: [Instruction<Step>]) {
   }
 }
 
-proof fn is_valid_in_its_slots<Step: Key + Copy + Owned>(
+proof fn was_saved<Step: Key + Copy + Owned>(slot: Size, done: [Instruction<Step>]) {
+  require meaning.steps_in(:slot(slot), done) is not none
+  decreases done.size
+  claim any at in 0..done.size { done[at] is :save(saved) and saved == slot }
+
+  if done[done.size - 1] != :save(slot) { was_saved(slot, done[..done.size - 1]) }
+}
+
+proof fn names_only_its_slots<Step: Key + Copy + Owned>(
   instructions: [Instruction<Step>],
   sequences: [List<Step>],
 ) {
   require plays(instructions, sequences)
-  require every index in 0..sequences.size { meaning.times_finished(index, instructions) == 1 }
-  claim meaning.is_valid_plan(instructions, sequences, slots_in(instructions))
+  claim meaning.names_slots_below(slots_in(instructions), instructions)
 
   saves_are_in_slots(instructions)
+  prove every at in 0..instructions.size {
+    if instructions[at] is :restore(slot) { slot < slots_in(instructions) }
+  } by {
+    if instructions[at] is :restore(slot) { was_saved(slot, instructions[..at]) }
+  }
+}
+
+proof fn is_valid_in_slots<Step: Key + Copy + Owned>(
+  slots: Int,
+  instructions: [Instruction<Step>],
+  sequences: [List<Step>],
+) {
+  require plays(instructions, sequences), meaning.names_slots_below(slots, instructions)
+  require every index in 0..sequences.size { meaning.times_finished(index, instructions) == 1 }
+  claim meaning.is_valid_plan(instructions, sequences, slots)
 }
 
 // Arriving at a node.
