@@ -71,11 +71,20 @@ fn Progress.record(
   claim meaning.is_answer(result, report, instructions, old @past, @sequences)
 
   done = instructions[..report.completed]
-  spec limit = @slot_limit()
   proof plays_opening(report.completed, instructions, @past, @sequences)
-  play(done, edit @states, edit @is_left, @past, @sequences, proof_only(limit))
-  spec was_left = @is_left
-  spec had = @states
+  for at, instruction in done {
+    invariant @states.live == meaning.steps_after(:live, @past, done[..at])
+    invariant every slot: Size {
+      @states.slots.get(slot) == meaning.steps_after(:slot(slot), @past, done[..at])
+    }
+
+    invariant @states.fit_in((old self).slot_limit())
+    invariant @is_left.size == @sequences.size and are_left_after(@is_left, @past, done[..at])
+
+    proof may_come_at(at, done, @past, @sequences)
+    @states.apply(instruction)
+    if instruction is :finish(sequence) { @is_left[sequence] = false }
+  }
 
   var blocked: Blocked? = none
   if report.step_failed {
@@ -85,69 +94,53 @@ fn Progress.record(
     blocked = block(earlier + [step], @sequences, edit @is_left)
   }
 
-  if report.step_failed or report.lost_live { @states.live = none }
-  for at, slot in report.lost_slots {
-    invariant every other: Size {
-      @states.slots.get(other)
-        == if report.lost_slots[..at].has(other) { none } else { had.slots.get(other) }
-    }
-
-    _ = @states.slots.swap_remove(slot)
-  }
-
+  @states.forget_lost(report, slots)
   @slots = slots
-  @states.slots.retain((slot, _) => slot < slots)
 
-  spec earlier_rounds = @past
+  // The rest is only for the proofs.
   spec round = meaning.round_of(report, slots, instructions, blocked)
   @past = proof_only(@past + [round])
-  proof starts_next_round(earlier_rounds, round, @past)
+  proof starts_next_round(old @past, round, @past)
   blocked
 }
 
-// Works out what the user has, and has finished, after these instructions. The last three
-// parameters are only there for the claims.
-fn play(
-  instructions: [Instruction<Mark>],
-  edit states: States,
-  edit is_left: List<Bool>,
-  past: ProofOnly<List<meaning.Round<Mark>>>,
-  _sequences: [List<Mark>],
-  limit: ProofOnly<Int>,
-) {
-  proved require states.are_after(past, []), states.fit_in(limit), is_left.size == _sequences.size
-  proved require meaning.can_carry_out(instructions, past, _sequences)
-  proved require meaning.names_slots_below(limit, instructions)
+fn States.apply(edit self, instruction: Instruction<Mark>) {
+  proved require if instruction is :run(_) | :save(_) { @live is not none }
+  proved require if instruction is :restore(slot) { @slots.has(slot) }
   claim never panics
-  claim states.are_after(past, instructions) and states.fit_in(limit)
-  claim is_left.size == _sequences.size and every index in 0..is_left.size {
-    is_left[index] == ((old is_left)[index] and meaning.times_finished(index, instructions) == 0)
+
+  match instruction {
+    :restart => @live = List<Mark>()
+    :run(step) => {
+      edit applied = @live else panic("a step was run with no live state")
+      applied.push(step)
+    }
+    :save(slot) => @slots[slot] = @live else panic("there was no state to save")
+    :restore(slot) => @live = copy @slots[slot]
+    :finish(_) => {}
+  }
+}
+
+// Drops the states that a report spoils or loses, and those in slots that are no longer allowed.
+fn States.forget_lost(edit self, report: Report, allowed: Size) {
+  claim never panics
+  claim @live == if report.step_failed or report.lost_live { none } else { old @live }
+  claim every slot: Size {
+    @slots.get(slot)
+      == if report.lost_slots.has(slot) or slot >= allowed { none } else { (old @slots).get(slot) }
   }
 
-  for at, instruction in instructions {
-    invariant states.live == meaning.steps_after(:live, past, instructions[..at])
-    invariant every slot: Size {
-      states.slots.get(slot) == meaning.steps_after(:slot(slot), past, instructions[..at])
+  if report.step_failed or report.lost_live { @live = none }
+  for at, slot in report.lost_slots {
+    invariant every other: Size {
+      @slots.get(other)
+        == if report.lost_slots[..at].has(other) { none } else { (old @slots).get(other) }
     }
 
-    invariant states.fit_in(limit)
-    invariant is_left.size == _sequences.size and every index in 0..is_left.size {
-      is_left[index]
-        == ((old is_left)[index] and meaning.times_finished(index, instructions[..at]) == 0)
-    }
-
-    proof may_come_at(at, instructions, past, _sequences)
-    match instruction {
-      :restart => states.live = List<Mark>()
-      :run(step) => {
-        edit applied = states.live else panic("a step was run with no live state")
-        applied.push(step)
-      }
-      :save(slot) => states.slots[slot] = states.live else panic("there was no state to save")
-      :restore(slot) => states.live = copy states.slots[slot]
-      :finish(sequence) => is_left[sequence] = false
-    }
+    _ = @slots.swap_remove(slot)
   }
+
+  @slots.retain((slot, _) => slot < allowed)
 }
 
 // Blocks the sequences that are left and open with these steps, of which the last one failed.
