@@ -1,6 +1,17 @@
-// Makes fresh plans in the middle of a walk. Those use none of the states that the user has.
+// Makes fresh plans for a walk. Those use none of the states that the user has.
 
 part of snapwalk
+
+// Returns a walk's first plan.
+fn Progress.plan_everything(self) -> Plan<Mark> fails CostOverflow {
+  proved require @past.is_empty()
+  claim fails == (meaning.separate_cost(@sequences, @costs, cost_of_mark) > Int.max_value())
+  claim if succeeds { @is_plannable() and @is_plan_for_rest(result) }
+
+  first = @fresh_plan(@sequences)
+  proof @starts_with(first)
+  first
+}
 
 // Plans some of the sequences that are left as if there were no others, but under their own
 // numbers.

@@ -20,18 +20,18 @@ type Catalog<Step: Key + Copy + Owned> {
 }
   claim are_distinct(@entries) and @is_indexed()
 
-// Returns the marks for each sequence, and the entry for each mark. `_costs` is only there for the
-// claims.
+// Returns the marks for each sequence, and the entry for each mark.
 fn mark_steps<Step: Key + Copy + Owned>(
   take sequences: List<List<Step>>,
   run_cost: pure fn(Step) -> Cost uses nothing,
-  _costs: Costs,
 ) -> (List<List<Mark>>, List<Entry<Step>>) {
   claim are_paths(result.0, old sequences, result.1) and are_distinct(result.1)
   claim result.0.sum(marks => marks.size) == (old sequences).sum(sequence => sequence.size)
   claim entry_costs_match(result.1, run_cost)
-  claim meaning.separate_cost(result.0, _costs, cost_of_mark)
-    == meaning.separate_cost(old sequences, _costs, run_cost)
+  claim every costs: Costs {
+    meaning.separate_cost(result.0, costs, cost_of_mark)
+      == meaning.separate_cost(old sequences, costs, run_cost)
+  }
 
   var catalog = Catalog<Step> {}, marks = List<List<Mark>>()
   for at, sequence in take sequences {

@@ -39,7 +39,7 @@ test "a plan for the marks, spelled out, is the plan for the steps" (
   slots: u8,
 ) {
   costs = Costs { save: 4, restore: 2 }
-  (marks, entries) = mark_steps(sequences, by_side, costs)
+  (marks, entries) = mark_steps(sequences, by_side)
   expect spell_out(plan(marks, slots % 4, costs, cost_of_mark), entries)
     == plan(sequences, slots % 4, costs, by_side)
 }

@@ -20,6 +20,9 @@ type Progress {
   claim @states.are_after(@past, []) and @states.fit_in(min(@slots, meaning.log2(@sequences.size)))
 
 fn Progress.new(take sequences: List<List<Mark>>, slots: Size, costs: Costs) -> Progress {
+  claim identical((result.sequences, result.slots, result.costs), (old sequences, slots, costs))
+  claim result.past.is_empty()
+
   is_left = List.filled(sequences.size, true)
   states = States { live: none, slots: Map() }
   Progress { sequences, slots, costs, is_left, states, past: proof_only([]) }

@@ -101,10 +101,9 @@ pub fn Walk.new(
   }
 
   spec given = Given { sequences }
-  (marks, entries) = mark_steps(sequences, run_cost, costs)
-  marked = plan(marks, slots, costs, cost_of_mark)
+  (marks, entries) = mark_steps(sequences, run_cost)
   progress = Progress.new(marks, slots, costs)
-  proof progress.starts_with(marked)
+  marked = progress.plan_everything()
   proof progress.runs_known_marks(marked.instructions, given.sequences, entries)
   first = spell_out(marked, entries)
   proof progress.keeps_rules_spelled(marked, first, given.sequences, [], entries)
