@@ -144,7 +144,6 @@ pub fn Walk.report(edit self, report: Report, slots: Size? = none) -> Blocked? f
   // in marks, and proved.stet has it in the user's own steps.
   claim if succeeds { @is_within_marked_plan() }
 
-  spec old_marks = @marked.instructions
   if refusal(report, @marked.instructions, @progress.slots) is some(reason) { fail reason }
 
   blocked = @progress.record(report, slots else @progress.slots, @marked.instructions)
@@ -152,20 +151,13 @@ pub fn Walk.report(edit self, report: Report, slots: Size? = none) -> Blocked? f
   proof @progress.runs_known_marks(@marked.instructions, @given.sequences, @entries)
   @plan = spell_out(@marked, @entries)
 
-  spec round = meaning.round_of(report, allowed, old_plan, blocked)
+  // The rest is only for the proofs.
+  @past = proof_only(@past + [meaning.round_of(report, allowed, old_plan, blocked)])
   proof {
-    before.blocks_the_same(blocked, report, old_marks, old_plan, @given.sequences, @past, @entries)
-    adds_spelled_round(
-      before.past,
-      meaning.round_of(report, allowed, old_marks, blocked),
-      @past,
-      round,
-      @entries,
-    )
+    (old self).spells_report(report, allowed, blocked)
+    @progress.keeps_rules_spelled(@marked, @plan, @given.sequences, @past, @entries)
   }
 
-  @past = proof_only(@past + [round])
-  proof @progress.keeps_rules_spelled(@marked, @plan, @given.sequences, @past, @entries)
   blocked
 }
 

@@ -91,17 +91,6 @@ proof fn Progress.runs_known_marks<Step: Key + Copy + Owned>(
   claim every at in 0..marked.size { can_spell(marked[at], entries) }
 }
 
-proof fn adds_spelled_round<Step: Key + Copy + Owned>(
-  marked_past: [meaning.Round<Mark>],
-  marked: meaning.Round<Mark>,
-  past: [meaning.Round<Step>],
-  round: meaning.Round<Step>,
-  entries: [Entry<Step>],
-) {
-  require spells_past(marked_past, past, entries), spells_round(marked, round, entries)
-  claim spells_past(marked_past + [marked], past + [round], entries)
-}
-
 proof fn states_are_spelled<Step: Key + Copy + Owned>(
   place: meaning.Place,
   marked_past: [meaning.Round<Mark>],
@@ -333,4 +322,20 @@ proof fn Progress.blocks_the_same<Step: Key + Copy + Owned>(
       entries,
     )
   }
+}
+
+// A walk has one past in marks and one in the user's steps, and a report adds a round to each.
+proof fn Walk.spells_report(self, report: Report, slots: Size, answer: Blocked?) {
+  (marked, spelled) = (@marked.instructions, @plan.instructions)
+
+  require meaning.is_answer(answer, report, marked, @progress.past, @progress.sequences)
+
+  claim meaning.is_answer(answer, report, spelled, @past, @given.sequences)
+  claim spells_past(
+    @progress.past + [meaning.round_of(report, slots, marked, answer)],
+    @past + [meaning.round_of(report, slots, spelled, answer)],
+    @entries,
+  )
+
+  @progress.blocks_the_same(answer, report, marked, spelled, @given.sequences, @past, @entries)
 }
