@@ -19,7 +19,7 @@ fn Progress.plan_chosen(self, indexes: [Size]) -> Plan<Mark> {
   proved require @is_plannable(), @are_left(indexes)
   claim never panics
   claim terminates
-  claim @is_plan_for(indexes, result)
+  claim @is_true_plan(result, @chosen(indexes)) and @finishes_just(indexes, result.instructions)
   claim @fresh_plan(@chosen(indexes)) returns _
   claim result.cost == @fresh_plan(@chosen(indexes)).cost
 
@@ -30,31 +30,25 @@ fn Progress.plan_chosen(self, indexes: [Size]) -> Plan<Mark> {
     panic("some of the sequences cost more than all of them")
   }
 
-  spec fresh = afresh.instructions
-  prove every at in 0..fresh.size {
-    meaning.may_follow(fresh[at], fresh[..at], chosen, afresh.slots_used)
-  }
-
+  spec fresh = afresh
   for at, edit instruction in afresh.instructions {
-    invariant afresh.instructions.size == fresh.size
-    invariant is_renumbered(fresh[..at], indexes, afresh.instructions[..at])
-    invariant every i in at..fresh.size { afresh.instructions[i] == fresh[i] }
+    invariant afresh.instructions.size == fresh.instructions.size
+    invariant is_renumbered(fresh.instructions[..at], indexes, afresh.instructions[..at])
+    invariant every i in at..fresh.instructions.size {
+      afresh.instructions[i] == fresh.instructions[i]
+    }
 
     if instruction is :finish(place) { instruction = :finish(indexes[place]) }
   }
 
-  proof {
-    @goes_on_afresh(fresh, indexes, chosen, afresh.instructions, afresh.slots_used)
-    costs_the_same(fresh, indexes, afresh.instructions, @costs)
-    log2_grows(chosen.size, @sequences.size)
-  }
-
+  proof @renumbered_plan_is_true(fresh, indexes, afresh)
   afresh
 }
 
 // The claims call this too, since a proof can't tell that two calls of `plan` pass the same
 // function.
 fn Progress.fresh_plan(self, sequences: [List<Mark>]) -> Plan<Mark> fails CostOverflow {
+  claim if succeeds { @is_fresh_plan(result, sequences) }
   claim if succeeds {
     weighs_least(result, sequences, @slots, @costs, cost_of_mark)
   }

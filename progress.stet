@@ -42,7 +42,7 @@ fn Progress.left(self) -> List<Size> {
       every i in 0..j { left[i] < left[j] }
     }
 
-    invariant @are_chosen(left, meaning.sequences_left(@sequences[..index], @past))
+    invariant @chosen(left) == meaning.sequences_left(@sequences[..index], @past)
 
     if is_left { left.push(index) }
   }

@@ -18,7 +18,6 @@ fn Progress.plan_rest(self, old_plan: [Instruction<Mark>], completed: Size) -> P
 
   left = @left()
   afresh = @plan_chosen(left)
-  prove @chosen(left) == meaning.sequences_left(@sequences, @past)
 
   // Each route is there for one of the limits on cost, since following a route costs no more than
   // the plan that it's taken from, if that still works. The first wins a tie.

@@ -11,22 +11,24 @@ spec fn Progress.are_left(self, indexes: [Size]) -> Bool {
     }
 }
 
+// The sequences with these numbers.
 spec fn Progress.chosen(self, indexes: [Size]) -> [List<Mark>] {
   indexes.map(index => @sequences.get(index) else [])
-}
-
-spec fn Progress.are_chosen(self, indexes: [Size], chosen: [List<Mark>]) -> Bool {
-  chosen.size == indexes.size
-    and every at, index in indexes { index < @sequences.size and chosen[at] == @sequences[index] }
 }
 
 // Whether these are the numbers of all that are left.
 spec fn Progress.is_listing(self, left: [Size]) -> Bool {
   @are_left(left)
-    and @are_chosen(left, meaning.sequences_left(@sequences, @past))
+    and @chosen(left) == meaning.sequences_left(@sequences, @past)
     and every index in 0..@sequences.size {
       left.count(each => each == index) == Int(@is_left[index])
     }
+}
+
+spec fn Progress.finishes_just(self, indexes: [Size], instructions: [Instruction<Mark>]) -> Bool {
+  every index in 0..@sequences.size {
+    meaning.times_finished(index, instructions) == indexes.count(each => each == index)
+  }
 }
 
 // Some of the first `count` sequences take no more than all of those.
@@ -49,6 +51,15 @@ proof fn Progress.fewer_cost_less(self, indexes: [Size], count: Int) {
       count - 1,
     )
   }
+}
+
+// What `plan` claims of its answer for these sequences.
+spec fn Progress.is_fresh_plan(self, fresh: Plan<Mark>, sequences: [List<Mark>]) -> Bool {
+  meaning.is_valid_plan(fresh.instructions, sequences, fresh.slots_used)
+    and meaning.stays_in_tree(fresh.instructions, sequences)
+    and fresh.slots_used <= min(@slots, meaning.log2(sequences.size))
+    and fresh.cost == meaning.total_cost(fresh.instructions, @costs, cost_of_mark)
+    and fresh.cost <= fresh.separate_cost == meaning.separate_cost(sequences, @costs, cost_of_mark)
 }
 
 spec fn is_renumbered(
@@ -102,15 +113,15 @@ proof fn Progress.may_come_renumbered(
   at: Int,
   fresh: [Instruction<Mark>],
   indexes: [Size],
-  chosen: [List<Mark>],
   renumbered: [Instruction<Mark>],
   slots: Int,
 ) {
-  require @are_left(indexes),
-    @are_chosen(indexes, chosen),
-    is_renumbered(fresh, indexes, renumbered)
+  chosen = @chosen(indexes)
+
+  require @are_left(indexes), is_renumbered(fresh, indexes, renumbered)
   require 0 <= at < fresh.size, meaning.may_follow(fresh[at], fresh[..at], chosen, slots)
   require meaning.stays_in_tree(fresh, chosen)
+
   claim meaning.may_come_after(renumbered[at], @past, renumbered[..at], @sequences)
 
   prove is_renumbered(fresh[..at], indexes, renumbered[..at])
@@ -174,14 +185,14 @@ proof fn Progress.goes_on_afresh(
   self,
   fresh: [Instruction<Mark>],
   indexes: [Size],
-  chosen: [List<Mark>],
   renumbered: [Instruction<Mark>],
   slots: Int,
 ) {
-  require @are_left(indexes),
-    @are_chosen(indexes, chosen),
-    is_renumbered(fresh, indexes, renumbered)
+  chosen = @chosen(indexes)
+
+  require @are_left(indexes), is_renumbered(fresh, indexes, renumbered)
   require meaning.is_valid_plan(fresh, chosen, slots), meaning.stays_in_tree(fresh, chosen)
+
   claim meaning.can_carry_out(renumbered, @past, @sequences)
   claim meaning.names_slots_below(slots, renumbered)
   claim @finishes_just(indexes, renumbered)
@@ -189,7 +200,7 @@ proof fn Progress.goes_on_afresh(
   prove every at in 0..renumbered.size {
     meaning.may_come_after(renumbered[at], @past, renumbered[..at], @sequences)
   } by {
-    @may_come_renumbered(at, fresh, indexes, chosen, renumbered, slots)
+    @may_come_renumbered(at, fresh, indexes, renumbered, slots)
   }
 
   prove every at in 0..fresh.size {
@@ -199,6 +210,25 @@ proof fn Progress.goes_on_afresh(
   }
 
   @finishes_renumbered(fresh, indexes, renumbered)
+}
+
+proof fn Progress.renumbered_plan_is_true(
+  self,
+  fresh: Plan<Mark>,
+  indexes: [Size],
+  renumbered: Plan<Mark>,
+) {
+  require @are_left(indexes),
+    indexes.size <= @sequences.size,
+    @is_fresh_plan(fresh, @chosen(indexes))
+  require is_renumbered(fresh.instructions, indexes, renumbered.instructions)
+  require renumbered == Plan { ..fresh, instructions: renumbered.instructions }
+  claim @is_true_plan(renumbered, @chosen(indexes))
+  claim @finishes_just(indexes, renumbered.instructions)
+
+  @goes_on_afresh(fresh.instructions, indexes, renumbered.instructions, fresh.slots_used)
+  costs_the_same(fresh.instructions, indexes, renumbered.instructions, @costs)
+  log2_grows(indexes.size, @sequences.size)
 }
 
 proof fn all_are_left(sequences: [List<Mark>], past: [meaning.Round<Mark>]) {
@@ -211,16 +241,11 @@ proof fn all_are_left(sequences: [List<Mark>], past: [meaning.Round<Mark>]) {
 
 // A walk's first plan is made afresh too, and its numbers are already right.
 proof fn Progress.starts_with(self, first: Plan<Mark>) {
-  require @past.is_empty(), meaning.stays_in_tree(first.instructions, @sequences)
-  require meaning.is_valid_plan(first.instructions, @sequences, first.slots_used),
-    first.slots_used <= @slot_limit()
-  require first.cost == meaning.total_cost(first.instructions, @costs, cost_of_mark)
-  require first.cost
-    <= first.separate_cost
-    == meaning.separate_cost(@sequences, @costs, cost_of_mark)
+  require @past.is_empty(), @is_fresh_plan(first, @sequences)
   claim @is_plan_for_rest(first)
 
   all_are_left(@sequences, @past)
   everyone: List<Size> = List.filled_by(@sequences.size, i => i)
-  @goes_on_afresh(first.instructions, everyone, @sequences, first.instructions, first.slots_used)
+  prove @chosen(everyone) == @sequences
+  @goes_on_afresh(first.instructions, everyone, first.instructions, first.slots_used)
 }

@@ -41,33 +41,19 @@ spec fn Progress.is_finished_by(self, instructions: [Instruction<Mark>]) -> Bool
     and meaning.settles_each_once(instructions, @past, @sequences.size)
 }
 
-// The same, and its figures are true.
-spec fn Progress.is_plan_for_rest(self, rest: Plan<Mark>) -> Bool {
-  opaque
-  left = meaning.sequences_left(@sequences, @past)
-  @is_finished_by(rest.instructions)
-    and meaning.names_slots_below(rest.slots_used, rest.instructions)
-    and rest.slots_used <= @slot_limit()
-    and rest.cost == meaning.total_cost(rest.instructions, @costs, cost_of_mark)
-    and rest.cost <= rest.separate_cost == meaning.separate_cost(left, @costs, cost_of_mark)
-}
-
-// Whether this is a plan for just these sequences, and its figures are true.
-spec fn Progress.is_plan_for(self, indexes: [Size], plan: Plan<Mark>) -> Bool {
+// Whether a plan can be carried out now, and its figures are true of it and of these sequences.
+spec fn Progress.is_true_plan(self, plan: Plan<Mark>, sequences: [List<Mark>]) -> Bool {
   meaning.can_carry_out(plan.instructions, @past, @sequences)
-    and @finishes_just(indexes, plan.instructions)
     and meaning.names_slots_below(plan.slots_used, plan.instructions)
     and plan.slots_used <= @slot_limit()
     and plan.cost == meaning.total_cost(plan.instructions, @costs, cost_of_mark)
-    and plan.cost
-      <= plan.separate_cost
-      == meaning.separate_cost(@chosen(indexes), @costs, cost_of_mark)
+    and plan.cost <= plan.separate_cost == meaning.separate_cost(sequences, @costs, cost_of_mark)
 }
 
-spec fn Progress.finishes_just(self, indexes: [Size], instructions: [Instruction<Mark>]) -> Bool {
-  every index in 0..@sequences.size {
-    meaning.times_finished(index, instructions) == indexes.count(each => each == index)
-  }
+spec fn Progress.is_plan_for_rest(self, rest: Plan<Mark>) -> Bool {
+  opaque
+  @is_true_plan(rest, meaning.sequences_left(@sequences, @past))
+    and meaning.settles_each_once(rest.instructions, @past, @sequences.size)
 }
 
 proof fn may_come_at(
