@@ -4,38 +4,79 @@ import ./snapwalk { Blocked, Cost, Costs, Instruction, Report }
 
 pub type Place = live | slot(Size)
 
-// The steps that have been applied to the state in a place once the instructions are done, or none
-// if there's no state there.
-pub spec fn steps_in<Step: Owned + Copy>(place: Place, done: [Instruction<Step>]) -> [Step]? {
-  decreases done.size
+// A walk's *past* has a round for each report so far: the instructions that were completed, the
+// states that were then spoiled or lost, the sequences that were reported blocked, and the number
+// of slots that were allowed from then on.
+pub spec data Round<Step: Owned> {
+  done: List<Instruction<Step>>,
+  lost_live: Bool,
+  lost_slots: List<Size>,
+  blocked: List<Size>,
+  slots: Size,
+}
 
-  last = done.last() else return none
+// A snapshot in a slot that's no longer allowed is as good as lost.
+pub spec fn Round.loses(self, place: Place) -> Bool {
+  if place is :slot(slot) { @lost_slots.has(slot) or slot >= @slots } else { @lost_live }
+}
+
+// The steps that have been applied to the state in a place, after the rounds of the past and then
+// these instructions, or none if there's no state there.
+pub spec fn steps_after<Step: Owned + Copy>(
+  place: Place,
+  past: [Round<Step>],
+  done: [Instruction<Step>],
+) -> [Step]? {
+  decreases (past.size, done.size)
+
+  if done.is_empty() {
+    round = past.last() else return none
+    if round.loses(place) { return none }
+    return steps_after(place, past[..past.size - 1], round.done)
+  }
+
   before = done[..done.size - 1]
-  match last {
+  match done[done.size - 1] {
     :restart if place == :live => some([])
-    :run(step) if place == :live => (try steps_in(:live, before)) + [step]
-    :restore(slot) if place == :live => steps_in(:slot(slot), before)
-    :save(slot) if place == :slot(slot) => steps_in(:live, before)
-    else => steps_in(place, before)
+    :run(step) if place == :live => (try steps_after(:live, past, before)) + [step]
+    :restore(slot) if place == :live => steps_after(:slot(slot), past, before)
+    :save(slot) if place == :slot(slot) => steps_after(:live, past, before)
+    else => steps_after(place, past, before)
   }
 }
 
-// Whether an instruction has the state or the slot that it needs, and a `finish` tells the truth.
+// Whether the user has the state that an instruction needs, and a `finish` tells the truth.
+spec fn has_its_state<Step: Owned + Copy + Equal>(
+  next: Instruction<Step>,
+  past: [Round<Step>],
+  done: [Instruction<Step>],
+  sequences: [List<Step>],
+) -> Bool {
+  live = steps_after(:live, past, done)
+  match next {
+    :restart => true
+    :run(_) | :save(_) => live is not none
+    :restore(slot) => steps_after(:slot(slot), past, done) is not none
+    :finish(index) => index < sequences.size and live is some(steps) and steps == sequences[index]
+  }
+}
+
+// A fresh plan, which has no past.
+
+pub spec fn steps_in<Step: Owned + Copy>(place: Place, done: [Instruction<Step>]) -> [Step]? {
+  steps_after(place, [], done)
+}
+
+// A fresh plan's instruction also has to save below its limit on slots. That covers restores too,
+// since every slot starts empty. Where its steps may run is a rule by itself, `stays_in_tree`,
+// because check.stet doesn't test that.
 pub spec fn may_follow<Step: Owned + Copy + Equal>(
   next: Instruction<Step>,
   done: [Instruction<Step>],
   sequences: [List<Step>],
   slots: Int,
 ) -> Bool {
-  match next {
-    :restart => true
-    :run(_) => steps_in(:live, done) is not none
-    :save(slot) => slot < slots and steps_in(:live, done) is not none
-    :restore(slot) => steps_in(:slot(slot), done) is not none
-    :finish(sequence) => sequence < sequences.size
-      and steps_in(:live, done) is some(steps)
-      and steps == sequences[sequence]
-  }
+  has_its_state(next, [], done, sequences) and if next is :save(slot) { slot < slots }
 }
 
 pub spec fn times_finished<Step: Owned>(sequence: Int, done: [Instruction<Step>]) -> Int {
@@ -132,22 +173,7 @@ pub spec fn log2(number: Int) -> Int {
   if number <= 1 { 0 } else { 1 + log2(number / 2) }
 }
 
-// The rest is for a walk of several plans. Its `past` has a round for each report so far.
-
-// The instructions that were completed, the states that were then spoiled or lost, the sequences
-// that were reported blocked, and the number of slots that were allowed from then on.
-pub spec data Round<Step: Owned> {
-  done: List<Instruction<Step>>,
-  lost_live: Bool,
-  lost_slots: List<Size>,
-  blocked: List<Size>,
-  slots: Size,
-}
-
-// A snapshot in a slot that's no longer allowed is as good as lost.
-pub spec fn Round.loses(self, place: Place) -> Bool {
-  if place is :slot(slot) { @lost_slots.has(slot) or slot >= @slots } else { @lost_live }
-}
+// A walk of several plans.
 
 pub spec fn round_of<Step: Owned + Copy>(
   report: Report,
@@ -164,30 +190,6 @@ pub spec fn round_of<Step: Owned + Copy>(
   }
 }
 
-// The same as `steps_in`, for instructions that follow these rounds.
-pub spec fn steps_after<Step: Owned + Copy>(
-  place: Place,
-  past: [Round<Step>],
-  done: [Instruction<Step>],
-) -> [Step]? {
-  decreases (past.size, done.size)
-
-  if done.is_empty() {
-    round = past.last() else return none
-    if round.loses(place) { return none }
-    return steps_after(place, past[..past.size - 1], round.done)
-  }
-
-  before = done[..done.size - 1]
-  match done[done.size - 1] {
-    :restart if place == :live => some([])
-    :run(step) if place == :live => (try steps_after(:live, past, before)) + [step]
-    :restore(slot) if place == :live => steps_after(:slot(slot), past, before)
-    :save(slot) if place == :slot(slot) => steps_after(:live, past, before)
-    else => steps_after(place, past, before)
-  }
-}
-
 // How often a sequence has been finished or reported blocked.
 pub spec fn times_settled<Step: Owned>(sequence: Int, past: [Round<Step>]) -> Int {
   past.sum(round => {
@@ -195,24 +197,21 @@ pub spec fn times_settled<Step: Owned>(sequence: Int, past: [Round<Step>]) -> In
   })
 }
 
-// Whether the user has the state that an instruction needs, a step is run where a sequence that
-// these rounds left has it, and a `finish` tells the truth.
+// A walk's instruction also has to run its step where a sequence that's left has it. Its limit on
+// slots is a rule by itself, `names_slots_below`, because it may restore what an earlier plan
+// saved.
 pub spec fn may_come_after<Step: Owned + Copy + Equal>(
   next: Instruction<Step>,
   past: [Round<Step>],
   done: [Instruction<Step>],
   sequences: [List<Step>],
 ) -> Bool {
-  live = steps_after(:live, past, done)
-  match next {
-    :restart => true
-    :run(step) => live is some(steps) and any index in 0..sequences.size {
-      times_settled(index, past) == 0 and (steps + [step]).is_prefix_of(sequences[index])
+  has_its_state(next, past, done, sequences)
+    and if next is :run(step) {
+      steps_after(:live, past, done) is some(steps) and any index in 0..sequences.size {
+        times_settled(index, past) == 0 and (steps + [step]).is_prefix_of(sequences[index])
+      }
     }
-    :save(_) => live is not none
-    :restore(slot) => steps_after(:slot(slot), past, done) is not none
-    :finish(index) => index < sequences.size and live is some(steps) and steps == sequences[index]
-  }
 }
 
 pub spec fn can_carry_out<Step: Owned + Copy + Equal>(
