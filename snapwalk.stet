@@ -14,11 +14,12 @@ import ./meaning
 part tree, strategy, traversal
 part walk, catalog, progress, rest, afresh, route, legs
 
-// Each of these builds on those before it.
+// Each of these builds only on those before it. First come the proofs of `plan`, and then of
+// `Walk`.
 part proofs/tree, proofs/gains, proofs/strategy, proofs/shares, proofs/instructions
 part proofs/traversal, proofs/cost, proofs/slots, proofs/ideal, proofs/once, proofs/strays
-part proofs/progress, proofs/afresh, proofs/route, proofs/legs, proofs/catalog
-part proofs/spelling, proofs/twins, proofs/alike
+part proofs/progress, proofs/afresh, proofs/route, proofs/legs
+part proofs/catalog, proofs/spelling, proofs/twins, proofs/alike
 
 // A cost, in whatever unit you like, such as milliseconds.
 pub type Cost = Int where it >= 0

@@ -89,48 +89,6 @@ proof fn Tree.is_for_marks_too<Step: Key + Copy + Owned>(
   if @nodes.size > 0 { node_opens_the_same(@nodes[0], marks, sequences, entries) }
 }
 
-// Each instruction adds at most a step's weight to that of its cost.
-proof fn cost_bounds_weight<Step: Key + Copy + Owned>(
-  instructions: [Instruction<Step>],
-  costs: Costs,
-  run_cost: pure fn(Step) -> Cost uses nothing,
-) {
-  decreases instructions.size
-  claim weight_of(instructions, costs, run_cost)
-    <= weigh(meaning.total_cost(instructions, costs, run_cost), instructions.size)
-
-  if instructions.size > 0 {
-    cost_bounds_weight(instructions[..instructions.size - 1], costs, run_cost)
-  }
-}
-
-// Whether a plan weighs what the strategy for some tree of its sequences says.
-spec fn Tree.gives<Step: Key + Copy + Owned>(
-  self,
-  made: Plan<Step>,
-  sequences: [List<Step>],
-  slots: Size,
-  costs: Costs,
-  run_cost: pure fn(Step) -> Cost uses nothing,
-) -> Bool {
-  is_tree_of(@nodes, sequences)
-    and node_costs_add_up(@nodes, sequences, run_cost)
-    and are_needed(@nodes)
-    and weigh(made.cost, 0)
-      <= @least_weight(slots, costs)
-      <= weigh(made.cost, made.instructions.size)
-}
-
-spec fn weighs_least<Step: Key + Copy + Owned>(
-  made: Plan<Step>,
-  sequences: [List<Step>],
-  slots: Size,
-  costs: Costs,
-  run_cost: pure fn(Step) -> Cost uses nothing,
-) -> Bool {
-  any tree: Tree { tree.gives(made, sequences, slots, costs, run_cost) }
-}
-
 proof fn plans_cost_alike<Step: Key + Copy + Owned>(
   marked: Plan<Mark>,
   spelled: Plan<Step>,

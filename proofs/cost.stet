@@ -35,6 +35,21 @@ proof fn weight_bounds_cost<Step: Key + Copy + Owned>(
   }
 }
 
+// Each instruction adds at most a step's weight to that of its cost.
+proof fn cost_bounds_weight<Step: Key + Copy + Owned>(
+  instructions: [Instruction<Step>],
+  costs: Costs,
+  run_cost: pure fn(Step) -> Cost uses nothing,
+) {
+  decreases instructions.size
+  claim weight_of(instructions, costs, run_cost)
+    <= weigh(meaning.total_cost(instructions, costs, run_cost), instructions.size)
+
+  if instructions.size > 0 {
+    cost_bounds_weight(instructions[..instructions.size - 1], costs, run_cost)
+  }
+}
+
 proof fn runs_weigh<Step: Key + Copy + Owned>(
   before: [Instruction<Step>],
   after: [Instruction<Step>],
@@ -196,4 +211,40 @@ proof fn sums_subtract(
   claim visits.sum(gap) == visits.sum(high) - visits.sum(low)
 
   if visits.size > 0 { sums_subtract(visits[..visits.size - 1], gap, high, low) }
+}
+
+// What lets a proof compare two plans.
+
+// What a plan for this tree weighs.
+spec fn Tree.least_weight(self, slots: Size, costs: Costs) -> Int {
+  if @nodes.is_empty() { return 0 }
+  @baseline(costs, NodeId(0))
+    - @gain(costs, NodeId(0), Situation { anchor: none, free_slots: slots })
+}
+
+// Whether a plan weighs what the strategy for some tree of its sequences says.
+spec fn Tree.gives<Step: Key + Copy + Owned>(
+  self,
+  made: Plan<Step>,
+  sequences: [List<Step>],
+  slots: Size,
+  costs: Costs,
+  run_cost: pure fn(Step) -> Cost uses nothing,
+) -> Bool {
+  is_tree_of(@nodes, sequences)
+    and node_costs_add_up(@nodes, sequences, run_cost)
+    and are_needed(@nodes)
+    and weigh(made.cost, 0)
+      <= @least_weight(slots, costs)
+      <= weigh(made.cost, made.instructions.size)
+}
+
+spec fn weighs_least<Step: Key + Copy + Owned>(
+  made: Plan<Step>,
+  sequences: [List<Step>],
+  slots: Size,
+  costs: Costs,
+  run_cost: pure fn(Step) -> Cost uses nothing,
+) -> Bool {
+  any tree: Tree { tree.gives(made, sequences, slots, costs, run_cost) }
 }

@@ -194,6 +194,11 @@ spec fn goes_past<Step: Key + Copy + Owned>(steps: [Step], longer: [Step]) -> Bo
   steps.size < longer.size and steps.is_prefix_of(longer)
 }
 
+// Whether each node is a fork or an end.
+spec fn are_needed(nodes: [Node]) -> Bool {
+  every node in nodes { node.ends.size > 0 or node.children.size >= 2 }
+}
+
 // Whether each node's `run_cost` is that of all the steps that lead to it.
 spec fn node_costs_add_up<Step: Key + Copy + Owned>(
   nodes: [Node],

@@ -3,11 +3,6 @@
 
 part of snapwalk
 
-// Whether each node is a fork or an end.
-spec fn are_needed(nodes: [Node]) -> Bool {
-  every node in nodes { node.ends.size > 0 or node.children.size >= 2 }
-}
-
 spec fn Tree.is_for(self, marks: [List<Mark>]) -> Bool {
   is_tree_of(@nodes, marks)
     and node_costs_add_up(@nodes, marks, cost_of_mark)
@@ -271,13 +266,6 @@ proof fn Trees.arrange_alike(
   )
   @left.unfold_arranged_gain(costs, left, on_left)
   @right.unfold_arranged_gain(costs, right, on_right)
-}
-
-// What a plan for this tree weighs.
-spec fn Tree.least_weight(self, slots: Size, costs: Costs) -> Int {
-  if @nodes.is_empty() { return 0 }
-  @baseline(costs, NodeId(0))
-    - @gain(costs, NodeId(0), Situation { anchor: none, free_slots: slots })
 }
 
 proof fn Trees.weigh_alike(self, slots: Size, costs: Costs) {
