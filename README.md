@@ -268,7 +268,7 @@ tree like the worst above, starting with none took half a second, and a report t
 - Every slot that a plan names is below its `slots_used`, which is no more than you now allow, or than
   log2 of the number of sequences that the walk began with.
 - Going on costs no more than what `plan` gives for the sequences that are left, with the slots that you
-  now allow. That leaves out a fresh plan of 2^40 instructions or more, which would need over 16 TB.
+  now allow.
 - `cost` is what the plan's own instructions add up to, and `separate_cost` is that of separate runs
   of the sequences that are left, which is never less.
 

@@ -50,7 +50,7 @@ fn Progress.plan_chosen(self, indexes: [Size]) -> Plan<Mark> {
 fn Progress.fresh_plan(self, sequences: [List<Mark>]) -> Plan<Mark> fails CostOverflow {
   claim if succeeds { @is_fresh_plan(result, sequences) }
   claim if succeeds {
-    weighs_least(result, sequences, @slots, @costs, cost_of_mark)
+    has_planned_cost(result, sequences, @slots, @costs, cost_of_mark)
   }
 
   plan(sequences, @slots, @costs, cost_of_mark)

@@ -17,7 +17,8 @@ part walk, catalog, progress, rest, afresh, route, legs
 // Each of these builds only on those before it. First come the proofs of `plan`, and then of
 // `Walk`.
 part proofs/tree, proofs/gains, proofs/strategy, proofs/shares, proofs/instructions
-part proofs/traversal, proofs/cost, proofs/slots, proofs/ideal, proofs/once, proofs/strays
+part proofs/traversal, proofs/counts, proofs/cost, proofs/slots, proofs/ideal, proofs/once
+part proofs/strays
 part proofs/progress, proofs/afresh, proofs/route, proofs/legs
 part proofs/catalog, proofs/spelling, proofs/twins, proofs/alike
 
@@ -121,7 +122,7 @@ pub fn plan<Step: Key + Copy + Owned>(
   }
 
   // This is what lets a proof compare two plans.
-  claim if succeeds { weighs_least(result, sequences, slots, costs, run_cost) }
+  claim if succeeds { has_planned_cost(result, sequences, slots, costs, run_cost) }
 
   if not is_countable(sequences) { refuse_size() }
   separate_cost = cost_of_separate_runs(sequences, costs, run_cost) else fail CostOverflow {}
@@ -134,8 +135,7 @@ pub fn plan<Step: Key + Copy + Owned>(
   proof names_only_its_slots(instructions, sequences)
   slots_used = count_slots(instructions)
   proof is_valid_in_slots(slots_used, instructions, sequences)
-  proof weight_bounds_cost(instructions, costs, run_cost)
-  proof cost_bounds_weight(instructions, costs, run_cost)
+  proof strategy.tree.weight_fixes_cost(instructions, sequences, slots, costs, run_cost)
 
   // So the first check below can't fail, for the types of step that are proved.
   prove slots_used <= slots and meaning.is_valid_plan(instructions, sequences, slots_used)

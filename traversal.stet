@@ -29,6 +29,7 @@ fn write_instructions<Step: Key + Copy + Owned>(
   claim weight_of(result, strategy.costs, _run_cost)
     == strategy.tree.least_weight(strategy.slots, strategy.costs)
 
+  claim strategy.tree.bounds_counts(result, sequences)
   claim if strategy.is_roomy() { meaning.runs_each_step_once(result, sequences) }
 
   tree = strategy.tree
@@ -52,6 +53,7 @@ fn write_instructions<Step: Key + Copy + Owned>(
   proof starts_at_root(strategy, pending, out, sequences)
   proof tree.gain_is_bounded(strategy.costs, NodeId(0), pending[0].situation)
   proof starts_direct(strategy, pending, out, sequences)
+  proof tree.starts_counting(out, pending, sequences)
   while not pending.is_empty() {
     invariant strategy.are_ready(pending, held) and has_states(tree, out, pending, held, sequences)
     invariant plays(out, sequences) and slots_in(out) <= strategy.slot_limit()
@@ -60,6 +62,7 @@ fn write_instructions<Step: Key + Copy + Owned>(
     invariant weight_of(out, strategy.costs, _run_cost)
         + pending.sum(each => strategy.weight_to_come(each))
       == tree.least_weight(strategy.slots, strategy.costs)
+    invariant tree.will_bound_counts(out, pending, sequences)
     invariant if strategy.is_roomy() { will_run_each_once(strategy, out, pending, sequences) }
     decreases tree.visits_left(pending)
 
@@ -111,6 +114,8 @@ fn write_instructions<Step: Key + Copy + Owned>(
       step_finishes_ends(strategy, waiting, before, decision, visits, pending, out, sequences)
       arrival_weighs(strategy, visit, held_before, before, arrived, sequences, _run_cost)
       strategy.step_keeps_weight(waiting, decision, visits, pending)
+      arrival_counts(before, arrived, visit.approach, steps, node.ends)
+      strategy.step_keeps_counts(waiting, before, decision, visits, pending, out, sequences)
       if strategy.is_roomy() {
         step_runs_new_steps(
           strategy, waiting, before, arrived, decision, visits, pending, out, sequences,
@@ -122,6 +127,7 @@ fn write_instructions<Step: Key + Copy + Owned>(
   }
 
   proof unfold will_finish_each(tree, out, pending, sequences)
+  proof tree.has_bounded_counts(out, pending, sequences)
   proof if strategy.is_roomy() { has_run_each_once(strategy, out, pending, sequences) }
   out
 }

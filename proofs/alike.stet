@@ -1,4 +1,4 @@
-// Proves that a fresh plan costs no more in marks than it does in the user's own steps.
+// Proves that a fresh plan costs the same in marks as it does in the user's own steps.
 
 part of snapwalk
 
@@ -99,17 +99,17 @@ proof fn plans_cost_alike<Step: Key + Copy + Owned>(
   costs: Costs,
   run_cost: pure fn(Step) -> Cost uses nothing,
 ) {
-  require are_marks_for(marks, sequences, entries, run_cost), spelled.instructions.size < 1 << 40
+  require are_marks_for(marks, sequences, entries, run_cost)
   claim every left: Tree {
     every right: Tree {
       if left.gives(marked, marks, slots, costs, cost_of_mark)
           and right.gives(spelled, sequences, slots, costs, run_cost) {
-        marked.cost <= spelled.cost
+        marked.cost == spelled.cost
       }
     }
   } by {
     right.is_for_marks_too(marks, sequences, entries, run_cost)
-    Trees { left, right, marks }.weigh_alike(slots, costs)
+    Trees { left, right, marks }.cost_alike(slots, costs)
   }
 }
 
@@ -121,15 +121,13 @@ spec fn Walk.is_within_marked_plan(self) -> Bool {
     and if @progress.fresh_plan(marks) returns marked { @plan.cost <= marked.cost }
 }
 
-// Whether the plan costs no more than what `plan` gives for the sequences that are left. One beyond
-// this size would need terabytes, and its count of steps could outweigh its cost.
+// Whether the plan costs no more than what `plan` gives for the sequences that are left.
 internal spec fn Walk.is_within_fresh_plan(
   self,
   run_cost: pure fn(Step) -> Cost uses nothing,
 ) -> Bool {
   left = meaning.sequences_left(@given.sequences, @past)
-  if plan(left, @progress.slots, @progress.costs, run_cost) returns afresh
-      and afresh.instructions.size < 1 << 40 {
+  if plan(left, @progress.slots, @progress.costs, run_cost) returns afresh {
     @plan.cost <= afresh.cost
   }
 }
@@ -145,8 +143,7 @@ internal proof fn Walk.stays_within_fresh_plan(self, run_cost: pure fn(Step) -> 
 
   leaves_the_same(@progress.sequences, @progress.past, @given.sequences, @past, @entries)
   if @progress.fresh_plan(marks) returns marked
-      and plan(left, slots, costs, run_cost) returns afresh
-      and afresh.instructions.size < 1 << 40 {
+      and plan(left, slots, costs, run_cost) returns afresh {
     plans_cost_alike(marked, afresh, marks, left, @entries, slots, costs, run_cost)
   }
 }

@@ -21,32 +21,18 @@ spec fn weight_of<Step: Key + Copy + Owned>(
   }
 }
 
-proof fn weight_bounds_cost<Step: Key + Copy + Owned>(
-  instructions: [Instruction<Step>],
-  costs: Costs,
-  run_cost: pure fn(Step) -> Cost uses nothing,
-) {
-  decreases instructions.size
-  claim weigh(meaning.total_cost(instructions, costs, run_cost), 0)
-    <= weight_of(instructions, costs, run_cost)
-
-  if instructions.size > 0 {
-    weight_bounds_cost(instructions[..instructions.size - 1], costs, run_cost)
-  }
-}
-
-// Each instruction adds at most a step's weight to that of its cost.
-proof fn cost_bounds_weight<Step: Key + Copy + Owned>(
+proof fn weight_is_cost_and_counts<Step: Key + Copy + Owned>(
   instructions: [Instruction<Step>],
   costs: Costs,
   run_cost: pure fn(Step) -> Cost uses nothing,
 ) {
   decreases instructions.size
   claim weight_of(instructions, costs, run_cost)
-    <= weigh(meaning.total_cost(instructions, costs, run_cost), instructions.size)
+    == weigh(meaning.total_cost(instructions, costs, run_cost), runs_in(instructions))
+      + saves_in(instructions)
 
   if instructions.size > 0 {
-    cost_bounds_weight(instructions[..instructions.size - 1], costs, run_cost)
+    weight_is_cost_and_counts(instructions[..instructions.size - 1], costs, run_cost)
   }
 }
 
@@ -222,7 +208,33 @@ spec fn Tree.least_weight(self, slots: Size, costs: Costs) -> Int {
     - @gain(costs, NodeId(0), Situation { anchor: none, free_slots: slots })
 }
 
-// Whether a plan weighs what the strategy for some tree of its sequences says.
+// What it costs. Its counts of runs and saves could weigh more than a unit of cost. But by
+// `bounds_counts`, they're within one unit of the number of nodes, so that's taken off first.
+spec fn Tree.planned_cost(self, slots: Size, costs: Costs) -> Int {
+  (@least_weight(slots, costs) - (@visits_from(NodeId(0)) - 1)) / cost_weight
+}
+
+proof fn Tree.weight_fixes_cost<Step: Key + Copy + Owned>(
+  self,
+  instructions: [Instruction<Step>],
+  sequences: [List<Step>],
+  slots: Size,
+  costs: Costs,
+  run_cost: pure fn(Step) -> Cost uses nothing,
+) {
+  cost = meaning.total_cost(instructions, costs, run_cost)
+
+  require weight_of(instructions, costs, run_cost) == @least_weight(slots, costs)
+  require @bounds_counts(instructions, sequences),
+    sequences.sum(sequence => sequence.size) <= max_steps
+
+  claim cost == @planned_cost(slots, costs)
+  claim weigh(cost, 0) <= @least_weight(slots, costs)
+
+  weight_is_cost_and_counts(instructions, costs, run_cost)
+}
+
+// Whether this is a tree of the sequences, and a plan costs what its strategy says.
 spec fn Tree.gives<Step: Key + Copy + Owned>(
   self,
   made: Plan<Step>,
@@ -234,12 +246,10 @@ spec fn Tree.gives<Step: Key + Copy + Owned>(
   is_tree_of(@nodes, sequences)
     and node_costs_add_up(@nodes, sequences, run_cost)
     and are_needed(@nodes)
-    and weigh(made.cost, 0)
-      <= @least_weight(slots, costs)
-      <= weigh(made.cost, made.instructions.size)
+    and made.cost == @planned_cost(slots, costs)
 }
 
-spec fn weighs_least<Step: Key + Copy + Owned>(
+spec fn has_planned_cost<Step: Key + Copy + Owned>(
   made: Plan<Step>,
   sequences: [List<Step>],
   slots: Size,

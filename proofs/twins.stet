@@ -1,5 +1,5 @@
-// Proves that any two trees of the same sequences gain as much, whatever order their branches are
-// in. Two nodes are *twins* if the same steps lead to them.
+// Proves that plans for any two trees of the same sequences cost the same, whatever order their
+// branches are in. Two nodes are *twins* if the same steps lead to them.
 
 part of snapwalk
 
@@ -190,6 +190,23 @@ proof fn Trees.needs_alike(self, costs: Costs, left: NodeId, right: NodeId) {
   @left.unfold_useful_slots(left)
 }
 
+proof fn Trees.visits_alike(self, left: NodeId, right: NodeId) {
+  require @are_twins(left, right)
+  decreases @left.nodes_after(left)
+  claim @left.visits_from(left) == @right.visits_from(right)
+
+  @children_are_twins(left, right)
+  prove every child in @left.children(left) {
+    @left.visits_from(child) == @right.visits_from(@twin_of(child, right))
+  } by {
+    @visits_alike(child, @twin_of(child, right))
+  }
+
+  @totals_alike(left, right, id => @left.visits_from(id), id => @right.visits_from(id))
+  @left.unfold_nodes_below(left, @left.children(left).size)
+  @right.unfold_nodes_below(right, @right.children(right).size)
+}
+
 spec fn Trees.start_alike(self, costs: Costs, left: Anchor, right: Anchor) -> Bool {
   (left is none) == (right is none)
     and @left.head_start(costs, left) == @right.head_start(costs, right)
@@ -268,9 +285,9 @@ proof fn Trees.arrange_alike(
   @right.unfold_arranged_gain(costs, right, on_right)
 }
 
-proof fn Trees.weigh_alike(self, slots: Size, costs: Costs) {
+proof fn Trees.cost_alike(self, slots: Size, costs: Costs) {
   require @left.is_for(@marks), @right.is_for(@marks)
-  claim @left.least_weight(slots, costs) == @right.least_weight(slots, costs)
+  claim @left.planned_cost(slots, costs) == @right.planned_cost(slots, costs)
 
   if @marks.size > 0 {
     root = NodeId(0)
@@ -279,5 +296,6 @@ proof fn Trees.weigh_alike(self, slots: Size, costs: Costs) {
     @right.has_all_shared(root, @left.opening_of(root, @marks), @marks)
     @needs_alike(costs, root, root)
     @gain_alike(costs, root, root, start, start)
+    @visits_alike(root, root)
   }
 }
