@@ -281,7 +281,7 @@ rest.
   Other types run the same code. For your own type, put a claim on your function that calls `plan` or
   `report`, and your release proves the rules that it relies on. test/importer.sh shows how, and
   slow/step_types.sh tries it for 14 types.
-- Your release doesn't have to prove that `run_cost` returns. test/costs.sh and slow/any_cost.sh release
+- Your release doesn't have to prove that `run_cost` returns. test/release_price_list.sh and slow/any_cost.sh release
   programs with one that may panic, overflow or never end. After you edit such a function, a plain
   `stet prove` may give up early on this package's claims. A release searches on, and passes.
 - They suppose that `run_cost` returns and that memory doesn't run out, and say nothing of how long

@@ -5,13 +5,7 @@
 # It takes a few minutes. Run it from the project's top after a change to a claim or a proof.
 set -eu
 
-package=$PWD
-folder=$(mktemp -d)
-trap 'rm -rf "$folder"' EXIT
-
-stet new "$folder/user" tool empty
-cd "$folder/user"
-stet add "$package" local/snapwalk
+. test/user_project.sh
 
 # Releases a program with this function and this run_cost, and expects its plans to cost so much.
 release_with() {

@@ -6,13 +6,7 @@
 set -eu
 
 step=${1:-'data Step { name: Text, seed: Int }'}
-package=$PWD
-folder=$(mktemp -d)
-trap 'rm -rf "$folder"' EXIT
-
-stet new "$folder/user" tool empty
-cd "$folder/user"
-stet add "$package" local/snapwalk
+. test/user_project.sh
 
 cat > src/main.stet <<END
 import local/snapwalk { Costs, Plan }

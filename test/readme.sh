@@ -2,19 +2,13 @@
 # Runs README.md's examples of walks as a user would, and compares what they print.
 set -eu
 
-package=$PWD
-folder=$(mktemp -d)
-trap 'rm -rf "$folder"' EXIT
+. test/user_project.sh
 
 # Prints the block in this language from the section whose title begins like this.
 block() {
   sed -n "/^## $2/,/^## /p" "$package/README.md" |
     sed -n "/^\`\`\`$1\$/,/^\`\`\`\$/p" | sed '1d;$d'
 }
-
-stet new "$folder/user" tool empty
-cd "$folder/user"
-stet add "$package" local/snapwalk
 
 for section in 'Going on' 'Changing the number'; do
   block stet "$section" > src/main.stet

@@ -3,13 +3,7 @@
 # slow/any_cost.sh has more.
 set -eu
 
-package=$PWD
-folder=$(mktemp -d)
-trap 'rm -rf "$folder"' EXIT
-
-stet new "$folder/user" tool empty
-cd "$folder/user"
-stet add "$package" local/snapwalk
+. test/user_project.sh
 
 # A price list with no default, and a claim about something else. An argument drops buy's price.
 cat > src/main.stet <<'END'
