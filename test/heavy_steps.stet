@@ -1,6 +1,7 @@
 // Times reports on walks whose steps are slow to compare, copy or price, against the first
 // planning.
 import snapwalk { Cost, Costs, Report, Walk }
+import ./timing { first_end, median, require_quick, timed }
 
 const costs = Costs { save: 4, restore: 2 }
 
@@ -28,44 +29,35 @@ fn try_seeds() {
   if walk.plan.cost != 1_200_044 { panic("the first plan costs {walk.plan.cost}") }
 
   for completed in [4, 0] {
-    start = Clock.monotonic()
-    _ = walk.report(Report { completed })
-    answering = Clock.monotonic() - start
+    (_, answering) = timed(() => walk.report(Report { completed }))
     if walk.plan.cost != 1_200_020 { panic("going on costs {walk.plan.cost}") }
     if answering > 1s { panic("a report of {completed} completed took {answering}") }
   }
 }
 
-// The reports take turns to finish a sequence and to fail the last step of one. Returns whether
-// they were quick.
-fn is_quick<Step: Key + Copy + Owned>(
+// The reports take turns to finish a sequence and to fail the last step of one.
+fn try_reports<Step: Key + Copy + Owned>(
   name: Str,
   take sequences: List<List<Step>>,
   take run_cost: fn(Step) -> Cost,
-) -> Bool {
+) {
   start = Clock.monotonic()
   var walk = Walk<Step>.new(sequences, 1, costs, run_cost)
   planning = Clock.monotonic() - start
 
-  // A busy machine can hold up any one of them, so this goes by the middle one.
   var times = List<Duration>()
   for turn in 0..5 {
-    first_end = walk.plan.instructions.find_where(instruction => instruction is :finish(_))
-      else panic("{name}: nothing is left after {turn} reports")
+    end = first_end(walk.plan)
     report = if turn % 2 == 0 {
-      Report { completed: first_end + 1 }
+      Report { completed: end + 1 }
     } else {
-      Report { completed: first_end - 1, step_failed: true }
+      Report { completed: end - 1, step_failed: true }
     }
 
-    before = Clock.monotonic()
-    _ = walk.report(report)
-    times.push(Clock.monotonic() - before)
+    times.push(timed(() => walk.report(report)).1)
   }
 
-  answering = times.sorted()[2]
-  Console.print("{name}: {planning} to plan, and {answering} for a report")
-  answering <= planning * 8
+  require_quick(name, median(times), planning)
 }
 
 fn by_reading(step: Frozen<Text>) -> Cost { step.count("x") }
@@ -84,15 +76,9 @@ fn main() {
   for i in 1..6 { copies[i][1] = read_script("") }
 
   texts = seeded([script], 20).map(sequence => sequence.map(step => step.value))
-  verdicts = [
-    is_quick("equal scripts in two branches", equal, ten),
-    is_quick("scripts that differ at their ends", unequal, ten),
-    is_quick("a few copies of one script", copies, ten),
-    is_quick("a price that's slow to work out", seeded([script], 20), by_reading),
-    is_quick("scripts that aren't frozen", texts, by_size),
-  ]
-
-  if verdicts.has(false) {
-    panic("a report took over eight times as long as the first planning")
-  }
+  try_reports("equal scripts in two branches", equal, ten)
+  try_reports("scripts that differ at their ends", unequal, ten)
+  try_reports("a few copies of one script", copies, ten)
+  try_reports("a price that's slow to work out", seeded([script], 20), by_reading)
+  try_reports("scripts that aren't frozen", texts, by_size)
 }
