@@ -1,18 +1,19 @@
 #!/bin/sh
-# Runs README.md's examples of walks as a user would, and compares what they print.
+# Runs each of README.md's examples as a user would, and compares what it prints with the text block
+# that follows it.
 set -eu
 
 . test/user_project.sh
 
-# Prints the block in this language from the section whose title begins like this.
-block() {
-  sed -n "/^## $2/,/^## /p" "$package/README.md" |
-    sed -n "/^\`\`\`$1\$/,/^\`\`\`\$/p" | sed '1d;$d'
-}
+awk -v folder="$folder" '
+  /^```stet$/ { file = folder "/" ++examples ".stet"; next }
+  /^```text$/ { file = folder "/" examples ".txt"; next }
+  /^```$/     { file = "" }
+  file        { print > file }
+' "$package/README.md"
 
-for section in 'Going on' 'Changing the number'; do
-  block stet "$section" > src/main.stet
-  block text "$section" > "$folder/expected"
+for example in "$folder"/*.stet; do
+  cp "$example" src/main.stet
   stet run src/main.stet > "$folder/printed"
-  diff "$folder/expected" "$folder/printed"
+  diff "${example%.stet}.txt" "$folder/printed"
 done
