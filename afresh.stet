@@ -30,18 +30,18 @@ fn Progress.plan_chosen(self, indexes: [Size]) -> Plan<Mark> {
     panic("some of the sequences cost more than all of them")
   }
 
-  spec fresh = afresh
+  spec original = afresh
   for at, edit instruction in afresh.instructions {
-    invariant afresh.instructions.size == fresh.instructions.size
-    invariant is_renumbered(fresh.instructions[..at], indexes, afresh.instructions[..at])
-    invariant every i in at..fresh.instructions.size {
-      afresh.instructions[i] == fresh.instructions[i]
+    invariant afresh.instructions.size == original.instructions.size
+    invariant is_renumbered(original.instructions[..at], indexes, afresh.instructions[..at])
+    invariant every i in at..original.instructions.size {
+      afresh.instructions[i] == original.instructions[i]
     }
 
     if instruction is :finish(place) { instruction = :finish(indexes[place]) }
   }
 
-  proof @renumbered_plan_is_true(fresh, indexes, afresh)
+  proof @renumbered_plan_is_true(original, indexes, afresh)
   afresh
 }
 

@@ -50,10 +50,13 @@ fn write_instructions<Step: Key + Copy + Owned>(
 
   // The node whose snapshot is in each slot.
   spec var held = List<NodeId>()
-  proof starts_at_root(strategy, pending, out, sequences)
-  proof tree.gain_is_bounded(strategy.costs, NodeId(0), pending[0].situation)
-  proof starts_direct(strategy, pending, out, sequences)
-  proof tree.starts_counting(out, pending, sequences)
+  proof {
+    starts_at_root(strategy, pending, out, sequences)
+    tree.gain_is_bounded(strategy.costs, NodeId(0), pending[0].situation)
+    starts_direct(strategy, pending, out, sequences)
+    tree.starts_counting(out, pending, sequences)
+  }
+
   while not pending.is_empty() {
     invariant strategy.are_ready(pending, held) and has_states(tree, out, pending, held, sequences)
     invariant plays(out, sequences) and slots_in(out) <= strategy.slot_limit()
@@ -76,26 +79,15 @@ fn write_instructions<Step: Key + Copy + Owned>(
     node = tree.nodes[visit.node]
     steps = sequences[node.example][tree.steps_applied(visit)..node.length]
     arrive(edit out, visit.approach, steps, node.ends)
-    proof arrives(
-      before,
-      out,
-      visit.approach,
-      opening(node, sequences),
-      tree.start_length(visit),
-      node.ends,
-      sequences,
-    )
     spec arrived = out
-    if decision.should_save {
-      out.push(:save(visit.first_free_slot))
-      proof adds_one(arrived, out, sequences)
-    }
+    if decision.should_save { out.push(:save(visit.first_free_slot)) }
 
     var next = next_visits(visit, decision.branches)
     spec visits = next
     next.reverse()
     pending.append(next)
 
+    // The rest of the loop is only for the proofs.
     spec held_before = held
     spec held = if decision.should_save {
       held[..visit.first_free_slot] + [visit.node]
@@ -104,6 +96,16 @@ fn write_instructions<Step: Key + Copy + Owned>(
     }
 
     proof {
+      arrives(
+        before,
+        arrived,
+        visit.approach,
+        opening(node, sequences),
+        tree.start_length(visit),
+        node.ends,
+        sequences,
+      )
+      if decision.should_save { adds_one(arrived, out, sequences) }
       prove strategy.is_step(waiting, decision, visits, pending)
       strategy.step_keeps_ready(waiting, held_before, decision, visits, pending, held)
       step_keeps_states(
@@ -126,9 +128,12 @@ fn write_instructions<Step: Key + Copy + Owned>(
     }
   }
 
-  proof unfold will_finish_each(tree, out, pending, sequences)
-  proof tree.has_bounded_counts(out, pending, sequences)
-  proof if strategy.is_roomy() { has_run_each_once(strategy, out, pending, sequences) }
+  proof {
+    unfold will_finish_each(tree, out, pending, sequences)
+    tree.has_bounded_counts(out, pending, sequences)
+    if strategy.is_roomy() { has_run_each_once(strategy, out, pending, sequences) }
+  }
+
   out
 }
 
