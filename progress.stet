@@ -42,6 +42,7 @@ fn Progress.left(self) -> List<Size> {
       every i in 0..j { left[i] < left[j] }
     }
 
+    // They're the numbers of just the sequences that are left so far.
     invariant @chosen(left) == meaning.sequences_left(@sequences[..index], @past)
 
     if is_left { left.push(index) }

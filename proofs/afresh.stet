@@ -129,15 +129,10 @@ proof fn Progress.may_come_renumbered(
   match fresh[at] {
     :restart => {}
     :restore(slot) => makes_same_state(:slot(slot), fresh[..at], indexes, renumbered[..at], @past)
-    :run(step) => {
+    :run(_) => {
+      // The step is run in the same state, which opens a chosen sequence, and those are all left.
       makes_same_state(:live, fresh[..at], indexes, renumbered[..at], @past)
       stays_in_tree_at(at, fresh, chosen)
-      steps = (meaning.steps_in(:live, fresh[..at]) else []) + [step]
-      prove meaning.steps_in(:live, fresh[..at + 1]) == some(steps)
-      prove any i in 0..chosen.size { steps.is_prefix_of(chosen[i]) }
-      prove every i in 0..chosen.size {
-        meaning.times_settled(indexes[i], @past) == 0 and chosen[i] == @sequences[indexes[i]]
-      }
     }
     else => makes_same_state(:live, fresh[..at], indexes, renumbered[..at], @past)
   }
@@ -162,22 +157,6 @@ proof fn Progress.finishes_renumbered(
 
   if fresh.size > 0 {
     @finishes_renumbered(fresh[..fresh.size - 1], indexes, renumbered[..fresh.size - 1])
-  }
-}
-
-proof fn costs_the_same(
-  fresh: [Instruction<Mark>],
-  indexes: [Size],
-  renumbered: [Instruction<Mark>],
-  costs: Costs,
-) {
-  require is_renumbered(fresh, indexes, renumbered)
-  decreases fresh.size
-  claim meaning.total_cost(renumbered, costs, cost_of_mark)
-    == meaning.total_cost(fresh, costs, cost_of_mark)
-
-  if fresh.size > 0 {
-    costs_the_same(fresh[..fresh.size - 1], indexes, renumbered[..fresh.size - 1], costs)
   }
 }
 
@@ -227,7 +206,6 @@ proof fn Progress.renumbered_plan_is_true(
   claim @finishes_just(indexes, renumbered.instructions)
 
   @goes_on_afresh(fresh.instructions, indexes, renumbered.instructions, fresh.slots_used)
-  costs_the_same(fresh.instructions, indexes, renumbered.instructions, @costs)
   log2_grows(indexes.size, @sequences.size)
 }
 

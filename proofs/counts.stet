@@ -107,7 +107,6 @@ proof fn Strategy.step_has_a_run(
   @step_moves_total(before, decision, visits, after, id => @tree.fewest_runs(id))
   @tree.unfold_nodes_below(visit.node, children.size)
   prove children.sum(id => @tree.fewest_runs(id)) == children.sum(id => @tree.visits_from(id))
-  @tree.links_of(visit.node)
   @tree.above_is_earlier(start_of(visit), visit.node)
 }
 
@@ -138,13 +137,11 @@ proof fn Strategy.step_passes_steps_on<Step: Key + Copy + Owned>(
     id => @tree.total_through(id, sequences, lengths),
   )
   children_share_total(@tree, node, sequences, lengths)
-  if @tree.children(node).is_empty() {
-    facts_of(@tree, node, sequences)
-  } else {
+  if @tree.children(node).size > 0 {
     @visits_are_children(before[before.size - 1], decision, visits)
-    permutation_size(visits.map(each => each.node), @tree.children(node))
+
+    // The first child is visited next, and runs on from this node.
     prove after[after.size - 1] == visits[0]
-    prove @tree.steps_taken_over(after) == @tree.nodes[node].length
   }
 }
 
@@ -168,8 +165,6 @@ proof fn Strategy.step_keeps_counts<Step: Key + Copy + Owned>(
 
   claim @tree.will_bound_counts(out, after, sequences)
 
-  unfold @tree.will_bound_counts(done, before, sequences)
-  unfold @tree.will_bound_counts(out, after, sequences)
   @step_has_a_run(before, decision, visits, after)
   @step_passes_steps_on(before, decision, visits, after, sequences)
   @step_leaves_fewer(before, decision, visits, after)

@@ -71,12 +71,6 @@ proof fn adds_one<Step: Key + Copy + Owned>(
   }
 }
 
-proof fn saves_are_in_slots<Step: Owned>(instructions: [Instruction<Step>]) {
-  claim every instruction in instructions {
-    if instruction is :save(slot) { slot < slots_in(instructions) }
-  }
-}
-
 proof fn was_saved<Step: Key + Copy + Owned>(slot: Size, done: [Instruction<Step>]) {
   require meaning.steps_in(:slot(slot), done) is not none
   decreases done.size
@@ -92,7 +86,6 @@ proof fn names_only_its_slots<Step: Key + Copy + Owned>(
   require plays(instructions, sequences)
   claim meaning.names_slots_below(slots_in(instructions), instructions)
 
-  saves_are_in_slots(instructions)
   prove every at in 0..instructions.size {
     if instructions[at] is :restore(slot) { slot < slots_in(instructions) }
   } by {

@@ -204,7 +204,6 @@ proof fn Trees.visits_alike(self, left: NodeId, right: NodeId) {
 
   @totals_alike(left, right, id => @left.visits_from(id), id => @right.visits_from(id))
   @left.unfold_nodes_below(left, @left.children(left).size)
-  @right.unfold_nodes_below(right, @right.children(right).size)
 }
 
 spec fn Trees.start_alike(self, costs: Costs, left: Anchor, right: Anchor) -> Bool {
