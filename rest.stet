@@ -20,14 +20,15 @@ fn Progress.plan_rest(self, old_plan: [Instruction<Mark>], completed: Size) -> P
   afresh = @plan_chosen(left)
 
   // Each route is there for one of the limits on cost, since following a route costs no more than
-  // the plan that it's taken from, if that still works. The first wins a tie.
-  best = @follow_best([
-    @route_of(old_plan, completed, proof_only(earlier)),
-    @route_of(afresh.instructions, 0, @past),
-    @one_by_one(left),
-    @live_state_first(left),
-  ])
+  // the plan that it's taken from, if that still works. `live_first` takes the most memory to make,
+  // so it's made before the others are held.
+  live_first = @live_state_first(left)
+  as_before = @route_of(old_plan, completed, proof_only(earlier))
+  as_afresh = @route_of(afresh.instructions, 0, @past)
+  in_turn = @one_by_one(left)
 
+  // The old plan's route is first, so that it wins a tie.
+  best = @follow_best([as_before, as_afresh, in_turn, live_first])
   instructions = @write(best)
   if check.cost_within(afresh.cost, instructions, @costs, cost_of_mark) is some(cost) {
     slots_used = count_slots(instructions)
